@@ -1,0 +1,43 @@
+// What the diver enters about her tank, her breathing and the ascent that she plans for.
+import json { Json }
+import ./gas { Tenths }
+
+pub type TankSize = Tenths where 3 <= it <= 40, "Enter a tank size from 3 to 40 liters."
+pub type Fill = Int where 60 <= it <= 300, "Enter a whole number from 60 to 300 bar."
+pub type Breathing = Tenths where 5 <= it <= 60, "Enter a rate from 5 to 60 liters a minute."
+pub type AscentLimit = Int where 3 <= it <= 18, "Enter a whole number from 3 to 18 meters a minute."
+pub type Stress = Tenths where 1 <= it <= 4, "Enter a factor from 1 to 4."
+pub type Pause = Int where 0 <= it <= 5, "Enter a whole number from 0 to 5 minutes."
+pub type Kept = Int where 0 <= it <= 50, "Enter a whole number from 0 to 50 bar."
+
+pub data Gear {
+  tank_liters: TankSize = 12,
+  fill_bar: Fill = 200,
+  breathing: Breathing = 16,
+  buddy_breathing: Breathing = 18,
+  ascent_limit: AscentLimit = 9,
+  // How many times faster both divers breathe once they have to share.
+  stress: Stress = 1.5,
+  sorting_minutes: Pause = 1,
+  safety_stop_minutes: Pause = 3,
+  // What should still be in the tank when the two of them reach the surface.
+  kept_bar: Kept = 10,
+}
+
+pub Gear is Json
+
+// The gas that moves the gauge by one bar.
+pub fn Gear.gas_per_bar(self) -> Int { @tank_liters.units * (gas.units_per_liter / 10) }
+
+pub fn Gear.full_tank(self) -> Int { @fill_bar * @gas_per_bar() }
+
+// The fewest whole seconds in which a diver can rise by `height` without passing the limit.
+pub fn Gear.seconds_to_rise(self, height: gas.Centimeters) -> Int {
+  claim height * 60 <= @ascent_limit * 100 * result
+  claim height * 60 > @ascent_limit * 100 * (result - 1)
+
+  (height * 60).ceil_div(@ascent_limit * 100)
+}
+
+expect Gear {}.full_tank() == 2400 * gas.units_per_liter
+expect Gear {}.seconds_to_rise(900) == 60 and Gear {}.seconds_to_rise(901) == 61
