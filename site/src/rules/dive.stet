@@ -1,0 +1,98 @@
+// A dive is a tank and the legs that are swum on it. This has the rules that the page is for: when
+// the gas falls below the reserve, which ascents are too fast, and how long a stay can last.
+import ./gas { Centimeters }
+import ./gear { Gear }
+import ./leg { Leg }
+import ./reserve
+
+pub data Dive { gear: Gear, legs: List<Leg> }
+
+// A whole second of the dive, counted from the start of one of its legs.
+pub data Instant { leg: Int, second: Int }
+
+// What the diver's instruments would show. The gas is rounded down and the reserve up.
+pub data Reading { time: Int, depth: Centimeters, gas_bar: Int, reserve_bar: Int }
+
+pub fn Dive.has(self, at: Instant) -> Bool {
+  0 <= at.leg < @legs.size and 0 <= at.second <= @legs[at.leg].seconds
+}
+
+pub fn Dive.start_of(self, leg: Int) -> Int { @legs[..leg].sum(it => it.seconds) }
+
+pub fn Dive.duration(self) -> Int { @start_of(@legs.size) }
+
+fn Dive.gas_before(self, leg: Int) -> Int {
+  @gear.full_tank() - @legs[..leg].sum(it => it.cost(@gear))
+}
+
+// This is negative once the plan has asked for more than the tank holds.
+pub fn Dive.gas_left(self, at: Instant) -> Int {
+  @gas_before(at.leg) - @legs[at.leg].gas_used(@gear, at.second)
+}
+
+// The gas that's left over and above the reserve.
+pub spec fn Dive.margin(self, leg: Int, second: Int) -> Int {
+  @gear.full_tank() - @legs[..leg].sum(it => it.cost(@gear)) - @legs[leg].demand(@gear, second)
+}
+
+pub fn Dive.reading(self, at: Instant) -> Reading {
+  require @has(at)
+
+  // The gauge never shows more than there is, and shows less than the reserve exactly when the gas
+  // is short. So the figures can't disagree with the mark.
+  claim 0 <= @gas_left(at) - result.gas_bar * @gear.gas_per_bar() < @gear.gas_per_bar()
+  claim (result.gas_bar < result.reserve_bar) == (@margin(at.leg, at.second) < 0)
+  claim reserve.is_enough(@gear, result.depth, result.reserve_bar)
+
+  depth = @legs[at.leg].depth_at(at.second)
+  Reading {
+    time: @start_of(at.leg) + at.second,
+    depth,
+    gas_bar: @gas_left(at).floor_div(@gear.gas_per_bar()),
+    reserve_bar: reserve.bar(@gear, depth),
+  }
+}
+
+// Whether the gas is at or above the reserve at every second of the first `count` legs.
+pub spec fn Dive.keeps_reserve(self, count: Int) -> Bool {
+  every leg in 0..count {
+    every second in 0..=@legs[leg].seconds { @margin(leg, second) >= 0 }
+  }
+}
+
+// The first second at which the gas is below the reserve.
+pub fn Dive.first_shortfall(self) -> Instant? {
+  claim (result is none) == @keeps_reserve(@legs.size)
+  claim if result is some(at) {
+    @has(at)
+      and @margin(at.leg, at.second) < 0
+      and @keeps_reserve(at.leg)
+      and every second in 0..at.second { @margin(at.leg, second) >= 0 }
+  }
+
+  for index, leg in @legs {
+    supply = @gas_before(index)
+    if leg.demand(@gear, leg.tightest_second(@gear)) <= supply { continue }
+
+    for second in 0..=leg.seconds {
+      if leg.demand(@gear, second) > supply { return Instant { leg: index, second } }
+    }
+  }
+
+  none
+}
+
+// The positions of the legs that rise faster than the limit.
+pub fn Dive.fast_ascents(self) -> List<Int> {
+  claim every index in result { 0 <= index < @legs.size }
+  claim every index, leg in @legs {
+    result.has(index) == ((leg.from - leg.to) * 60 > @gear.ascent_limit * leg.seconds)
+  }
+
+  var found = List<Int>()
+  for index, leg in @legs {
+    if leg.is_too_fast(@gear) { found.push(index) }
+  }
+
+  found
+}

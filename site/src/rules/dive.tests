@@ -1,0 +1,64 @@
+// With this gear, the reserve is 106 bar at 30 m, 58 bar at 10 m and 50 bar at 5 m.
+pub const round_gear = Gear {
+  tank_liters: 10,
+  breathing: 20,
+  buddy_breathing: 20,
+  ascent_limit: 10,
+}
+
+// The descent takes 10 bar, and each minute at the bottom 8.
+fn square_dive(minutes: u8) -> Dive {
+  Dive {
+    gear: round_gear,
+    legs: [
+      Leg { from: 0, to: 30, seconds: 120 },
+      Leg { from: 30, to: 30, seconds: Int(minutes) * 60 },
+      Leg { from: 30, to: 0, seconds: 180 },
+    ],
+  }
+}
+
+test "the gauge falls faster at depth" {
+  dive = square_dive(10)
+  expect dive.reading(Instant { leg: 0, second: 60 })
+    == Reading { time: 60, depth: 1500, gas_bar: 196, reserve_bar: 68 }
+  expect dive.reading(Instant { leg: 1, second: 600 })
+    == Reading { time: 720, depth: 3000, gas_bar: 110, reserve_bar: 106 }
+  expect dive.reading(Instant { leg: 2, second: 180 })
+    == Reading { time: 900, depth: 0, gas_bar: 95, reserve_bar: 10 }
+}
+
+test "having exactly the reserve isn't short, and a second later is" {
+  expect square_dive(10).first_shortfall() is none
+
+  // The 84 bar above the reserve last for 10.5 minutes.
+  expect square_dive(11).first_shortfall() == Instant { leg: 1, second: 631 }
+}
+
+test "a shortfall in the middle of a slow ascent is found, though both of its ends are fine" {
+  legs: List<Leg> = [
+    Leg { from: 0, to: 4, seconds: 60 },
+    Leg { from: 4, to: 4, seconds: 60 * 60 },
+    Leg { from: 4, to: 0, seconds: 450 },
+  ]
+
+  dive = Dive { gear: round_gear, legs }
+  for second in [0, 450] {
+    reading = dive.reading(Instant { leg: 2, second })
+    expect reading.gas_bar >= reading.reserve_bar
+  }
+
+  expect dive.first_shortfall()?.leg == 2
+}
+
+test "an ascent at the limit isn't too fast, and nor is any descent" {
+  legs: List<Leg> = [
+    Leg { from: 0, to: 40, seconds: 15 },
+    Leg { from: 40, to: 30, seconds: 60 },
+    Leg { from: 30, to: 20, seconds: 59 },
+    Leg { from: 20, to: 20, seconds: 0 },
+    Leg { from: 20, to: 0, seconds: 119 },
+  ]
+
+  expect Dive { gear: round_gear, legs }.fast_ascents() == [2, 4]
+}
