@@ -82,6 +82,24 @@ pub fn Dive.first_shortfall(self) -> Instant? {
   none
 }
 
+// The instant, from the start of leg `first` on, at which the gas comes closest to the reserve,
+// and its margin there.
+pub fn Dive.tightest_from(self, first: Int) -> (Instant, Int) {
+  require 0 <= first < @legs.size
+  claim @has(result.0) and result.0.leg >= first
+  claim result.1 == @margin(result.0.leg, result.0.second)
+  claim every leg in first..@legs.size {
+    every second in 0..=@legs[leg].seconds { @margin(leg, second) >= result.1 }
+  }
+
+  second = @legs[first].tightest_second(@gear)
+  here = (Instant { leg: first, second }, @gas_before(first) - @legs[first].demand(@gear, second))
+  if first + 1 == @legs.size { return here }
+
+  later = @tightest_from(first + 1)
+  if later.1 < here.1 { later } else { here }
+}
+
 // The positions of the legs that rise faster than the limit.
 pub fn Dive.fast_ascents(self) -> List<Int> {
   claim every index in result { 0 <= index < @legs.size }

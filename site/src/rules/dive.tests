@@ -62,3 +62,28 @@ test "an ascent at the limit isn't too fast, and nor is any descent" {
 
   expect Dive { gear: round_gear, legs }.fast_ascents() == [2, 4]
 }
+
+type ShortTime = Int where 1 <= it <= 240
+
+// This model adds up liters second by second, in floats, and shares no code with the rules.
+test "the gas that's left agrees with a plain model" (
+  gear: Gear,
+  turns: [(gas.Meters, ShortTime); 4],
+) {
+  rate = F64(gear.breathing.units) / 10.0
+  var dive = Dive { gear, legs: [] }, depth = 0, used = 0.0
+  for (to, seconds) in turns {
+    dive.legs.push(Leg { from: gas.Meters(depth), to, seconds })
+    for second in 1..=seconds {
+      midway = F64(depth) + F64(to - depth) * (F64(second) - 0.5) / F64(seconds)
+      used += rate * (1.0 + midway / 10.0) / 60.0
+
+      // Rounding a depth to the centimeter may cost a little more gas, but never less.
+      left = dive.gas_left(Instant { leg: dive.legs.size - 1, second })
+      counted = F64(gear.fill_bar * gear.tank_liters.units) / 10.0 - F64(left) / 1_200_000.0
+      expect used - 0.000001 <= counted <= used * 1.0005 + 0.000001
+    }
+
+    depth = to
+  }
+}

@@ -1,0 +1,59 @@
+// How long the diver can stay with a subject.
+import ./dive { Dive }
+import ./leg { Leg }
+
+part available_proof
+
+// The most whole minutes that the level leg `stay` can last, with every other leg as it is, so
+// that the gas never falls below the reserve. It's 0 if not even one minute would do.
+pub fn minutes(dive: Dive, stay: Int) -> Int {
+  require 0 <= stay < dive.legs.size and dive.legs[stay].is_level()
+  claim result >= 0
+  claim every count: Int {
+    if count >= 1 { (count <= result) == can_last(dive, stay, count * 60) }
+  }
+
+  if dive.first_shortfall() is some(at) and at.leg < stay { return 0 }
+
+  // Each minute here takes the same gas from every later moment, so the tightest of those decides.
+  (_, spare) = dive.tightest_from(stay)
+  leg = dive.legs[stay]
+  per_minute = Leg { ..leg, seconds: 60 }.cost(dive.gear)
+  max(0, (spare + leg.cost(dive.gear)).floor_div(per_minute))
+}
+
+// The gas that it would take to make the level leg `stay` last this long.
+pub spec fn extra_gas(dive: Dive, stay: Int, seconds: Int) -> Int {
+  leg = dive.legs[stay]
+  dive.gear.breathing.units * (2000 + leg.from * 200) * (seconds - leg.seconds)
+}
+
+// Whether the dive gets as far as `stay` with its reserve, and has that gas to spare from then on.
+pub spec fn can_last(dive: Dive, stay: Int, seconds: Int) -> Bool {
+  dive.keeps_reserve(stay) and every leg in stay..dive.legs.size {
+    every second in 0..=dive.legs[leg].seconds {
+      dive.margin(leg, second) >= extra_gas(dive, stay, seconds)
+    }
+  }
+}
+
+// Staying for the available minutes or fewer keeps the reserve for the whole dive, and staying for
+// one more doesn't.
+pub proof fn is_the_longest_safe_stay(dive: Dive, stay: Int, count: Int, changed: Dive) {
+  require 0 <= stay < dive.legs.size and dive.legs[stay].is_level()
+  require count >= 1
+  require differs_only_at(dive, changed, stay) and changed.legs[stay].seconds == count * 60
+
+  claim changed.keeps_reserve(changed.legs.size) == (count <= minutes(dive, stay))
+
+  keeps_reserve_if_it_can_last(dive, changed, stay)
+}
+
+// Whether two dives are the same, apart from how long one leg lasts.
+pub spec fn differs_only_at(a: Dive, b: Dive, stay: Int) -> Bool {
+  a.gear == b.gear and a.legs.size == b.legs.size and every index, leg in a.legs {
+    leg.from == b.legs[index].from
+      and leg.to == b.legs[index].to
+      and (index == stay or leg.seconds == b.legs[index].seconds)
+  }
+}
