@@ -1,0 +1,107 @@
+// The plan is what the diver edits and the page saves: her gear, and a stop for each subject.
+import json { Json }
+import ./dive { Dive }
+import ./gas { Meters }
+import ./gear { Gear }
+import ./leg { Leg }
+
+part plan_edits
+
+pub const max_stops = 8
+pub const max_stay = 90
+pub const min_swim = 15
+pub const max_swim = 900
+
+pub type StopDepth = Int
+  where 1 <= it <= gas.max_meters, "Enter a whole number from 1 to 40 meters."
+
+pub type Stay = Int where 0 <= it <= max_stay, "Enter a whole number from 0 to 90 minutes."
+pub type Swim = Int where min_swim <= it <= max_swim, "Enter a whole number from 15 to 900 seconds."
+pub type StopId = Int where 0 <= it < max_stops
+
+pub table Subject | title: Str   | usual_depth: StopDepth {
+  seahorse        | "Seahorse"   | 28
+  wreck           | "Wreck"      | 24
+  octopus         | "Octopus"    | 20
+  nudibranch      | "Nudibranch" | 18
+  manta           | "Manta ray"  | 15
+  turtle          | "Turtle"     | 10
+  clownfish       | "Clownfish"  | 8
+  jellyfish       | "Jellyfish"  | 5
+}
+
+pub data Stop {
+  key id: StopId,
+  subject: Subject,
+  name: Text = "",
+  depth: StopDepth,
+  // The seconds that it takes to get here from the stop before, or from the surface.
+  swim: Swim,
+  minutes: Stay,
+}
+
+pub type Plan {
+  pub readonly gear: Gear = Gear {},
+  pub readonly stops: List<Stop> = [],
+  pub readonly last_swim: Swim = 60,
+}
+  claim @stops.size <= max_stops
+  // allow(slow-guard): A plan has at most eight stops.
+  claim every later, stop in @stops {
+    every earlier in 0..later { @stops[earlier].id != stop.id }
+  }
+
+pub Subject is Json
+pub Stop is Json
+pub Plan is Json
+
+pub fn Plan.new(gear: Gear, stops: [Stop], last_swim: Swim) -> Plan {
+  require stops.size <= max_stops
+  require every index, stop in stops { stop.id == index }
+
+  Plan { gear, stops, last_swim }
+}
+
+pub fn Stop.title(self) -> Text {
+  if @name.is_blank() { @subject.title } else { @name.trim() }
+}
+
+// A plan's swims are numbered as the stops that they lead to, and the last leads to the surface.
+// Its legs take turns, so swim `n` is leg `2n`, and the stay at stop `n` is leg `2n + 1`.
+pub fn swim_leg(swim: Int) -> Int { 2 * swim }
+
+pub fn stay_leg(stop: Int) -> Int { 2 * stop + 1 }
+
+pub fn Plan.swim(self, index: Int) -> Leg {
+  require 0 <= index <= @stops.size
+
+  from: Meters = if index == 0 { 0 } else { @stops[index - 1].depth }
+  stop = @stops.get(index) else return Leg { from, to: 0, seconds: @last_swim }
+  Leg { from, to: stop.depth, seconds: stop.swim }
+}
+
+pub fn Plan.dive(self) -> Dive {
+  claim result.gear == @gear and result.legs.size == 2 * @stops.size + 1
+
+  // The dive begins and ends at the surface, and has no jumps that an ascent could hide in.
+  claim result.legs[0].from == 0 and result.legs[2 * @stops.size].to == 0
+  claim every index in 1..result.legs.size { result.legs[index].from == result.legs[index - 1].to }
+
+  // It takes the times that were planned.
+  claim result.legs[2 * @stops.size].seconds == @last_swim
+  claim every index, stop in @stops {
+    result.legs[2 * index].seconds == stop.swim
+      and result.legs[2 * index + 1]
+        == Leg { from: stop.depth, to: stop.depth, seconds: stop.minutes * 60 }
+  }
+
+  Dive { gear: @gear, legs: List.filled_by(2 * @stops.size + 1, index => @leg(index)) }
+}
+
+fn Plan.leg(self, index: Int) -> Leg {
+  if index % 2 == 0 { return @swim(index / 2) }
+  stop = @stops[index / 2]
+  Leg { from: stop.depth, to: stop.depth, seconds: stop.minutes * 60 }
+}
+
+pub fn Plan.position_of(self, id: StopId) -> Int? { @stops.find_where(stop => stop.id == id) }

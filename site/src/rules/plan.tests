@@ -1,0 +1,64 @@
+// The swim from the seahorse to the turtle rises at 18 m a minute, which is twice the limit.
+fn hurried() -> Plan {
+  Plan {
+    stops: [
+      Stop { id: 0, subject: :seahorse, depth: 28, swim: 200, minutes: 10 },
+      Stop { id: 1, subject: :turtle, depth: 10, swim: 60, minutes: 12 },
+    ],
+    last_swim: 100,
+  }
+}
+
+fn after(changes: [Edit]) -> Plan {
+  var draft = hurried()
+  for change in changes { draft.apply(change) }
+  draft
+}
+
+fn swims(draft: Plan) -> List<Int> { draft.stops.map(it => Int(it.swim)) + [Int(draft.last_swim)] }
+
+test "slowing down takes the fewest steps that keep to the limit" {
+  expect swims(after([:slow_down(1)])) == [200, 120, 100]
+  expect swims(after([:depth(0, 29), :slow_down(1)])) == [200, 135, 100]
+}
+
+test "slowing down leaves alone a swim that isn't too fast" {
+  expect after([:slow_down(0), :slow_down(2)]) == hurried()
+}
+
+test "a new subject goes in by its depth, with gentle swims on both sides" {
+  added = after([:add(:nudibranch)])
+  expect added.stops.map(it => it.title()) == ["Seahorse", "Nudibranch", "Turtle"]
+  expect swims(added) == [200, 75, 60, 100]
+  expect swims(after([:add(:jellyfish)])) == [200, 60, 45, 45]
+}
+
+test "removing or moving a stop times only the swims that are new" {
+  expect swims(after([:remove(1)])) == [200, 195]
+  expect swims(after([:remove(0)])) == [45, 100]
+  expect swims(after([:move(0, 1)])) == [45, 60, 195]
+  expect after([:move(0, 0)]) == hurried()
+}
+
+test "a plan fills up at eight stops, and takes another once one has gone" {
+  adding = List.filled(7, Edit.add(:manta))
+  expect after(adding).stops.size == 8
+  expect after(adding + [Edit.remove(0), Edit.add(:wreck)]).stops[0].subject == :wreck
+}
+
+test "a change to a stop that has gone does nothing" {
+  expect after([:depth(5, 9), :minutes(5, 9), :remove(5), :move(5, 0), :swim(3, 15)]) == hurried()
+}
+
+test "rearranging never makes a fast ascent" (
+  subjects: List<Subject>,
+  moves: List<(StopId, StopId)>,
+) {
+  var draft = Plan {}
+  for subject in subjects { draft.apply(:add(subject)) }
+  for (id, to) in moves {
+    draft.apply(if id == to { :remove(id) } else { :move(id, to) })
+  }
+
+  expect draft.dive().fast_ascents().is_empty()
+}

@@ -1,0 +1,118 @@
+part of plan
+
+// The changes that can be made to a plan. Each names a stop by its id, and does nothing if that
+// stop has gone.
+
+pub const swim_step = 15
+
+// The most that a swim that's worked out for the diver descends in a minute.
+const descent_pace = 18
+
+pub type Edit =
+  | gear(Gear)
+  | name(StopId, Text)
+  | depth(StopId, StopDepth)
+  | minutes(StopId, Stay)
+  | swim(index: Int, seconds: Swim)
+  | slow_down(swim: Int)
+  | add(Subject)
+  | remove(StopId)
+  | move(StopId, to: Int)
+
+pub fn Plan.apply(edit self, change: Edit) {
+  match change {
+    :gear(gear) => @gear = gear
+    :name(id, name) => if @position_of(id) is some(at) { @stops[at].name = name }
+    :depth(id, depth) => if @position_of(id) is some(at) { @stops[at].depth = depth }
+    :minutes(id, stay) => if @position_of(id) is some(at) { @stops[at].minutes = stay }
+    :swim(index, seconds) => @set_swim(index, seconds)
+    :slow_down(index) => @slow_down(index)
+    :add(subject) => @add(subject)
+    :remove(id) => @remove(id)
+    :move(id, to) => @move(id, to)
+  }
+}
+
+fn Plan.set_swim(edit self, index: Int, seconds: Swim) {
+  if index == @stops.size {
+    @last_swim = seconds
+  } else if 0 <= index < @stops.size {
+    @stops[index].swim = seconds
+  }
+}
+
+// The shortest time for a swim, in whole steps, that keeps to the ascent limit.
+fn gentle_seconds(gear: Gear, from: gas.Meters, to: gas.Meters) -> Swim {
+  claim (from - to) * 60 <= gear.ascent_limit * result
+
+  seconds = if from > to {
+    gear.seconds_to_rise((from - to) * 100)
+  } else {
+    ((to - from) * 60).ceil_div(descent_pace)
+  }
+
+  max(1, seconds.ceil_div(swim_step)) * swim_step
+}
+
+fn Plan.slow_down(edit self, index: Int) {
+  claim if 0 <= index <= @stops.size { not @swim(index).is_too_fast(@gear) }
+
+  if not (0 <= index <= @stops.size) { return }
+  swim = @swim(index)
+  if swim.is_too_fast(@gear) { @set_swim(index, gentle_seconds(@gear, swim.from, swim.to)) }
+}
+
+// A new stop goes before the first that's shallower, since a dive is best begun at its deepest.
+fn Plan.add(edit self, subject: Subject) {
+  if @stops.size == max_stops { return }
+  id = @free_id() else return
+
+  depth = subject.usual_depth
+  at = @stops.find_where(stop => stop.depth < depth) else @stops.size
+  before = copy self
+  @stops.insert(at, Stop { id, subject, depth, swim: min_swim, minutes: 3 })
+  @time_new_swims(before)
+}
+
+fn Plan.free_id(self) -> StopId? {
+  claim if result is some(id) {
+    every stop in @stops { stop.id != id }
+  }
+
+  for id in 0..max_stops {
+    if @position_of(id) is none { return id }
+  }
+
+  none
+}
+
+fn Plan.remove(edit self, id: StopId) {
+  at = @position_of(id) else return
+  before = copy self
+  _ = @stops.remove(at)
+  @time_new_swims(before)
+}
+
+fn Plan.move(edit self, id: StopId, to: Int) {
+  at = @position_of(id) else return
+  before = copy self
+  stop = @stops.remove(at)
+  @stops.insert(to.clamp(0, @stops.size), stop)
+  @time_new_swims(before)
+}
+
+// Adding, removing or moving a stop makes swims that the diver never chose, and those get a gentle
+// time. A swim between the same two stops as before keeps its time, even if that's too fast.
+fn Plan.time_new_swims(edit self, before: Plan) {
+  chosen = List.filled_by(before.stops.size + 1, index => before.ends_of(index))
+  for index in 0..=@stops.size {
+    if chosen.has(@ends_of(index)) { continue }
+    swim = @swim(index)
+    @set_swim(index, gentle_seconds(@gear, swim.from, swim.to))
+  }
+}
+
+// The stops that a swim joins, with none for the surface.
+fn Plan.ends_of(self, swim: Int) -> (StopId?, StopId?) {
+  (@stops.get(swim - 1)?.id, @stops.get(swim)?.id)
+}
