@@ -13,7 +13,7 @@ pub type Kept = Int where 0 <= it <= 50, "Enter a whole number from 0 to 50 bar.
 pub data Gear {
   tank_liters: TankSize = 12,
   fill_bar: Fill = 200,
-  breathing: Breathing = 16,
+  breathing: Breathing = 18,
   buddy_breathing: Breathing = 18,
   ascent_limit: AscentLimit = 9,
   // How many times faster both divers breathe once they have to share.

@@ -1,0 +1,91 @@
+// Everything that the page says about a plan, worked out once each time that the plan changes.
+import ./available
+import ./dive { Dive, Instant, Reading }
+import ./gas
+import ./leg { Leg }
+import ./plan { Plan, Stop }
+
+// A stop, with its place in the dive. Times are in seconds from the start.
+pub data Visit {
+  stop: Stop,
+  arrives: Int,
+  leaves: Int,
+  gas_per_minute: Int,
+  // The minutes that fit with the rest of the plan as it is.
+  available: Int,
+  // The minutes that would fit if she went up from here, at the ascent limit.
+  available_if_last: Int,
+}
+
+pub data FastAscent { swim: Int, starts: Int, leg: Leg }
+
+// A reading, and the leg that it's taken on.
+pub data Mark { leg: Int, reading: Reading }
+
+pub data Outlook {
+  dive: Dive,
+  visits: List<Visit>,
+  fast_ascents: List<FastAscent>,
+  shortfall: Mark?,
+  tightest: Mark,
+}
+
+pub fn of(planned: Plan) -> Outlook {
+  dive = planned.dive()
+  Outlook {
+    dive,
+    visits: List.filled_by(planned.stops.size, index => visit(dive, index, planned.stops[index])),
+    fast_ascents: dive.fast_ascents().map(index => fast_ascent(dive, index)),
+    shortfall: dive.first_shortfall().map(at => mark(dive, at)),
+    tightest: mark(dive, dive.tightest_from(0).0),
+  }
+}
+
+fn visit(dive: Dive, index: Int, stop: Stop) -> Visit {
+  stay = plan.stay_leg(index)
+  way_up = Leg { from: stop.depth, to: 0, seconds: dive.gear.seconds_to_rise(stop.depth * 100) }
+  Visit {
+    stop,
+    arrives: dive.start_of(stay),
+    leaves: dive.start_of(stay + 1),
+    gas_per_minute: gas_per_minute(dive, stop.depth),
+    available: available.minutes(dive, stay),
+    available_if_last: available.minutes(
+      Dive { ..dive, legs: dive.legs[..=stay] + [way_up] },
+      stay,
+    ),
+  }
+}
+
+pub fn gas_per_minute(dive: Dive, depth: gas.Meters) -> Int {
+  Leg { from: depth, to: depth, seconds: 60 }.cost(dive.gear)
+}
+
+fn fast_ascent(dive: Dive, index: Int) -> FastAscent {
+  FastAscent { swim: index / 2, starts: dive.start_of(index), leg: dive.legs[index] }
+}
+
+fn mark(dive: Dive, at: Instant) -> Mark { Mark { leg: at.leg, reading: dive.reading(at) } }
+
+pub fn Visit.is_too_long(self) -> Bool { @stop.minutes > @available }
+
+pub fn Visit.gas(self) -> Int { @gas_per_minute * @stop.minutes }
+
+// When she has to start up. If the plan runs short, that's its first second below the reserve.
+// Otherwise it's the end of the last subject's available minutes.
+pub fn Outlook.turn_back_time(self) -> Int? {
+  if @shortfall is some(short) { return short.reading.time }
+  last = try @visits.last()
+  last.arrives + last.available * 60
+}
+
+// The mark for a time in the dive. A time outside the dive gives its start or its end.
+pub fn Outlook.mark_at(self, time: Int) -> Mark {
+  var leg = 0, second = max(0, time)
+  while leg + 1 < @dive.legs.size and second > @dive.legs[leg].seconds {
+    second -= @dive.legs[leg].seconds
+    leg += 1
+  }
+
+  mark(@dive, Instant { leg, second: min(second, @dive.legs[leg].seconds) })
+}

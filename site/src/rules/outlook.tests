@@ -1,0 +1,88 @@
+import ./dive { round_gear }
+import ./gear { Gear }
+
+// The swims take 10, 12 and 4 bar. A minute takes 8 bar at 30 m, and 4 bar at 10 m.
+fn two_subjects() -> Plan {
+  stops: List<Stop> = [
+    Stop { id: 0, subject: :seahorse, depth: 30, swim: 120, minutes: 10 },
+    Stop { id: 1, subject: :turtle, depth: 10, swim: 120, minutes: 15 },
+  ]
+
+  Plan(round_gear, stops, 45)
+}
+
+test "each visit has its times, and its minutes with and without the rest of the plan" {
+  visits = of(two_subjects()).visits
+  expect visits.map(it => (it.arrives, it.leaves)) == [(120, 720), (840, 1740)]
+  expect visits.map(it => (it.available, it.available_if_last)) == [(7, 10), (9, 9)]
+  expect visits.map(it => gas.liters_rounded_up(it.gas())) == [800, 600]
+}
+
+test "the shortfall and the fast ascent are placed in the dive's time" {
+  found = of(two_subjects())
+
+  // She reaches the turtle with 98 bar, which is 10 minutes above the reserve of 58.
+  reading = Reading { time: 840 + 601, depth: 1000, gas_bar: 57, reserve_bar: 58 }
+  expect found.shortfall == Mark { leg: 3, reading }
+  expect found.fast_ascents.map(it => (it.swim, it.starts)) == [(2, 1740)]
+}
+
+test "lingering deep brings the turn forward, until the plan runs into it" {
+  var planned = two_subjects()
+  planned.apply(:minutes(0, 5))
+  expect of(planned).shortfall is none and of(planned).turn_back_time() == 540 + 19 * 60
+  planned.apply(:minutes(0, 10))
+  expect of(planned).turn_back_time() == 840 + 601
+  expect of(Plan(round_gear, [], 60)).turn_back_time() is none
+}
+
+test "a time outside the dive gives its start or its end" {
+  found = of(two_subjects())
+  expect found.mark_at(-5).reading.time == 0 and found.mark_at(9999).reading.time == 1785
+}
+
+type BriefStay = Int where 0 <= it <= 25
+type BriefSwim = Int where 15 <= it <= 120
+
+fn plan_of(gear: Gear, rows: [(plan.StopDepth, BriefSwim, BriefStay)], last: BriefSwim) -> Plan {
+  var stops = List<Stop>()
+  for id, (depth, swim, minutes) in rows {
+    stops.push(Stop { id: plan.StopId(id), subject: :manta, depth, swim, minutes })
+  }
+
+  Plan(gear, stops, last)
+}
+
+test "the shortfall is the first time that a reading shows less gas than reserve" (
+  gear: Gear,
+  rows: [(plan.StopDepth, BriefSwim, BriefStay); 2],
+  last: BriefSwim,
+) {
+  found = of(plan_of(gear, rows, last))
+  var first: Int? = none
+  for time in 0..=found.dive.duration() {
+    reading = found.mark_at(time).reading
+    expect reading.time == time
+    if reading.gas_bar < reading.reserve_bar {
+      first = time
+      break
+    }
+  }
+
+  expect found.shortfall?.reading.time == first
+}
+
+test "a visit's available minutes keep the reserve, and one more doesn't" (
+  gear: Gear,
+  rows: [(plan.StopDepth, BriefSwim, BriefStay); 3],
+  last: BriefSwim,
+) {
+  planned = plan_of(gear, rows, last)
+  for visit in of(planned).visits {
+    for minutes in max(1, visit.available)..=min(visit.available + 1, plan.max_stay) {
+      var changed = copy planned
+      changed.apply(:minutes(visit.stop.id, minutes))
+      expect (changed.dive().first_shortfall() is none) == (minutes == visit.available)
+    }
+  }
+}
