@@ -1,0 +1,31 @@
+.page {
+  max-width: 86rem;
+  margin: 0 auto;
+  padding: 1rem clamp(0.5rem, 2vw, 1.5rem) 3rem;
+  background: none;
+}
+
+header {
+  display: flex;
+  flex-wrap: wrap;
+  align-items: center;
+  justify-content: space-between;
+  gap: 0.5rem 1rem;
+  margin-bottom: 0.75rem;
+}
+
+h1 { font-size: 1.6rem }
+
+main { display: grid; gap: 1rem }
+
+.disclaimer {
+  display: flex;
+  gap: 0.5rem;
+  padding: 0.6rem 1rem;
+  border-top: 1px solid var(--edge);
+  color: var(--faint);
+  font-size: 0.85rem;
+
+  :global(svg) { flex: none; margin-top: 0.15em }
+  strong { color: var(--foreground) }
+}

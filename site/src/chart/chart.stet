@@ -1,0 +1,43 @@
+// The sea and the tank, one above the other on the same time axis.
+import ../planner
+import ../words
+import ./scale { Scale }
+import ./sea { Sea }
+import ./tank { Tank }
+
+pub view Chart() {
+  live room = scale.fitting(planner.forecast.dive)
+
+  <div class="chart">
+    <Sea room={@room}/>
+    <Tank room={@room}/>
+    <div class="minutes" aria-hidden="true">
+      for minute in @room.minute_ticks() {
+        <span style.left="{@room.across(minute * 60)}%">"{minute} min"</span>
+      }
+    </div>
+    <div class="overlay"><TurnBack room={@room}/></div>
+  </div>
+}
+
+// A plan that runs short is always on the chart, but a turn that it never reaches may lie beyond.
+view TurnBack(room: Scale) {
+  time = planner.forecast.turn_back_time() else return
+  is_short = planner.forecast.shortfall is not none
+  is_beyond = time > room.seconds
+  place = min(room.across(time), 100.0)
+
+  <div
+    class="turn-back"
+    class.short={is_short}
+    class.beyond={is_beyond}
+    class.early={place < 35.0}
+    style.left="{place}%"
+  >
+    <span>
+      if is_short { "Below reserve at " } else { "Turn back by " }
+      {words.clock(time)}
+      if is_beyond { " →" }
+    </span>
+  </div>
+}

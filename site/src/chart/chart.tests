@@ -1,0 +1,70 @@
+import test_tabs { BrowserTab, css }
+import ../helpers { open_plan, round_plan, style_of, text_of }
+
+with test_tabs
+
+fn points_of(tab: BrowserTab, selector: Str) -> List<Text> {
+  points = tab.attribute(css(selector), "points") else ""
+  points.split(' ').list().map(it => "{it}")
+}
+
+// The value that someone would read off a line at this time.
+fn height_at(tab: BrowserTab, selector: Str, time: Int) -> F64 {
+  var before = (0, 0.0)
+  for point in points_of(tab, selector) {
+    (x, some(y)) = point.cut(',') else panic("a point has two numbers")
+    (some(at), some(value)) = (x.to_int(), y.to_float()) else panic("a point has two numbers")
+    if at == time { return value }
+    if at > time {
+      return before.1 + (value - before.1) * F64(time - before.0) / F64(at - before.0)
+    }
+
+    before = (at, value)
+  }
+
+  panic("the line ends too soon")
+}
+
+test "the profile, the gas and the reserve are drawn from the plan" {
+  tab = open_plan(round_plan(10, 15))
+  expect points_of(tab, ".profile")
+    == ["0,0.0", "120,30.0", "720,30.0", "840,10.0", "1740,10.0", "1820,0.0"]
+
+  times = [0, 60, 120, 420, 720, 840, 1740, 1820]
+  expect times.map(time => height_at(tab, ".gas-line", time))
+    == [200.0, 196.5, 190.0, 150.0, 110.0, 98.0, 38.0, 34.0]
+  expect times.map(time => height_at(tab, ".reserve-line", time))
+    == [10.0, 68.0, 106.0, 106.0, 106.0, 58.0, 58.0, 10.0]
+}
+
+test "each subject shows its available minutes, and the part of its stay that's over them" {
+  tab = open_plan(round_plan(10, 15))
+  expect text_of(tab, ".caption b") == "10 min at 30 m | 15 min at 10 m"
+  expect text_of(tab, ".caption span") == "7 min available | 9 min available"
+  expect style_of(tab, ".subject-seahorse .excess").contains("width: 30%")
+  expect style_of(tab, ".subject-turtle .excess").contains("width: 40%")
+}
+
+test "the first moment below the reserve is marked on both halves of the chart" {
+  // It's second 1441 of the 2100 that the chart shows, at 58 bar of 200.
+  tab = open_plan(round_plan(10, 15))
+  expect text_of(tab, ".turn-back") == "Below reserve at 24:01"
+  expect style_of(tab, ".turn-back").contains("left: 68.6")
+  expect style_of(tab, ".crossing").contains("left: 68.6")
+  expect style_of(tab, ".crossing").contains("bottom: 29%")
+}
+
+test "a plan that holds marks the latest turn, even if that's off the chart" {
+  tab = open_plan(round_plan(5, 2))
+  expect text_of(tab, ".turn-back") == "Turn back by 28:00 →"
+  expect tab.count(css(".crossing")) == 0 and tab.count(css(".excess")) == 0
+}
+
+test "an ascent is marked only if it's faster than the limit" {
+  expect open_plan(round_plan(5, 2, last_swim: 60)).count(css(".too-fast")) == 0
+
+  tab = open_plan(round_plan(5, 2, last_swim: 59))
+  expect text_of(tab, ".speed-tag") == "↑ 10.2 m/min"
+  ends = ["x1", "y1", "x2", "y2"].map(name => tab.attribute(css(".too-fast"), name) else "")
+  expect ends == ["660", "10", "719", "0"]
+}

@@ -1,0 +1,37 @@
+// How much time and pressure the chart has room for, and where its ticks go.
+import ../rules/dive { Dive }
+import ../rules/gas
+import ../rules/reserve
+
+pub data Scale { seconds: Int, bar: Int }
+
+// There's room after the dive, so that a stay can be dragged longer.
+pub fn fitting(dive: Dive) -> Scale {
+  seconds = max(20 * 60, (dive.duration() * 23 / 20).ceil_div(300) * 300)
+  deepest = dive.legs.map(it => it.to).max() else 0
+  highest = max(dive.gear.fill_bar, reserve.bar(dive.gear, deepest * 100))
+  Scale { seconds, bar: highest.ceil_div(50) * 50 }
+}
+
+// Places are percentages of a drawing's width or height.
+pub fn Scale.across(self, time: Int) -> F64 { 100.0 * F64(time) / F64(@seconds) }
+
+pub fn Scale.up(self, bar: Int) -> F64 { 100.0 * F64(max(0, bar)) / F64(@bar) }
+
+pub fn down(centimeters: Int) -> F64 { F64(centimeters) / F64(gas.max_meters) }
+
+pub fn Scale.minute_ticks(self) -> List<Int> { ticks(@seconds / 60, 5, 8) }
+
+pub fn Scale.bar_ticks(self) -> List<Int> { ticks(@bar, 50, 6) }
+
+pub fn meter_ticks() -> List<Int> { ticks(gas.max_meters, 10, 4) }
+
+// Multiples of `least_step` from 0 to `end`, spread out until there are at most `gaps` gaps.
+fn ticks(end: Int, least_step: Int, gaps: Int) -> List<Int> {
+  var step = least_step
+  while end / step > gaps { step *= 2 }
+  List.filled_by(end / step + 1, index => index * step)
+}
+
+expect Scale { seconds: 3600, bar: 200 }.minute_ticks() == [0, 10, 20, 30, 40, 50, 60]
+expect Scale { seconds: 3600, bar: 750 }.bar_ticks() == [0, 200, 400, 600]

@@ -1,0 +1,78 @@
+.sea {
+  --sky: 2.4rem;
+  padding: var(--sky) 0 5.4rem;
+  background:
+    linear-gradient(#0d2f44, #1b5a78) top / 100% var(--sky) no-repeat,
+    url(/art/reef.svg) bottom / 56rem 5rem repeat-x,
+    url(/art/rays.svg) 0 var(--sky) / 100% 85% no-repeat,
+    linear-gradient(#1690b8 var(--sky), #0b6089 32%, #083d61 62%, #06243e);
+}
+
+.plot { height: clamp(12rem, 27vh, 20rem) }
+
+svg { overflow: visible }
+
+.sea .plot .grid-line .pressure { right: 0; translate: 0 0; color: #ffffffa6 }
+
+.swum { fill: #ffffff1a }
+.profile { fill: none; stroke: #e9f9ff; stroke-width: 2 }
+.too-fast { stroke: var(--alarm); stroke-width: 6; stroke-linecap: round }
+
+.speed-tag {
+  position: absolute;
+  z-index: 3;
+  translate: calc(-100% - 0.5rem) -50%;
+  padding: 0 0.4rem;
+  border-radius: 6px;
+  background: var(--alarm);
+  color: var(--deep);
+  font-weight: 700;
+  white-space: nowrap;
+  pointer-events: none;
+}
+
+.stay {
+  position: absolute;
+  height: 8px;
+  margin-top: -4px;
+  border-radius: 4px;
+  background: var(--subject);
+}
+
+/* These are the minutes that are planned but not available. */
+.excess {
+  position: absolute;
+  inset: 0 0 0 auto;
+  border-radius: inherit;
+  background: repeating-linear-gradient(135deg, var(--alarm) 0 4px, #5c1220 4px 8px);
+}
+
+.subject {
+  position: absolute;
+  top: 0;
+  left: 50%;
+  display: grid;
+  justify-items: center;
+  padding-top: 0.7rem;
+  translate: -50%;
+
+  :global(img) {
+    width: 2.9rem;
+    max-width: none;
+    filter: drop-shadow(0 2px 5px #021019aa);
+  }
+}
+
+.caption {
+  display: grid;
+  padding: 0.1rem 0.4rem;
+  border-radius: 6px;
+  background: #04141fb8;
+  color: var(--fine);
+  line-height: 1.25;
+  text-align: center;
+  white-space: nowrap;
+
+  b { color: #fff; font-weight: 600 }
+  .over { color: var(--alarm-text) }
+}

@@ -1,0 +1,80 @@
+// The upper half of the chart: the depth profile, and the subjects along it.
+import ../art { Portrait }
+import ../planner
+import ../rules/gas
+import ../rules/outlook { FastAscent, Visit }
+import ../words
+import ./curves
+import ./scale { Scale }
+
+pub view Sea(room: Scale) {
+  live profile = curves.profile(planner.forecast.dive)
+
+  <div class="sea">
+    <div class="plot" id="sea" class.crowded={planner.plan.stops.size > 4}>
+      for meters in scale.meter_ticks() {
+        <div class="grid-line" style.top="{scale.down(meters * 100)}%" aria-hidden="true">
+          <span>"{meters} m"</span>
+          <span class="pressure">"air × {1 + meters / 10}"</span>
+        </div>
+      }
+      <svg
+        viewBox="0 0 {room.seconds} {gas.max_meters}"
+        preserveAspectRatio="none"
+        role="img"
+        aria-label="Depth over time"
+      >
+        <polygon class="swum" points={curves.line(@profile)}/>
+        <polyline class="profile" points={curves.line(@profile)}/>
+        for ascent in planner.forecast.fast_ascents key ascent.swim {
+          <line
+            class="too-fast"
+            x1={ascent.starts}
+            y1={ascent.leg.from}
+            x2={ascent.starts + ascent.leg.seconds}
+            y2={ascent.leg.to}
+          />
+        }
+      </svg>
+      for visit in planner.forecast.visits key visit.stop.id { <Stay visit={visit} room={room}/> }
+      for ascent in planner.forecast.fast_ascents key ascent.swim {
+        <SpeedTag ascent={ascent} room={room}/>
+      }
+    </div>
+  </div>
+}
+
+view Stay(visit: Visit, room: Scale) {
+  stop = visit.stop
+  excess = max(0, stop.minutes - visit.available)
+
+  <div
+    class="stay subject-{stop.subject.name}"
+    style.top="{scale.down(stop.depth * 100)}%"
+    style.left="{room.across(visit.arrives)}%"
+    style.width="{room.across(visit.leaves - visit.arrives)}%"
+  >
+    if excess > 0 {
+      <div class="excess" style.width="{100.0 * F64(excess) / F64(stop.minutes)}%"></div>
+    }
+    <div class="subject">
+      <Portrait subject={stop.subject}/>
+      <span class="caption">
+        <b>"{stop.minutes} min at {stop.depth} m"</b>
+        <span class.over={visit.is_too_long()}>"{visit.available} min available"</span>
+      </span>
+    </div>
+  </div>
+}
+
+view SpeedTag(ascent: FastAscent, room: Scale) {
+  leg = ascent.leg
+
+  <span
+    class="speed-tag"
+    style.left="{room.across(ascent.starts + leg.seconds / 2)}%"
+    style.top="{scale.down((leg.from + leg.to) * 50)}%"
+  >
+    "↑ {words.ascent_rate(leg)}"
+  </span>
+}

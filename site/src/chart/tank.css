@@ -1,0 +1,34 @@
+.tank { padding-top: 0.5rem }
+
+.plot { height: clamp(7.5rem, 17vh, 12rem) }
+
+.legend {
+  display: flex;
+  flex-wrap: wrap;
+  gap: 0 1rem;
+  margin: 0 0 0.5rem var(--left);
+  padding: 0;
+  list-style: none;
+
+  li { margin: 0 }
+  li::before { content: ""; display: inline-block; width: 1rem; margin: 0 0.35rem 0.25em 0; border-top: 3px solid }
+  .gas { color: var(--gas) }
+  .reserve { color: var(--reserve) }
+}
+
+.gas-area { fill: var(--gas); opacity: 0.16 }
+.reserve-area { fill: #5e4a1c; opacity: 0.85 }
+.short-area { fill: var(--alarm); opacity: 0.85 }
+.gas-line { fill: none; stroke: var(--gas); stroke-width: 2.5 }
+.reserve-line { fill: none; stroke: var(--reserve); stroke-width: 2 }
+
+.crossing {
+  position: absolute;
+  z-index: 1;
+  width: 14px;
+  height: 14px;
+  border: 3px solid var(--alarm);
+  border-radius: 50%;
+  background: #fff;
+  translate: -50% 50%;
+}

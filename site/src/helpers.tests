@@ -1,0 +1,29 @@
+import json
+import test_tabs { BrowserTab, css, open_blank_tab }
+import ./rules/dive { round_gear }
+import ./rules/plan { Plan, Stay, Stop, Swim }
+
+// The tests' figures are worked out by hand from this plan. The tank holds 10 liters at 200 bar,
+// and each diver breathes 20 liters a minute. The swims take 10, 12 and 4 bar. A minute takes 8 bar
+// with the seahorse, where the reserve is 106, and 4 bar with the turtle, where it's 58.
+pub fn round_plan(seahorse: Stay, turtle: Stay, last_swim: Swim = 80) -> Plan {
+  stops: List<Stop> = [
+    Stop { id: 0, subject: :seahorse, depth: 30, swim: 120, minutes: seahorse },
+    Stop { id: 1, subject: :turtle, depth: 10, swim: 120, minutes: turtle },
+  ]
+
+  Plan(round_gear, stops, last_swim)
+}
+
+pub fn open_plan(planned: Plan) -> BrowserTab {
+  tab = open_blank_tab()
+  tab.store(:local, "plan", json.encode(planned))
+  tab.visit("/")
+  tab
+}
+
+pub fn text_of(tab: BrowserTab, selector: Str) -> Text { tab.texts(css(selector)).join(" | ") }
+
+pub fn style_of(tab: BrowserTab, selector: Str) -> Text {
+  tab.attribute(css(selector), "style") else ""
+}

@@ -1,0 +1,35 @@
+// What the plan comes to, in a sentence.
+import icons { Icon }
+import ./planner
+import ./rules/outlook { Mark, Outlook }
+import ./words
+
+pub view Verdict() {
+  forecast = planner.forecast
+
+  <div class="verdict" class.short={forecast.shortfall is not none} role="status">
+    if forecast.shortfall is some(short) {
+      <Icon name={icons.triangle_alert}/>
+      <h2>"Turn back before {words.clock(short.reading.time)}"</h2>
+      <p>{why_short(forecast, short)}</p>
+    } else {
+      <Icon name={icons.gauge}/>
+      <h2>"The reserve holds all the way"</h2>
+      <p>{how_close(forecast)}</p>
+    }
+  </div>
+}
+
+fn why_short(forecast: Outlook, short: Mark) -> Text {
+  reading = short.reading
+  "Your gas first falls below the {reading.reserve_bar} bar that two divers need, "
+    + "at {words.depth(reading.depth)} {words.place(forecast, short.leg)}."
+}
+
+fn how_close(forecast: Outlook) -> Text {
+  tightest = forecast.tightest.reading
+  end = forecast.mark_at(forecast.dive.duration()).reading
+  "It's closest at {words.clock(tightest.time)}, "
+    + "with {tightest.gas_bar - tightest.reserve_bar} bar to spare. "
+    + "You surface at {words.clock(end.time)} with {words.gauge(end.gas_bar)}."
+}

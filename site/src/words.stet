@@ -1,0 +1,41 @@
+// How figures are put into words.
+import ./rules/gas
+import ./rules/gear { Gear }
+import ./rules/leg { Leg }
+import ./rules/outlook { Outlook }
+
+// Minutes and seconds, as a dive computer shows them. The minutes go on past 60.
+pub fn clock(seconds: Int) -> Text { "{seconds / 60}:{(seconds % 60).zero_pad(2)}" }
+
+// A number with one decimal place, which is left out if it's 0.
+pub fn tenths(count: Int) -> Text {
+  if count % 10 == 0 { "{count / 10}" } else { "{count / 10}.{count % 10}" }
+}
+
+pub fn depth(centimeters: Int) -> Text { "{tenths(centimeters.ceil_div(10))} m" }
+
+// What the gauge shows. A plan can ask for more than the tank holds, but a gauge stops at 0.
+pub fn gauge(bar: Int) -> Text { "{max(0, bar)} bar" }
+
+// What something takes from the tank, rounded up to a tenth of a bar.
+pub fn cost(gear: Gear, amount: Int) -> Text {
+  "{tenths((amount * 10).ceil_div(gear.gas_per_bar()))} bar"
+}
+
+pub fn liters(amount: Int) -> Text { "{gas.liters_rounded_up(amount).with_commas()} L" }
+
+// This is rounded up, so that an ascent that's marked never reads as being at the limit.
+pub fn ascent_rate(leg: Leg) -> Text {
+  "{tenths(((leg.from - leg.to) * 600).ceil_div(leg.seconds))} m/min"
+}
+
+// Where the diver is during a leg, as in "with Seahorse".
+pub fn place(outlook: Outlook, leg: Int) -> Text {
+  visit = outlook.visits.get(leg / 2) else return "on the way to the surface"
+  if leg % 2 == 0 { "on the way to {visit.stop.title()}" } else { "with {visit.stop.title()}" }
+}
+
+expect clock(0) == "0:00" and clock(3665) == "61:05"
+expect depth(2800) == "28 m" and depth(1251) == "12.6 m"
+expect gauge(-3) == "0 bar"
+expect ascent_rate(Leg { from: 40, to: 0, seconds: 266 }) == "9.1 m/min"
