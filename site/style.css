@@ -19,6 +19,20 @@ html { background: var(--deep) }
 
 h1, h2, h3, p, dl, dd { margin: 0 }
 
+/* The look's grays become the colors of deep water. The page is always dark, even on paper. */
+:root, .dark {
+  --background: light-dark(#fff, #04141f);
+  --card: light-dark(#fff, #0a2231);
+  --popover: light-dark(#fff, #0f2d40);
+  --muted: light-dark(#f3f7f9, #123247);
+  --secondary: light-dark(#f3f7f9, #123247);
+  --accent: light-dark(#f3f7f9, #153a52);
+  --border: light-dark(#dde6ea, #1a3b4f);
+  --muted-foreground: light-dark(#47606c, #9dbccb);
+  color-scheme: dark;
+  print-color-adjust: exact;
+}
+
 body {
   min-height: 100dvh;
   background: radial-gradient(90rem 30rem at 50% -8rem, #0c3f58, transparent) no-repeat var(--deep);

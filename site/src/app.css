@@ -29,3 +29,6 @@ main { display: grid; gap: 1rem }
   :global(svg) { flex: none; margin-top: 0.15em }
   strong { color: var(--foreground) }
 }
+
+hgroup p { color: var(--faint) }
+hgroup strong { color: var(--reserve) }

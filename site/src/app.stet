@@ -1,27 +1,55 @@
 import icons { Icon }
+import widgets/shortcuts
+import widgets/toasts
 import ./chart/chart { Chart }
+import ./gear_form { GearForm }
+import ./planner
+import ./toolbar { Toolbar }
 import ./verdict { Verdict }
 
+type Shortcut = undo | redo
+
+const commands = [
+  shortcuts.Command { id: Shortcut.undo, label: "Undo", keys: "mod+z" },
+  shortcuts.Command { id: Shortcut.redo, label: "Redo", keys: "mod+shift+z" },
+]
+
 view Page() {
-  <div class="page dark">
+  var listener = shortcuts.Listener()
+
+  fn press(key: KeyEvent) {
+    shortcut = @listener.press(key, commands) else return
+    match shortcut {
+      :undo => planner.step_back()
+      :redo => planner.step_forward()
+    }
+  }
+
+  <div class="page dark" on.keydown={press(event)}>
     <header>
       <hgroup>
         <h1>"Air for the Photo Dive"</h1>
-        <p>"See what each minute with a subject costs, and when you have to turn back."</p>
+        <p>
+          "See what each minute with a subject costs, and when to turn back. "
+          <strong>"It doesn't calculate decompression."</strong>
+        </p>
       </hgroup>
+      <Toolbar/>
     </header>
     <main>
+      <GearForm/>
       <section class="panel dive" aria-label="The dive">
         <Verdict/>
         <Chart/>
         <p class="disclaimer">
           <Icon name={icons.info}/>
           <span>
-            <strong>"This page doesn't calculate decompression."</strong>
-            " It counts gas only, and your no-stop limit may come sooner. Follow your computer and your training."
+            <strong>"These minutes count gas only."</strong>
+            " Your no-decompression limit may come sooner. Follow your computer and your training."
           </span>
         </p>
       </section>
     </main>
+    <toasts.ToastList/>
   </div>
 }

@@ -6,7 +6,7 @@ with test_tabs
 test "the first screen has a dive to mend, and says that decompression isn't calculated" {
   tab = open_tab("/")
   expect text_of(tab, ".verdict h2") == "Turn back before 40:15"
-  expect tab.is_visible("This page doesn't calculate decompression.")
+  expect tab.is_visible("It doesn't calculate decompression.")
 }
 
 test "a plan that runs short says when and where" {

@@ -11,7 +11,7 @@ pub view Sea(room: Scale) {
   live profile = curves.profile(planner.forecast.dive)
 
   <div class="sea">
-    <div class="plot" id="sea" class.crowded={planner.plan.stops.size > 4}>
+    <div class="plot" id="sea" class.crowded={planner.current.stops.size > 4}>
       for meters in scale.meter_ticks() {
         <div class="grid-line" style.top="{scale.down(meters * 100)}%" aria-hidden="true">
           <span>"{meters} m"</span>

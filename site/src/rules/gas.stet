@@ -19,6 +19,8 @@ pub fn breathed(rate: Int, from: Centimeters, to: Centimeters, seconds: Int) -> 
   rate * (millibars_at(from) + millibars_at(to)) * seconds
 }
 
+pub fn in_tenths(whole: Int) -> Tenths { Tenths.units(whole * 10) }
+
 pub fn liters_rounded_up(amount: Int) -> Int { amount.ceil_div(units_per_liter) }
 
 // At 20 liters a minute, a minute costs 20 liters at the surface and 80 at 30 m.

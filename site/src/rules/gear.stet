@@ -2,13 +2,13 @@
 import json { Json }
 import ./gas { Tenths }
 
-pub type TankSize = Tenths where 3 <= it <= 40, "Enter a tank size from 3 to 40 liters."
-pub type Fill = Int where 60 <= it <= 300, "Enter a whole number from 60 to 300 bar."
-pub type Breathing = Tenths where 5 <= it <= 60, "Enter a rate from 5 to 60 liters a minute."
-pub type AscentLimit = Int where 3 <= it <= 18, "Enter a whole number from 3 to 18 meters a minute."
-pub type Stress = Tenths where 1 <= it <= 4, "Enter a factor from 1 to 4."
-pub type Pause = Int where 0 <= it <= 5, "Enter a whole number from 0 to 5 minutes."
-pub type Kept = Int where 0 <= it <= 50, "Enter a whole number from 0 to 50 bar."
+pub type TankSize = Tenths where 3 <= it <= 40
+pub type Fill = Int where 60 <= it <= 300
+pub type Breathing = Tenths where 5 <= it <= 60
+pub type AscentLimit = Int where 3 <= it <= 18
+pub type Stress = Tenths where 1 <= it <= 4
+pub type Pause = Int where 0 <= it <= 5
+pub type Kept = Int where 0 <= it <= 50
 
 pub data Gear {
   tank_liters: TankSize = 12,

@@ -12,11 +12,10 @@ pub const max_stay = 90
 pub const min_swim = 15
 pub const max_swim = 900
 
-pub type StopDepth = Int
-  where 1 <= it <= gas.max_meters, "Enter a whole number from 1 to 40 meters."
+pub type StopDepth = Int where 1 <= it <= gas.max_meters
 
-pub type Stay = Int where 0 <= it <= max_stay, "Enter a whole number from 0 to 90 minutes."
-pub type Swim = Int where min_swim <= it <= max_swim, "Enter a whole number from 15 to 900 seconds."
+pub type Stay = Int where 0 <= it <= max_stay
+pub type Swim = Int where min_swim <= it <= max_swim
 pub type StopId = Int where 0 <= it < max_stops
 
 pub table Subject | title: Str   | usual_depth: StopDepth {

@@ -1,0 +1,18 @@
+.gear {
+  display: grid;
+  grid-template-columns: repeat(5, minmax(0, 10.5rem)) auto;
+  align-items: end;
+  justify-content: start;
+  gap: 0.5rem 0.75rem;
+
+  @media (width < 54rem) { grid-template-columns: repeat(3, 1fr) }
+  @media (width < 30rem) { grid-template-columns: 1fr 1fr }
+}
+
+.reserve-fields {
+  display: grid;
+  grid-template-columns: 1fr 1fr;
+  gap: 0.6rem 0.75rem;
+
+  p { grid-column: 1 / -1 }
+}

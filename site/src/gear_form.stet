@@ -1,0 +1,36 @@
+// The fields for the tank, the breathing rates and the ascent.
+import icons { Icon }
+import widgets/menus
+import ./field { NumberField }
+import ./planner
+import ./rules/settings { Setting }
+
+const main_settings: List<Setting> = [:tank, :fill, :breathing, :buddy, :ascent_limit]
+const reserve_settings: List<Setting> = [:stress, :sorting, :safety_stop, :kept]
+
+pub view GearForm() {
+  <section class="gear" aria-label="Tank and breathing">
+    for setting in main_settings { <SettingField setting={setting}/> }
+    <menus.Popover popup_label="What the reserve allows for">
+      view label() { <Icon name={icons.sliders_horizontal}/> "Reserve" }
+      <div class="reserve-fields">
+        <p>
+          "The reserve gets you and your buddy to the surface on your tank alone. It allows for:"
+        </p>
+        for setting in reserve_settings { <SettingField setting={setting}/> }
+      </div>
+    </menus.Popover>
+  </section>
+}
+
+view SettingField(setting: Setting) {
+  <NumberField
+    label={setting.label}
+    unit={setting.unit}
+    number={setting.read(planner.current.gear)}
+    low={setting.low}
+    high={setting.high}
+    step={setting.step}
+    on.change={planner.change(:gear(setting.written(planner.current.gear, value)))}
+  />
+}

@@ -1,0 +1,62 @@
+import test_tabs { css }
+import ./helpers { available, enter, open_plan, round_plan, text_of }
+
+with test_tabs
+
+// Before any change, the seahorse has 7 minutes available and the turtle 9.
+test "each field moves the minutes as it should" {
+  for (field, text, expected) in [
+    // The tank holds 2220 liters, and the turtle's reserve is 54 bar, or 599 liters.
+    ("Tank size", "11.1", "9 min available | 14 min available"),
+    ("Filled to", "210", "8 min available | 12 min available"),
+    // A minute takes 4 and 2 bar, and the reserves are 82 and 46.
+    ("Your surface breathing", "10", "28 min available | 51 min available"),
+    // The reserves are 82 and 46.
+    ("Your buddy's", "10", "8 min available | 12 min available"),
+  ] {
+    tab = open_plan(round_plan(10, 15))
+    enter(tab, field, text)
+    expect available(tab) == expected
+    tab.close()
+  }
+}
+
+test "each of the reserve's settings moves it" {
+  // From 10 m, the stages take 120, 90 and 270 liters.
+  for (field, text, reserve) in [
+    ("Faster breathing", "2", 74),
+    ("Sorting it out", "2", 70),
+    ("Safety stop at 5 m", "5", 76),
+    ("Left at the surface", "15", 63),
+  ] {
+    tab = open_plan(round_plan(5, 40))
+    tab.click("Reserve")
+    enter(tab, field, text)
+    expect text_of(tab, ".verdict p").contains("below the {reserve} bar")
+    tab.close()
+  }
+}
+
+test "lowering the ascent limit marks the ascents that are now too fast" {
+  tab = open_plan(round_plan(5, 2))
+  enter(tab, "Ascent limit", "9")
+  expect text_of(tab, ".speed-tag") == "↑ 10 m/min"
+  enter(tab, "Ascent limit", "7")
+  expect text_of(tab, ".speed-tag") == "↑ 10 m/min | ↑ 7.5 m/min"
+}
+
+test "an entry that can't be used is turned down with a reason" {
+  tab = open_plan(round_plan(10, 15))
+  enter(tab, "Tank size", each("", "0", "40.1", "11.15", "1e9"))
+  expect tab.value("Tank size") == "10"
+  expect available(tab) == "7 min available | 9 min available"
+  expect tab.is_visible(
+    "“Tank size” takes a number, to one decimal place, from 3 to 40, so it's still 10."
+  )
+}
+
+test "a fraction isn't taken for a whole number" {
+  tab = open_plan(round_plan(10, 15))
+  enter(tab, "Ascent limit", "9.5")
+  expect tab.is_visible("“Ascent limit” takes a whole number from 3 to 18, so it's still 10.")
+}

@@ -1,0 +1,56 @@
+import test_tabs { open_tab }
+import ./helpers { available, enter, open_plan, round_plan, text_of }
+
+with test_tabs
+
+test "changes can be undone and redone, by the buttons or the keys" {
+  tab = open_plan(round_plan(10, 15))
+  expect tab.is_disabled("Undo") and tab.is_disabled("Redo")
+  enter(tab, "Filled to", "210")
+  tab.click("Undo")
+  expect tab.value("Filled to") == "200" and tab.is_disabled("Undo")
+  tab.press("ctrl+shift+z")
+  expect tab.value("Filled to") == "210" and tab.is_disabled("Redo")
+  tab.press("ctrl+z")
+  expect available(tab) == "7 min available | 9 min available"
+}
+
+test "an example keeps the diver's gear, and can be undone" {
+  tab = open_plan(round_plan(10, 15))
+  tab.click("Examples")
+  tab.click("A wreck, in a hurry")
+  expect text_of(tab, ".speed-tag") == "↑ 17 m/min | ↑ 20 m/min"
+  expect tab.value("Your buddy's") == "20"
+  tab.click("Undo")
+  expect text_of(tab, ".caption b") == "10 min at 30 m | 15 min at 10 m"
+}
+
+test "the plan outlasts a reload" {
+  tab = open_tab("/")
+  enter(tab, "Filled to", "232")
+  tab.reload()
+  expect tab.value("Filled to") == "232"
+}
+
+test "two tabs share the plan, and neither can undo the other's work" {
+  first = open_tab("/")
+  second = open_tab("/")
+  enter(first, "Filled to", "232")
+  enter(second, "Ascent limit", "6")
+  expect second.value("Filled to") == "232" and first.value("Ascent limit") == "6"
+  expect first.is_disabled("Undo")
+}
+
+test "the page goes on working when nothing can be saved" {
+  tab = open_plan(round_plan(10, 15))
+  tab.set_storage_full(true)
+  enter(tab, "Filled to", "210")
+  expect available(tab) == "8 min available | 12 min available"
+}
+
+test "a saved plan that breaks a limit gives way to the example" {
+  tab = open_tab("/")
+  tab.store(:local, "plan", `{"gear":{"fill_bar":9000}}`)
+  tab.reload()
+  expect tab.value("Filled to") == "200"
+}

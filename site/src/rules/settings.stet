@@ -1,0 +1,50 @@
+// The gear, as a row of numbers for a form to show.
+import ./gas { Tenths }
+import ./gear { Gear }
+
+pub table Setting | label: Str               | unit: Str | low: Int | high: Int | step: Tenths {
+  tank            | "Tank size"              | "L"       | 3        | 40        | 0.1
+  fill            | "Filled to"              | "bar"     | 60       | 300       | 1
+  breathing       | "Your surface breathing" | "L/min"   | 5        | 60        | 0.1
+  buddy           | "Your buddy's"           | "L/min"   | 5        | 60        | 0.1
+  ascent_limit    | "Ascent limit"           | "m/min"   | 3        | 18        | 1
+  stress          | "Faster breathing"       | "times"   | 1        | 4         | 0.1
+  sorting         | "Sorting it out"         | "min"     | 0        | 5         | 1
+  safety_stop     | "Safety stop at 5 m"     | "min"     | 0        | 5         | 1
+  kept            | "Left at the surface"    | "bar"     | 0        | 50        | 1
+}
+
+pub fn Setting.read(self, gear: Gear) -> Tenths {
+  match self {
+    :tank => gear.tank_liters
+    :fill => gas.in_tenths(gear.fill_bar)
+    :breathing => gear.breathing
+    :buddy => gear.buddy_breathing
+    :ascent_limit => gas.in_tenths(gear.ascent_limit)
+    :stress => gear.stress
+    :sorting => gas.in_tenths(gear.sorting_minutes)
+    :safety_stop => gas.in_tenths(gear.safety_stop_minutes)
+    :kept => gas.in_tenths(gear.kept_bar)
+  }
+}
+
+pub fn Setting.written(self, gear: Gear, value: Tenths) -> Gear {
+  require @low * 10 <= value.units <= @high * 10
+
+  // Every value that the table lets a field accept is one that Gear can hold.
+  claim never panics
+  claim if value.units % @step.units == 0 { @read(result) == value }
+
+  whole = value.units / 10
+  match self {
+    :tank => Gear { ..gear, tank_liters: value }
+    :fill => Gear { ..gear, fill_bar: whole }
+    :breathing => Gear { ..gear, breathing: value }
+    :buddy => Gear { ..gear, buddy_breathing: value }
+    :ascent_limit => Gear { ..gear, ascent_limit: whole }
+    :stress => Gear { ..gear, stress: value }
+    :sorting => Gear { ..gear, sorting_minutes: whole }
+    :safety_stop => Gear { ..gear, safety_stop_minutes: whole }
+    :kept => Gear { ..gear, kept_bar: whole }
+  }
+}

@@ -1,0 +1,23 @@
+import icons { Icon }
+import widgets/menus
+import ./planner
+import ./rules/examples { Example }
+
+pub view Toolbar() {
+  <div class="row" style.--gap="0.25rem">
+    <button class="ghost" disabled={not planner.can_undo} on.click={planner.step_back()}>
+      <Icon name={icons.undo_2}/> "Undo"
+    </button>
+    <button class="ghost" disabled={not planner.can_redo} on.click={planner.step_forward()}>
+      <Icon name={icons.redo_2}/> "Redo"
+    </button>
+    <menus.Menu class="ghost">
+      view label() { <Icon name={icons.waves}/> "Examples" }
+      for example in Example.all {
+        <menus.MenuItem on.click={planner.switch_to(example.plan(planner.current.gear))}>
+          {example.title}
+        </menus.MenuItem>
+      }
+    </menus.Menu>
+  </div>
+}
