@@ -7,11 +7,12 @@ import ./planner
 import ./toolbar { Toolbar }
 import ./verdict { Verdict }
 
-type Shortcut = undo | redo
+type Shortcut = undo | redo | cancel
 
 const commands = [
   shortcuts.Command { id: Shortcut.undo, label: "Undo", keys: "mod+z" },
   shortcuts.Command { id: Shortcut.redo, label: "Redo", keys: "mod+shift+z" },
+  shortcuts.Command { id: Shortcut.cancel, label: "Cancel a drag", keys: "escape" },
 ]
 
 view Page() {
@@ -22,6 +23,7 @@ view Page() {
     match shortcut {
       :undo => planner.step_back()
       :redo => planner.step_forward()
+      :cancel => planner.end_preview()
     }
   }
 

@@ -15,8 +15,9 @@ pub fn round_plan(seahorse: Stay, turtle: Stay, last_swim: Swim = 80) -> Plan {
   Plan(round_gear, stops, last_swim)
 }
 
-pub fn open_plan(planned: Plan) -> BrowserTab {
+pub fn open_plan(planned: Plan, has_touch: Bool = false) -> BrowserTab {
   tab = open_blank_tab()
+  if has_touch { tab.add_touch_screen() }
   tab.store(:local, "plan", json.encode(planned))
   tab.visit("/")
   tab

@@ -9,8 +9,14 @@ import ./rules/plan { Edit, Plan }
 live saved = storage.slot("plan", Example.deep_seahorse.plan(Gear {}), on.outside_change: forget())
 var history = undo.History<Plan>.new()
 
-pub live current = @saved.value
+// The plan as a drag would leave it. It's shown, but not yet saved.
+var draft: Plan? = none
+
+pub live settled_plan = @saved.value
+pub live settled = outlook.of(@settled_plan)
+pub live current = @draft else @settled_plan
 pub live forecast = outlook.of(@current)
+pub live is_previewing = @draft is not none
 pub live can_undo = @history.can_undo()
 pub live can_redo = @history.can_redo()
 
@@ -22,20 +28,32 @@ pub fn change(edit_to_make: Edit) {
 
 // Makes this the plan, as one step that can be undone.
 pub fn switch_to(next: Plan) {
-  if next == @saved.value { return }
-  @history.record(@saved.value)
-  @saved.set(next)
+  if next != @saved.value {
+    @history.record(@saved.value)
+    @saved.set(next)
+  }
+
+  end_preview()
 }
 
+pub fn preview(next: Plan) { @draft = next }
+
+pub fn end_preview() { @draft = none }
+
 pub fn step_back() {
+  end_preview()
   var shown = copy @saved.value
   if @history.undo(edit shown) { @saved.set(shown) }
 }
 
 pub fn step_forward() {
+  end_preview()
   var shown = copy @saved.value
   if @history.redo(edit shown) { @saved.set(shown) }
 }
 
-// Another tab has changed the plan, and Undo here would erase its work.
-fn forget() { @history.clear() }
+// Another tab has changed the plan, and Undo or a drag here would erase its work.
+fn forget() {
+  @history.clear()
+  end_preview()
+}

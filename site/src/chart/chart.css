@@ -62,3 +62,5 @@
   &.early span { right: auto; left: 0; border-radius: 0 6px 6px 0 }
   &.beyond span { border-radius: 6px }
 }
+
+.former-turn { position: absolute; inset-block: 2.4rem 0; border-left: 1px dashed #ffffff80 }

@@ -1,12 +1,13 @@
 // The sea and the tank, one above the other on the same time axis.
 import ../planner
 import ../words
+import ./dragging
 import ./scale { Scale }
 import ./sea { Sea }
 import ./tank { Tank }
 
 pub view Chart() {
-  live room = scale.fitting(planner.forecast.dive)
+  live room = dragging.room
 
   <div class="chart">
     <Sea room={@room}/>
@@ -16,7 +17,15 @@ pub view Chart() {
         <span style.left="{@room.across(minute * 60)}%">"{minute} min"</span>
       }
     </div>
-    <div class="overlay"><TurnBack room={@room}/></div>
+    <div class="overlay">
+      // During a drag, a faint line stays where the turn was.
+      if planner.is_previewing
+          and planner.settled.turn_back_time() is some(was)
+          and was <= @room.seconds {
+        <div class="former-turn" style.left="{@room.across(was)}%"></div>
+      }
+      <TurnBack room={@room}/>
+    </div>
   </div>
 }
 

@@ -13,6 +13,10 @@ pub fn fitting(dive: Dive) -> Scale {
   Scale { seconds, bar: highest.ceil_div(50) * 50 }
 }
 
+pub fn Scale.at_least(self, other: Scale) -> Scale {
+  Scale { seconds: max(@seconds, other.seconds), bar: max(@bar, other.bar) }
+}
+
 // Places are percentages of a drawing's width or height.
 pub fn Scale.across(self, time: Int) -> F64 { 100.0 * F64(time) / F64(@seconds) }
 

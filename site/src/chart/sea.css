@@ -1,5 +1,6 @@
 .sea {
-  --sky: 2.4rem;
+  --sky: 2.6rem;
+  position: relative;
   padding: var(--sky) 0 5.4rem;
   background:
     linear-gradient(#0d2f44, #1b5a78) top / 100% var(--sky) no-repeat,
@@ -16,6 +17,7 @@ svg { overflow: visible }
 
 .swum { fill: #ffffff1a }
 .profile { fill: none; stroke: #e9f9ff; stroke-width: 2 }
+.former { fill: none; stroke: #ffffff80; stroke-dasharray: 4 4 }
 .too-fast { stroke: var(--alarm); stroke-width: 6; stroke-linecap: round }
 
 .speed-tag {
@@ -47,20 +49,64 @@ svg { overflow: visible }
   background: repeating-linear-gradient(135deg, var(--alarm) 0 4px, #5c1220 4px 8px);
 }
 
+.surfacing { position: absolute; top: 0 }
+
+.subject, .knob { position: absolute; background: none; touch-action: none }
+
+/* The subject's grip takes in the bar above it, which people reach for too. */
 .subject {
-  position: absolute;
-  top: 0;
+  top: -0.5rem;
   left: 50%;
+  z-index: 1;
   display: grid;
   justify-items: center;
-  padding-top: 0.7rem;
+  justify-content: center;
+  width: max(100%, 2.9rem);
+  gap: 0;
+  padding: 1.15rem 0 0;
   translate: -50%;
+  font-size: inherit;
+  cursor: grab;
 
   :global(img) {
     width: 2.9rem;
     max-width: none;
     filter: drop-shadow(0 2px 5px #021019aa);
+    transition: scale 120ms;
   }
+
+  &:is(:hover, :focus-visible, :global(.held)) { z-index: 2 }
+  &:is(:hover, :global(.held)) :global(img) { scale: 1.15 }
+  &:global(.held) { cursor: grabbing }
+}
+
+.knob {
+  top: 50%;
+  left: 100%;
+  z-index: 3;
+  display: grid;
+  place-items: center;
+  width: 1.4rem;
+  height: 1.4rem;
+  min-height: 0;
+  padding: 0;
+  border-radius: 50%;
+  translate: -50% -50%;
+  background: #fff;
+  box-shadow: 0 1px 5px #021019aa;
+  color: var(--deep);
+  cursor: ew-resize;
+
+  &::after { content: ""; position: absolute; inset: -0.4rem }
+  &:is(:hover, :global(.held)) { background: #fff; box-shadow: 0 0 0 5px #ffffff50 }
+  :global(svg) { width: 0.95rem; height: 0.95rem }
+}
+
+.hint {
+  position: absolute;
+  bottom: 0.2rem;
+  left: var(--left);
+  color: var(--faint);
 }
 
 .caption {

@@ -1,16 +1,22 @@
 // The upper half of the chart: the depth profile, and the subjects along it.
+import icons { Icon }
 import ../art { Portrait }
 import ../planner
 import ../rules/gas
 import ../rules/outlook { FastAscent, Visit }
 import ../words
 import ./curves
+import ./dragging { Grip }
 import ./scale { Scale }
 
 pub view Sea(room: Scale) {
   live profile = curves.profile(planner.forecast.dive)
 
   <div class="sea">
+    <p id="how-to-drag" class="hint">
+      "Drag a subject up, down or sideways. Drag the knob after it to linger."
+      <span class="sr-only">" The arrow keys move them too."</span>
+    </p>
     <div class="plot" id="sea" class.crowded={planner.current.stops.size > 4}>
       for meters in scale.meter_ticks() {
         <div class="grid-line" style.top="{scale.down(meters * 100)}%" aria-hidden="true">
@@ -24,6 +30,9 @@ pub view Sea(room: Scale) {
         role="img"
         aria-label="Depth over time"
       >
+        if planner.is_previewing {
+          <polyline class="former" points={curves.line(curves.profile(planner.settled.dive))}/>
+        }
         <polygon class="swum" points={curves.line(@profile)}/>
         <polyline class="profile" points={curves.line(@profile)}/>
         for ascent in planner.forecast.fast_ascents key ascent.swim {
@@ -36,6 +45,7 @@ pub view Sea(room: Scale) {
           />
         }
       </svg>
+      <Surfacing room={room}/>
       for visit in planner.forecast.visits key visit.stop.id { <Stay visit={visit} room={room}/> }
       for ascent in planner.forecast.fast_ascents key ascent.swim {
         <SpeedTag ascent={ascent} room={room}/>
@@ -57,13 +67,34 @@ view Stay(visit: Visit, room: Scale) {
     if excess > 0 {
       <div class="excess" style.width="{100.0 * F64(excess) / F64(stop.minutes)}%"></div>
     }
-    <div class="subject">
+    <Grip
+      handle={:subject(stop.id)}
+      class="subject"
+      aria-label="{stop.title()} at {stop.depth} m, reached at {words.clock(visit.arrives)}"
+    >
       <Portrait subject={stop.subject}/>
       <span class="caption">
         <b>"{stop.minutes} min at {stop.depth} m"</b>
         <span class.over={visit.is_too_long()}>"{visit.available} min available"</span>
       </span>
-    </div>
+    </Grip>
+    <Grip
+      handle={:departure(stop.id)}
+      class="knob"
+      aria-label="Leave {stop.title()} after {stop.minutes} min, with {visit.available} available"
+    >
+      <Icon name={icons.chevrons_left_right}/>
+    </Grip>
+  </div>
+}
+
+view Surfacing(room: Scale) {
+  time = planner.forecast.dive.duration()
+
+  <div class="surfacing" style.left="{room.across(time)}%">
+    <Grip handle={:surfacing} class="knob" aria-label="Surface at {words.clock(time)}">
+      <Icon name={icons.chevrons_left_right}/>
+    </Grip>
   </div>
 }
 

@@ -1,0 +1,103 @@
+// A drag shows its plan as a preview, and saves it as one step when the pointer is lifted.
+import page
+import ../planner
+import ../rules/gas
+import ../rules/handles { Handle }
+import ./scale
+
+// Distances are measured by the chart as it was at the press. If they followed the chart as it grew
+// to fit a longer dive, each move would cause another.
+data Grab {
+  handle: Handle,
+  pointer: Int,
+  x: F64,
+  y: F64,
+  seconds_per_pixel: F64,
+  meters_per_pixel: F64,
+}
+
+var grab: Grab? = none
+
+pub live held = if planner.is_previewing { @grab?.handle } else { none }
+
+// The time axis doesn't shrink during a drag, so that the handle stays under the pointer.
+pub live room = scale.fitting(planner.forecast.dive).at_least(scale.fitting(planner.settled.dive))
+
+pub fn press(handle: Handle, pointer: PointerEvent) {
+  // Ctrl and a click opens a menu on a Mac, and no lift follows.
+  if pointer.button != 0 or pointer.ctrl or @held is not none { return }
+  sea = page.rect("#sea") else return
+  @grab = Grab {
+    handle,
+    pointer: pointer.id,
+    x: pointer.client_x,
+    y: pointer.client_y,
+    seconds_per_pixel: F64(@room.seconds) / sea.width,
+    meters_per_pixel: F64(gas.max_meters) / sea.height,
+  }
+
+  planner.preview(planner.settled_plan)
+}
+
+pub fn move(pointer: PointerEvent) {
+  from = grab_of(pointer) else return
+  seconds = (pointer.client_x - from.x) * from.seconds_per_pixel
+  steps = nearest(seconds / F64(from.handle.step_seconds()))
+  meters = nearest((pointer.client_y - from.y) * from.meters_per_pixel)
+  planner.preview(from.handle.moved(planner.settled_plan, steps, meters))
+}
+
+pub fn lift(pointer: PointerEvent) {
+  if grab_of(pointer) is not none { planner.switch_to(planner.current) }
+}
+
+pub fn cancel(pointer: PointerEvent) {
+  if grab_of(pointer) is not none { planner.end_preview() }
+}
+
+pub fn nudge(handle: Handle, key: KeyEvent) {
+  if key.ctrl or key.alt or key.meta { return }
+  (steps, meters) = match key.key {
+    "ArrowLeft" => (-1, 0)
+    "ArrowRight" => (1, 0)
+    "ArrowUp" => (0, -1)
+    "ArrowDown" => (0, 1)
+    else => return
+  }
+
+  key.prevent_default()
+  planner.switch_to(handle.moved(planner.settled_plan, steps, meters))
+}
+
+// Anything else that changes the plan ends the preview, and the drag with it.
+fn grab_of(pointer: PointerEvent) -> Grab? {
+  if planner.is_previewing and @grab?.pointer == pointer.id { @grab } else { none }
+}
+
+fn nearest(count: F64) -> Int { count.round().to_int_clamped(-10_000, 10_000) }
+
+// A button that's let go in another window may never be reported.
+task cancel_on_leaving {
+  loop {
+    await Window.wait_for(["blur"])
+    planner.end_preview()
+  }
+}
+
+// A handle on the chart, for the pointer and the arrow keys.
+pub view Grip(handle: Handle, children: view(), ...button) {
+  <button
+    type="button"
+    class="plain grip"
+    class.held={@held == handle}
+    aria-describedby="how-to-drag"
+    on.pointerdown={press(handle, event)}
+    on.pointermove={move(event)}
+    on.pointerup={lift(event)}
+    on.pointercancel={cancel(event)}
+    on.keydown={nudge(handle, event)}
+    ...
+  >
+    children()
+  </button>
+}

@@ -1,0 +1,118 @@
+import test_tabs { BrowserTab, css, open_blank_tab, open_tab }
+import ../helpers { available, enter, open_plan, round_plan, text_of }
+
+with test_tabs
+
+const sea = "#sea"
+const seahorse = ".subject-seahorse .subject"
+const leaving_seahorse = ".subject-seahorse .knob"
+
+// A place on the sea, in pixels. These tests' chart shows 35 minutes and 40 meters.
+fn beside(tab: BrowserTab, grip: Str, minutes: F64, meters: F64) -> (F64, F64) {
+  (plot, box) = (tab.bounding_box(css(sea)), tab.bounding_box(css(grip)))
+  x = box.x + box.width / 2.0 - plot.x + minutes * plot.width / 35.0
+  (x, box.y + box.height / 2.0 - plot.y + meters * plot.height / 40.0)
+}
+
+// Presses a grip and moves it, without letting go.
+fn pull(tab: BrowserTab, grip: Str, minutes: F64, meters: F64) {
+  (from, to) = (beside(tab, grip, 0.0, 0.0), beside(tab, grip, minutes, meters))
+  tab.point_at(css(sea), from.0, from.1)
+  tab.pointer_down()
+  tab.point_at(css(sea), to.0, to.1)
+}
+
+fn stays(tab: BrowserTab) -> Text { text_of(tab, ".caption b") }
+
+const untouched = "10 min at 30 m | 15 min at 10 m"
+
+test "dragging a stay shorter moves the turn as it goes, and is undone in one step" {
+  tab = open_plan(round_plan(10, 15))
+  pull(tab, leaving_seahorse, -2.0, 0.0)
+
+  // Two minutes less at 30 m are four more at 10 m.
+  expect text_of(tab, ".turn-back") == "Below reserve at 26:01"
+  expect tab.count(css(".former-turn")) == 1
+  tab.pointer_up()
+  expect stays(tab) == "8 min at 30 m | 15 min at 10 m" and tab.count(css(".former-turn")) == 0
+  tab.click("Undo")
+  expect stays(tab) == untouched and tab.is_disabled("Undo")
+}
+
+test "dragging a subject sets its depth and when she reaches it" {
+  tab = open_plan(round_plan(10, 15))
+  pull(tab, seahorse, 1.0, 5.0)
+  tab.pointer_up()
+  expect tab.name_of(css(seahorse)) == "Seahorse at 35 m, reached at 3:00"
+  expect text_of(tab, ".speed-tag") == "↑ 12.5 m/min"
+}
+
+test "dragging the end of the dive earlier makes a fast ascent" {
+  tab = open_plan(round_plan(10, 15))
+  pull(tab, ".surfacing .knob", -0.5, 0.0)
+  expect text_of(tab, ".speed-tag") == "↑ 12 m/min"
+}
+
+test "a handle that's dragged too far stops at its limit" {
+  tab = open_plan(round_plan(10, 15))
+  pull(tab, seahorse, 0.0, -38.0)
+  tab.pointer_up()
+  pull(tab, leaving_seahorse, -11.5, 0.0)
+  tab.pointer_up()
+  expect stays(tab) == "0 min at 1 m | 15 min at 10 m"
+}
+
+test "the chart grows during a drag, so that the whole dive stays on it" {
+  tab = open_plan(round_plan(10, 15))
+  pull(tab, leaving_seahorse, 20.0, 0.0)
+  expect stays(tab) == "30 min at 30 m | 15 min at 10 m"
+  (plot, end) = (tab.bounding_box(css(sea)), tab.bounding_box(css(".surfacing .knob")))
+  expect end.x < plot.x + plot.width
+}
+
+test "a press that doesn't move changes nothing" {
+  tab = open_plan(round_plan(10, 15))
+  tab.click(css(seahorse))
+  expect stays(tab) == untouched and tab.is_disabled("Undo")
+}
+
+test "Escape or Undo ends a drag, and the pointer then moves nothing" {
+  tab = open_plan(round_plan(10, 15))
+  pull(tab, leaving_seahorse, 3.0, 0.0)
+  expect stays(tab) != untouched
+  tab.press(each("escape", "ctrl+z"))
+  tab.point_at(css(sea), 20.0, 20.0)
+  tab.pointer_up()
+  expect stays(tab) == untouched and tab.is_disabled("Undo")
+}
+
+test "a change in another tab ends a drag, and isn't overwritten by it" {
+  tab = open_plan(round_plan(10, 15))
+  other = open_tab("/")
+  pull(tab, leaving_seahorse, 3.0, 0.0)
+  enter(other, "Filled to", "210")
+  tab.pointer_up()
+  expect stays(tab) == untouched and tab.value("Filled to") == "210"
+}
+
+test "a second finger doesn't disturb a drag, and a canceled touch puts the plan back" {
+  tab = open_plan(round_plan(10, 15), has_touch: true)
+  (from, to) = (beside(tab, seahorse, 0.0, 0.0), beside(tab, seahorse, 0.0, -4.0))
+  turtle = beside(tab, ".subject-turtle .subject", 0.0, 0.0)
+  tab.finger_down(css(sea), from.0, from.1)
+  tab.finger_move(css(sea), to.0, to.1)
+  tab.finger_down(css(sea), turtle.0, turtle.1, finger: 2)
+  tab.finger_move(css(sea), turtle.0, turtle.1 + 40.0, finger: 2)
+  tab.finger_up(finger: 2)
+  expect stays(tab) == "10 min at 26 m | 15 min at 10 m"
+  tab.cancel_touch()
+  expect stays(tab) == untouched
+}
+
+test "the arrow keys move the handles" {
+  tab = open_plan(round_plan(10, 15))
+  for key in ["up", "up", "down", "right"] { tab.press_in(css(seahorse), key) }
+  expect tab.name_of(css(seahorse)) == "Seahorse at 29 m, reached at 2:15"
+  tab.press_in(css(leaving_seahorse), "left")
+  expect stays(tab) == "9 min at 29 m | 15 min at 10 m"
+}

@@ -1,0 +1,38 @@
+// What moving a handle on the chart does to the plan, whether by a drag or by the arrow keys.
+import ./gas
+import ./plan { Plan, StopId }
+
+pub type Handle =
+  // The subject itself sets the depth, and how long the swim to it takes.
+  | subject(StopId)
+  // The end of a stay sets how long it lasts.
+  | departure(StopId)
+  // The end of the dive sets how long the last ascent takes.
+  | surfacing
+
+// The seconds that a handle moves in one step across the chart.
+pub fn Handle.step_seconds(self) -> Int {
+  if self is :departure(_) { 60 } else { plan.swim_step }
+}
+
+// The plan after a handle has moved so many steps later and meters deeper. A handle that's moved
+// too far stops at its limit.
+pub fn Handle.moved(self, start: Plan, steps: Int, meters: Int) -> Plan {
+  var next = start
+  match self {
+    :subject(id) => if start.position_of(id) is some(at) {
+      next.apply(:depth(id, (start.stops[at].depth + meters).clamp(1, gas.max_meters)))
+      next.apply(:swim(at, lengthened(start.stops[at].swim, steps)))
+    }
+    :departure(id) => if start.position_of(id) is some(at) {
+      next.apply(:minutes(id, (start.stops[at].minutes + steps).clamp(0, plan.max_stay)))
+    }
+    :surfacing => next.apply(:swim(start.stops.size, lengthened(start.last_swim, steps)))
+  }
+
+  next
+}
+
+fn lengthened(swim: plan.Swim, steps: Int) -> plan.Swim {
+  (swim + steps * plan.swim_step).clamp(plan.min_swim, plan.max_swim)
+}
