@@ -30,5 +30,4 @@ main { display: grid; gap: 1rem }
   strong { color: var(--foreground) }
 }
 
-hgroup p { color: var(--faint) }
 hgroup strong { color: var(--reserve) }

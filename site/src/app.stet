@@ -2,8 +2,10 @@ import icons { Icon }
 import widgets/shortcuts
 import widgets/toasts
 import ./chart/chart { Chart }
+import ./fast_ascents { FastAscents }
 import ./gear_form { GearForm }
 import ./planner
+import ./subjects { Subjects }
 import ./toolbar { Toolbar }
 import ./verdict { Verdict }
 
@@ -43,6 +45,7 @@ view Page() {
       <section class="panel dive" aria-label="The dive">
         <Verdict/>
         <Chart/>
+        <FastAscents/>
         <p class="disclaimer">
           <Icon name={icons.info}/>
           <span>
@@ -51,6 +54,7 @@ view Page() {
           </span>
         </p>
       </section>
+      <Subjects/>
     </main>
     <toasts.ToastList/>
   </div>

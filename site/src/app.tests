@@ -1,5 +1,5 @@
 import test_tabs { css, open_tab }
-import ./helpers { open_plan, round_plan, text_of }
+import ./helpers { enter, open_plan, round_plan, text_of }
 
 with test_tabs
 
@@ -24,4 +24,21 @@ test "a plan that holds says how close it comes" {
   expect text_of(tab, ".verdict h2") == "The reserve holds all the way"
   expect text_of(tab, ".verdict p")
     == "It's closest at 12:02, with 3 bar to spare. You surface at 17:20 with 86 bar."
+}
+
+test "fast ascents are listed, and each can be slowed to the limit" {
+  tab = open_plan(round_plan(5, 2, last_swim: 30))
+  enter(tab, "Swim there, to Turtle", "80")
+  expect text_of(tab, ".verdict h2") == "2 ascents are too fast"
+  expect tab.texts(css(".fast-ascents span")) == [
+    "At 7:00 you rise from 30 m to 10 m at 15 m/min, and your limit is 10.",
+    "At 10:20 you rise from 10 m to 0 m at 20 m/min, and your limit is 10.",
+  ]
+
+  tab.click("Slow down the ascent at 7:00")
+  expect tab.value("Swim there, to Turtle") == "120"
+  expect text_of(tab, ".verdict h2") == "1 ascent is too fast"
+  tab.click("Slow down the ascent at 11:00")
+  expect text_of(tab, ".verdict h2") == "The reserve holds all the way"
+  expect tab.count(css(".fast-ascents")) == 0 and tab.count(css(".too-fast")) == 0
 }

@@ -8,7 +8,7 @@
   padding: 0 1rem;
   color: var(--fine);
 
-  &.short { color: var(--alarm-text) }
+  &.alarming { color: var(--alarm-text) }
   :global(svg) { grid-row: span 2; align-self: center; width: 1.9rem; height: 1.9rem }
 
   @media (width < 50rem) { height: 6.5rem }

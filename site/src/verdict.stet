@@ -6,12 +6,21 @@ import ./words
 
 pub view Verdict() {
   forecast = planner.forecast
+  hurried = forecast.fast_ascents.size
 
-  <div class="verdict" class.short={forecast.shortfall is not none} role="status">
+  <div class="verdict" class.alarming={forecast.shortfall is not none or hurried > 0} role="status">
     if forecast.shortfall is some(short) {
       <Icon name={icons.triangle_alert}/>
       <h2>"Turn back before {words.clock(short.reading.time)}"</h2>
       <p>{why_short(forecast, short)}</p>
+    } else if forecast.visits.is_empty() {
+      <Icon name={icons.camera}/>
+      <h2>"There's no dive yet"</h2>
+      <p>"Add a subject below, and it will appear here."</p>
+    } else if hurried > 0 {
+      <Icon name={icons.triangle_alert}/>
+      <h2>"{hurried.with_noun("ascent is", "ascents are")} too fast"</h2>
+      <p>"The reserve holds. {how_close(forecast)}"</p>
     } else {
       <Icon name={icons.gauge}/>
       <h2>"The reserve holds all the way"</h2>

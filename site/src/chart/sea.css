@@ -23,7 +23,7 @@ svg { overflow: visible }
 .speed-tag {
   position: absolute;
   z-index: 3;
-  translate: calc(-100% - 0.5rem) -50%;
+  translate: calc(-100% - 0.5rem) -75%;
   padding: 0 0.4rem;
   border-radius: 6px;
   background: var(--alarm);
@@ -101,6 +101,9 @@ svg { overflow: visible }
   &:is(:hover, :global(.held)) { background: #fff; box-shadow: 0 0 0 5px #ffffff50 }
   :global(svg) { width: 0.95rem; height: 0.95rem }
 }
+
+/* This one floats, to keep clear of the knob of a shallow stop. */
+.surfacing .knob { translate: -15% -80% }
 
 .hint {
   position: absolute;

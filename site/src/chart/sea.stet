@@ -103,8 +103,8 @@ view SpeedTag(ascent: FastAscent, room: Scale) {
 
   <span
     class="speed-tag"
-    style.left="{room.across(ascent.starts + leg.seconds / 2)}%"
-    style.top="{scale.down((leg.from + leg.to) * 50)}%"
+    style.left="{room.across(ascent.starts + leg.seconds)}%"
+    style.top="{scale.down(leg.to * 100)}%"
   >
     "↑ {words.ascent_rate(leg)}"
   </span>

@@ -1,0 +1,81 @@
+import test_tabs { css }
+import ./helpers { enter, open_plan, round_plan, text_of }
+
+with test_tabs
+
+test "each card has the subject's minutes and what they cost" {
+  tab = open_plan(round_plan(10, 15))
+  expect text_of(tab, ".visit .minutes") == "7 min available | 9 min available"
+  expect text_of(tab, ".remark")
+    == "Or 10 min, if you go straight up from here. | Any longer, and you'd be breathing the reserve."
+  expect tab.texts(css(".visit .cost")) == [
+    "Each minute takes 8 bar, and this stay 80 bar.",
+    "Each minute takes 4 bar, and this stay 60 bar.",
+  ]
+}
+
+test "staying for the available minutes mends the plan, and one more breaks it" {
+  (subject, minutes) = each(("Seahorse", 7), ("Turtle", 9))
+  tab = open_plan(round_plan(10, 15))
+  tab.click("Cut to {minutes} min with {subject}")
+  expect text_of(tab, ".verdict h2") == "The reserve holds all the way"
+  enter(tab, "Stay with {subject}", "{minutes + 1}")
+  expect tab.count(css(".turn-back.short")) == 1
+}
+
+test "a subject that comes after the shortfall has no minutes" {
+  tab = open_plan(round_plan(11, 2))
+  expect text_of(tab, ".visit .minutes") == "10 min available | 0 min available"
+  expect text_of(tab, ".subject-turtle .remark")
+    == "You reach the reserve before a minute here is up."
+}
+
+test "a stop's fields change the profile" {
+  tab = open_plan(round_plan(10, 15))
+  enter(tab, "Depth of Turtle", "12")
+  enter(tab, "Stay with Turtle", "3")
+  enter(tab, "Swim there, to Turtle", "200")
+  expect tab.attribute(css(".profile"), "points")
+    == "0,0.0 120,30.0 720,30.0 920,12.0 1100,12.0 1180,0.0"
+}
+
+test "a subject can be named, and a blank name gives its kind back" {
+  tab = open_plan(round_plan(10, 15))
+  enter(tab, "Name of Turtle", "Old Hawksbill")
+  expect text_of(tab, ".verdict p").ends_with("with Old Hawksbill.")
+  enter(tab, "Name of Old Hawksbill", " ")
+  expect text_of(tab, ".verdict p").ends_with("with Turtle.")
+}
+
+test "subjects are added by their depth, up to eight" {
+  tab = open_plan(round_plan(10, 15))
+  tab.click("Add a subject")
+  tab.click("Octopus")
+  expect text_of(tab, ".caption b") == "10 min at 30 m | 3 min at 20 m | 15 min at 10 m"
+  for _ in 0..5 {
+    tab.click("Add a subject")
+    tab.click("Jellyfish")
+  }
+
+  expect tab.count(css(".visit")) == 8 and tab.is_disabled("Eight is the most")
+}
+
+test "with every subject removed, the page says what to do" {
+  tab = open_plan(round_plan(10, 15))
+  tab.click("Remove Seahorse")
+  expect text_of(tab, ".caption b") == "15 min at 10 m"
+  tab.click("Remove Turtle")
+  expect text_of(tab, ".verdict h2") == "There's no dive yet"
+  expect tab.is_visible("There's nothing to photograph yet. Add a subject, or open an example.")
+}
+
+test "visiting the deep subject last leaves less time for it" {
+  tab = open_plan(round_plan(10, 15))
+  tab.focus(css("li:has(.subject-seahorse) > button"))
+  for key in ["space", "right", "space"] { tab.press(key) }
+  expect text_of(tab, ".caption b") == "15 min at 10 m | 10 min at 30 m"
+
+  // The swims take 2.25 and 7.5 bar, so she arrives with 130.25, and 3 minutes would leave
+  // 106.25. That's under 106 two seconds into the ascent, before the reserve has stepped down.
+  expect text_of(tab, ".subject-seahorse .minutes") == "2 min available"
+}
