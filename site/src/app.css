@@ -16,7 +16,14 @@ header {
 
 h1 { font-size: 1.6rem }
 
-main { display: grid; gap: 1rem }
+main { display: grid; grid-template-columns: minmax(0, 1fr); gap: 1rem }
+
+.dive { overflow: clip }
+
+@media (width >= 64rem) {
+  main { grid-template-columns: minmax(0, 1fr) 17rem }
+  main > :global(:not(.dive, .moment)) { grid-column: 1 / -1 }
+}
 
 .disclaimer {
   display: flex;

@@ -4,6 +4,7 @@ import widgets/toasts
 import ./chart/chart { Chart }
 import ./fast_ascents { FastAscents }
 import ./gear_form { GearForm }
+import ./moment { Moment }
 import ./planner
 import ./subjects { Subjects }
 import ./toolbar { Toolbar }
@@ -54,6 +55,7 @@ view Page() {
           </span>
         </p>
       </section>
+      <Moment/>
       <Subjects/>
     </main>
     <toasts.ToastList/>

@@ -22,7 +22,7 @@ pub fn cost(gear: Gear, amount: Int) -> Text {
   "{tenths((amount * 10).ceil_div(gear.gas_per_bar()))} bar"
 }
 
-pub fn liters(amount: Int) -> Text { "{gas.liters_rounded_up(amount).with_commas()} L" }
+pub fn liters(amount: Int) -> Text { "{tenths(gas.liters_rounded_up(amount * 10))} L" }
 
 // This is rounded up, so that an ascent that's marked never reads as being at the limit.
 pub fn ascent_rate(leg: Leg) -> Text {

@@ -64,3 +64,5 @@
 }
 
 .former-turn { position: absolute; inset-block: 2.4rem 0; border-left: 1px dashed #ffffff80 }
+
+.cursor { position: absolute; inset-block: 2.6rem 0; border-left: 1px solid #ffffff47 }

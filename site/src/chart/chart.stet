@@ -1,4 +1,6 @@
 // The sea and the tank, one above the other on the same time axis.
+import page
+import ../cursor
 import ../planner
 import ../words
 import ./dragging
@@ -9,7 +11,18 @@ import ./tank { Tank }
 pub view Chart() {
   live room = dragging.room
 
-  <div class="chart">
+  // The time under the pointer, if that's during the dive.
+  fn time_under(pointer: PointerEvent) -> Int? {
+    plot = try page.rect("#sea")
+    time = try ((pointer.client_x - plot.x) / plot.width * F64(@room.seconds)).round().to_int()
+    if 0 <= time <= planner.forecast.dive.duration() { time } else { none }
+  }
+
+  <div
+    class="chart"
+    on.pointermove={if not event.touch { cursor.hover(time_under(event)) }}
+    on.pointerleave={cursor.hover(none)}
+  >
     <Sea room={@room}/>
     <Tank room={@room}/>
     <div class="minutes" aria-hidden="true">
@@ -24,6 +37,7 @@ pub view Chart() {
           and was <= @room.seconds {
         <div class="former-turn" style.left="{@room.across(was)}%"></div>
       }
+      <div class="cursor" style.left="{@room.across(cursor.mark.reading.time)}%"></div>
       <TurnBack room={@room}/>
     </div>
   </div>

@@ -1,6 +1,7 @@
 // The lines of the chart. They're in the dive's own units, with seconds across, and each drawing's
 // viewBox stretches them to fit.
-import ../rules/dive { Dive, Instant }
+import ../rules/dive { Dive, Instant, Reading }
+import ../rules/gear { Gear }
 import ../rules/reserve
 
 pub data Point { time: Int, value: F64 }
@@ -48,6 +49,23 @@ pub fn reserve_steps(dive: Dive) -> List<Point> {
 
   points.push(Point { time: dive.duration(), value: F64(level) })
   points
+}
+
+// The way that two divers would go up on one tank, from this moment. Depths are in meters.
+pub fn way_up(gear: Gear, from: Reading) -> List<Point> {
+  ascent = reserve.shared_ascent(gear, from.depth)
+  stop_depth = min(from.depth, reserve.safety_stop_depth)
+  leaves = from.time + ascent.sorting.seconds
+  stops = leaves + gear.seconds_to_rise(from.depth - stop_depth)
+  corners = [
+    (from.time, from.depth),
+    (leaves, from.depth),
+    (stops, stop_depth),
+    (stops + ascent.stopping.seconds, stop_depth),
+    (leaves + ascent.rising.seconds + ascent.stopping.seconds, 0),
+  ]
+
+  corners.map(((time, depth)) => Point { time, value: F64(depth) / 100.0 })
 }
 
 // The text of an SVG `points` attribute.

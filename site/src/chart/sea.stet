@@ -1,6 +1,7 @@
 // The upper half of the chart: the depth profile, and the subjects along it.
 import icons { Icon }
 import ../art { Portrait }
+import ../cursor
 import ../planner
 import ../rules/gas
 import ../rules/outlook { FastAscent, Visit }
@@ -35,6 +36,10 @@ pub view Sea(room: Scale) {
         }
         <polygon class="swum" points={curves.line(@profile)}/>
         <polyline class="profile" points={curves.line(@profile)}/>
+        <polyline
+          class="way-up"
+          points={curves.line(curves.way_up(planner.current.gear, cursor.mark.reading))}
+        />
         for ascent in planner.forecast.fast_ascents key ascent.swim {
           <line
             class="too-fast"
@@ -45,6 +50,7 @@ pub view Sea(room: Scale) {
           />
         }
       </svg>
+      <Diver room={room}/>
       <Surfacing room={room}/>
       for visit in planner.forecast.visits key visit.stop.id { <Stay visit={visit} room={room}/> }
       for ascent in planner.forecast.fast_ascents key ascent.swim {
@@ -85,6 +91,19 @@ view Stay(visit: Visit, room: Scale) {
     >
       <Icon name={icons.chevrons_left_right}/>
     </Grip>
+  </div>
+}
+
+view Diver(room: Scale) {
+  live reading = cursor.mark.reading
+
+  <div
+    class="diver"
+    style.left="{room.across(@reading.time)}%"
+    style.top="{scale.down(@reading.depth)}%"
+  >
+    <img src="/art/diver.svg" alt=""/>
+    if @reading.depth > 400 { <i></i> <i></i> <i></i> }
   </div>
 }
 

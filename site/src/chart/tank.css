@@ -14,6 +14,7 @@
   li::before { content: ""; display: inline-block; width: 1rem; margin: 0 0.35rem 0.25em 0; border-top: 3px solid }
   .gas { color: var(--gas) }
   .reserve { color: var(--reserve) }
+  .way-up::before { border-top-style: dotted }
 }
 
 .gas-area { fill: var(--gas); opacity: 0.16 }

@@ -11,6 +11,7 @@ pub view Tank(room: Scale) {
     <ul class="legend">
       <li class="gas">"Gas in the tank"</li>
       <li class="reserve">"Reserve for two to ascend"</li>
+      <li class="reserve way-up">"Their way up"</li>
     </ul>
     <div class="plot">
       for bar in room.bar_ticks() {
