@@ -55,3 +55,12 @@ body {
   border-radius: 14px;
   background: var(--panel);
 }
+
+.lesson {
+  display: grid;
+  align-content: start;
+  gap: 0.8rem;
+  padding: 1rem;
+
+  p { color: var(--faint) }
+}

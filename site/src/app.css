@@ -38,3 +38,9 @@ main { display: grid; grid-template-columns: minmax(0, 1fr); gap: 1rem }
 }
 
 hgroup strong { color: var(--reserve) }
+
+.lessons {
+  display: grid;
+  grid-template-columns: repeat(auto-fit, minmax(min(26rem, 100%), 1fr));
+  gap: 0.75rem;
+}

@@ -1,9 +1,12 @@
 import icons { Icon }
 import widgets/shortcuts
 import widgets/toasts
+import ./air_budget { AirBudget }
 import ./chart/chart { Chart }
+import ./depth_lesson { DepthLesson }
 import ./fast_ascents { FastAscents }
 import ./gear_form { GearForm }
+import ./method { Method }
 import ./moment { Moment }
 import ./planner
 import ./subjects { Subjects }
@@ -57,6 +60,8 @@ view Page() {
       </section>
       <Moment/>
       <Subjects/>
+      <div class="lessons"><DepthLesson/> <AirBudget/></div>
+      <Method/>
     </main>
     <toasts.ToastList/>
   </div>

@@ -1,0 +1,26 @@
+// What the page assumes, for anyone who wants to check its sums.
+pub view Method() {
+  <details class="method">
+    <summary>"How it's worked out, and what it leaves out"</summary>
+    <ul>
+      <li>"The gas for a minute is your surface rate × (1 + depth ÷ 10). Swims count too."</li>
+      <li>
+        "The reserve is what you and your buddy would breathe from your tank, both faster than usual. "
+        "You sort things out where you are, rise at the ascent limit, and make a safety stop if you "
+        "were at 5 m or deeper. What you want left at the surface is added on."
+      </li>
+      <li>
+        "The reserve is rounded up to a whole bar, and checked against your gas at every second. "
+        "The gauge and the available minutes are rounded down."
+      </li>
+      <li>
+        "It assumes seawater at sea level, an ideal gas and steady breathing. Cold, current, effort "
+        "and filling your jacket all take more, and above 200 bar a tank holds less than this counts."
+      </li>
+      <li>
+        "Only your tank is tracked, so your buddy needs a plan too. There's nothing here about "
+        "decompression, no-stop limits, oxygen or narcosis."
+      </li>
+    </ul>
+  </details>
+}
