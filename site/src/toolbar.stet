@@ -2,9 +2,10 @@ import icons { Icon }
 import widgets/menus
 import ./planner
 import ./rules/examples { Example }
+import ./sharing
 
 pub view Toolbar() {
-  <div class="row" style.--gap="0.25rem">
+  <div class="row" style.--gap="0">
     <button class="ghost" disabled={not planner.can_undo} on.click={planner.step_back()}>
       <Icon name={icons.undo_2}/> "Undo"
     </button>
@@ -19,5 +20,8 @@ pub view Toolbar() {
         </menus.MenuItem>
       }
     </menus.Menu>
+    <button class="ghost" on.click={sharing.copy_link()}>
+      <Icon name={icons.link}/> "Copy link"
+    </button>
   </div>
 }
