@@ -61,6 +61,7 @@ body {
   align-content: start;
   gap: 0.8rem;
   padding: 1rem;
+  overflow-wrap: anywhere;
 
   p { color: var(--faint) }
 }

@@ -1,4 +1,6 @@
 import test_tabs { css, open_tab }
+import ./rules/gear { Gear }
+import ./rules/plan { Plan, Stop, StopId }
 import ./helpers { enter, open_plan, round_plan, text_of }
 
 with test_tabs
@@ -41,4 +43,46 @@ test "fast ascents are listed, and each can be slowed to the limit" {
   tab.click("Slow down the ascent at 11:00")
   expect text_of(tab, ".verdict h2") == "The reserve holds all the way"
   expect tab.count(css(".fast-ascents")) == 0 and tab.count(css(".too-fast")) == 0
+}
+
+// This has every limit at once: eight of the longest stays and swims, up and down the whole range.
+fn largest_plan(gear: Gear) -> Plan {
+  stops = List.filled_by(8, id => Stop {
+    id: StopId(id),
+    subject: :wreck,
+    name: "W".repeat(30),
+    depth: if id % 2 == 0 { 40 } else { 1 },
+    swim: 900,
+    minutes: 90,
+  })
+
+  Plan(gear, stops, 900)
+}
+
+test "the first screen and the largest plan both fit a phone" {
+  tab = open_plan(each(round_plan(10, 15), largest_plan(Gear {})))
+  tab.resize(each(340, 700), 800)
+  expect not tab.overflows_horizontally(css("html"))
+}
+
+test "a reserve that's more than the tank ever held is marked from the first second" {
+  gear = Gear {
+    tank_liters: 3,
+    fill_bar: 60,
+    breathing: 60,
+    buddy_breathing: 60,
+    ascent_limit: 3,
+    stress: 4,
+    sorting_minutes: 5,
+  }
+
+  tab = open_plan(largest_plan(gear))
+  expect text_of(tab, ".turn-back") == "Below reserve at 0:01"
+  expect tab.texts(css(".visit .minutes")) == List.filled(8, "0 min available")
+}
+
+test "the page survives being used at random" {
+  set_time_limit(120s)
+  tab = open_tab("/")
+  tab.run_random_steps(40)
 }

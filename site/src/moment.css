@@ -1,4 +1,10 @@
-.moment { display: grid; align-content: space-between; gap: 0.8rem; padding: 0.8rem 1rem 1rem }
+.moment {
+  display: grid;
+  grid-template-columns: minmax(0, 1fr);
+  align-content: start;
+  gap: 1.1rem;
+  padding: 0.8rem 1rem 1rem;
+}
 
 h2 { font-size: 1.25rem }
 
@@ -8,10 +14,10 @@ hgroup p { overflow: hidden; text-overflow: ellipsis; white-space: nowrap }
 .player { display: flex; align-items: center; gap: 0.6rem }
 .player input { flex: 1; min-width: 0 }
 
-.margin { margin-top: -0.6rem; color: var(--fine); font-weight: 600; text-align: center }
+.margin { margin-top: -0.9rem; color: var(--fine); font-weight: 600; text-align: center }
 .margin.short { color: var(--alarm-text) }
 
-.breathing { margin-top: -0.7rem; color: var(--faint); font-size: 0.875rem; text-align: center }
+.breathing { margin-top: -1rem; color: var(--faint); font-size: 0.875rem; text-align: center }
 
 .parts { padding-top: 0.8rem; border-top: 1px solid var(--edge) }
 

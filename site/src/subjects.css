@@ -1,4 +1,4 @@
-.subjects { display: grid; gap: 0.6rem; outline: none }
+.subjects { display: grid; grid-template-columns: minmax(0, 1fr); gap: 0.6rem; outline: none }
 
 header { display: flex; flex-wrap: wrap; align-items: end; justify-content: space-between; gap: 0.5rem }
 
@@ -17,7 +17,7 @@ header { display: flex; flex-wrap: wrap; align-items: end; justify-content: spac
   }
 }
 
-.visit { display: grid; flex: 1; gap: 0.5rem; min-width: 0 }
+.visit { display: grid; grid-template-columns: minmax(0, 1fr); flex: 1; gap: 0.5rem; min-width: 0 }
 
 .title {
   display: flex;

@@ -5,7 +5,7 @@ import ./rules/examples { Example }
 import ./sharing
 
 pub view Toolbar() {
-  <div class="row" style.--gap="0">
+  <div class="toolbar">
     <button class="ghost" disabled={not planner.can_undo} on.click={planner.step_back()}>
       <Icon name={icons.undo_2}/> "Undo"
     </button>

@@ -11,6 +11,11 @@
 
 .plot { height: clamp(12rem, 27vh, 20rem) }
 
+@container (width < 30rem) {
+  .plot { height: 17rem }
+  .pressure { display: none }
+}
+
 svg { overflow: visible }
 
 .sea .plot .grid-line .pressure { right: 0; translate: 0 0; color: #ffffffa6 }
@@ -62,7 +67,8 @@ svg { overflow: visible }
   display: grid;
   justify-items: center;
   justify-content: center;
-  width: max(100%, 2.9rem);
+  width: max(100%, 2rem);
+  container-type: inline-size;
   gap: 0;
   padding: 1.15rem 0 0;
   translate: -50%;
@@ -70,7 +76,7 @@ svg { overflow: visible }
   cursor: grab;
 
   :global(img) {
-    width: 2.9rem;
+    width: clamp(2.1rem, 90cqw, 2.9rem);
     max-width: none;
     filter: drop-shadow(0 2px 5px #021019aa);
     transition: scale 120ms;
@@ -108,16 +114,20 @@ svg { overflow: visible }
 
 .hint {
   position: absolute;
-  bottom: 0.2rem;
-  left: var(--left);
-  color: var(--faint);
+  right: var(--right);
+  bottom: 0;
+  z-index: 1;
+  border-radius: 6px;
+  background: var(--panel);
+  color: #e9f9ff;
+  font-size: 0.8rem;
 }
 
 .caption {
   display: grid;
   padding: 0.1rem 0.4rem;
   border-radius: 6px;
-  background: #04141fb8;
+  background: #04141fe0;
   color: var(--fine);
   line-height: 1.25;
   text-align: center;
@@ -125,6 +135,12 @@ svg { overflow: visible }
 
   b { color: #fff; font-weight: 600 }
   .over { color: var(--alarm-text) }
+}
+
+/* Among many subjects, a short stay keeps its caption until it's pointed at or has the focus. */
+@container (width < 5.5rem) {
+  .crowded .subject:not(:hover, :focus-visible, :global(.held)) .caption { display: none }
+  .crowded .stay:has(.knob:is(:hover, :focus-visible, :global(.held))) .subject .caption { display: grid }
 }
 
 .diver {

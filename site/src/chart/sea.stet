@@ -15,10 +15,10 @@ pub view Sea(room: Scale) {
 
   <div class="sea">
     <p id="how-to-drag" class="hint">
-      "Drag a subject up, down or sideways. Drag the knob after it to linger."
+      "Drag a subject to move it, or its knob to linger."
       <span class="sr-only">" The arrow keys move them too."</span>
     </p>
-    <div class="plot" id="sea" class.crowded={planner.current.stops.size > 4}>
+    <div class="plot" id="sea" class.crowded={planner.current.stops.size > 3}>
       for meters in scale.meter_ticks() {
         <div class="grid-line" style.top="{scale.down(meters * 100)}%" aria-hidden="true">
           <span>"{meters} m"</span>

@@ -10,7 +10,7 @@
   padding: 0;
   list-style: none;
 
-  li { margin: 0 }
+  li { z-index: 1; margin: 0; background: var(--panel) }
   li::before { content: ""; display: inline-block; width: 1rem; margin: 0 0.35rem 0.25em 0; border-top: 3px solid }
   .gas { color: var(--gas) }
   .reserve { color: var(--reserve) }

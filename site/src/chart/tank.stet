@@ -9,9 +9,9 @@ pub view Tank(room: Scale) {
 
   <div class="tank">
     <ul class="legend">
-      <li class="gas">"Gas in the tank"</li>
-      <li class="reserve">"Reserve for two to ascend"</li>
-      <li class="reserve way-up">"Their way up"</li>
+      <li class="gas">"Your gas"</li>
+      <li class="reserve">"Reserve for two"</li>
+      <li class="reserve way-up">"Shared ascent"</li>
     </ul>
     <div class="plot">
       for bar in room.bar_ticks() {

@@ -1,0 +1,6 @@
+.toolbar { display: flex; flex-wrap: wrap; align-items: center }
+
+@media (width < 30rem) {
+  .toolbar { justify-content: space-between; width: 100% }
+  .toolbar :global(button) { padding-inline: 0.4rem }
+}
