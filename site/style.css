@@ -26,7 +26,7 @@ h1, h2, h3, p, dl, dd { margin: 0 }
   --popover: light-dark(#fff, #0f2d40);
   --muted: light-dark(#f3f7f9, #123247);
   --secondary: light-dark(#f3f7f9, #123247);
-  --accent: light-dark(#f3f7f9, #153a52);
+  --accent: light-dark(#f3f7f9, #123247);
   --border: light-dark(#dde6ea, #1a3b4f);
   --muted-foreground: light-dark(#47606c, #9dbccb);
   color-scheme: dark;

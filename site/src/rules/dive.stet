@@ -42,7 +42,11 @@ pub fn Dive.reading(self, at: Instant) -> Reading {
   // is short. So the figures can't disagree with the mark.
   claim 0 <= @gas_left(at) - result.gas_bar * @gear.gas_per_bar() < @gear.gas_per_bar()
   claim (result.gas_bar < result.reserve_bar) == (@margin(at.leg, at.second) < 0)
-  claim reserve.is_enough(@gear, result.depth, result.reserve_bar)
+
+  // Wherever the gas isn't short, what's on the gauge would get two divers to the surface.
+  claim if @margin(at.leg, at.second) >= 0 {
+    reserve.is_enough(@gear, result.depth, result.gas_bar)
+  }
 
   depth = @legs[at.leg].depth_at(at.second)
   Reading {

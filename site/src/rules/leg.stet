@@ -16,6 +16,10 @@ pub fn Leg.is_level(self) -> Bool { @from == @to }
 pub fn Leg.depth_at(self, second: Int) -> Centimeters {
   require 0 <= second <= @seconds
 
+  // Both sides are in centimeters times the leg's seconds, so that nothing has to be divided.
+  spec on_the_line = 100 * (@from * (@seconds - second) + @to * second)
+  claim @seconds == 0 or 0 <= result * @seconds - on_the_line < @seconds
+
   if second == @seconds { return @to * 100 }
   @from * 100 + ((@to - @from) * 100 * second).ceil_div(@seconds)
 }

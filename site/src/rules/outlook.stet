@@ -31,6 +31,23 @@ pub data Outlook {
 }
 
 pub fn of(planned: Plan) -> Outlook {
+  // What the rules find reaches the page: the shortfall, each fast ascent and each stop's minutes.
+  claim (result.shortfall is none) == result.dive.keeps_reserve(result.dive.legs.size)
+  claim if result.dive.first_shortfall() is some(at) {
+    result.shortfall?.reading.time == result.dive.start_of(at.leg) + at.second
+  }
+
+  claim result.fast_ascents.size == result.dive.fast_ascents().size
+  claim every index, leg in result.dive.fast_ascents() {
+    result.fast_ascents[index].leg == result.dive.legs[leg]
+  }
+
+  claim result.visits.size == planned.stops.size
+  claim every index, found in result.visits {
+    found.stop == planned.stops[index]
+      and found.available == available.minutes(result.dive, 2 * index + 1)
+  }
+
   dive = planned.dive()
   Outlook {
     dive,
