@@ -70,3 +70,11 @@ test "changing the plan stops the playback, and shows the new plan's tightest mo
   wait(1s)
   expect moment(tab) == "12:02 at 29.7 m | on the way to Turtle | 109 bar | 3 bar above the reserve"
 }
+
+test "the slider keeps up when the dive grows past its old end" {
+  tab = open_plan(round_plan(1, 1))
+  enter(tab, "Stay with Turtle", "40")
+
+  // She reaches the turtle at 5:00 with 170 bar, which is 28 minutes above the reserve.
+  expect tab.value("Time in the dive") == "1981"
+}

@@ -15,7 +15,7 @@ var draft: Plan? = none
 pub live settled_plan = @saved.value
 pub live settled = outlook.of(@settled_plan)
 pub live current = @draft else @settled_plan
-pub live forecast = outlook.of(@current)
+pub live forecast = if @draft is some(draft) { outlook.of(draft) } else { @settled }
 pub live is_previewing = @draft is not none
 pub live can_undo = @history.can_undo()
 pub live can_redo = @history.can_redo()
