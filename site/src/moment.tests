@@ -25,6 +25,7 @@ test "any moment shows its gas, and what its reserve is made of" {
 
   // The dial has 200 bar in 270 degrees, with 100 bar straight up.
   expect tab.attribute(css(".needle"), "transform") == "rotate(67.5)"
+  expect tab.attribute(css("circle.gas"), "stroke-dasharray") == "202.5 360"
   expect tab.attribute(css("circle.reserve"), "stroke-dasharray") == "143.1 360"
   expect style_of(tab, ".diver").contains("left: 20%")
     and style_of(tab, ".diver").contains("top: 75%")

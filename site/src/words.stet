@@ -39,3 +39,4 @@ expect clock(0) == "0:00" and clock(3665) == "61:05"
 expect depth(2800) == "28 m" and depth(1251) == "12.6 m"
 expect gauge(-3) == "0 bar"
 expect ascent_rate(Leg { from: 40, to: 0, seconds: 266 }) == "9.1 m/min"
+expect cost(Gear { tank_liters: 12 }, 27 * gas.units_per_liter) == "2.3 bar"

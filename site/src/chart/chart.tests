@@ -1,5 +1,5 @@
 import test_tabs { BrowserTab, css }
-import ../helpers { open_plan, round_plan, style_of, text_of }
+import ../helpers { enter, open_plan, round_plan, style_of, text_of }
 
 with test_tabs
 
@@ -67,4 +67,43 @@ test "an ascent is marked only if it's faster than the limit" {
   expect text_of(tab, ".speed-tag") == "↑ 10.2 m/min"
   ends = ["x1", "y1", "x2", "y2"].map(name => tab.attribute(css(".too-fast"), name) else "")
   expect ends == ["660", "10", "719", "0"]
+}
+
+test "the red shading is the part of the reserve that's above the gas" {
+  tab = open_plan(round_plan(10, 15))
+  (gas, reserve) = (points_of(tab, ".gas-line"), points_of(tab, ".reserve-line"))
+  expect points_of(tab, ".gas-area").join(" ") == "0,0 {gas.join(" ")} 1820,0"
+  expect points_of(tab, ".reserve-area").join(" ") == "0,0 {reserve.join(" ")} 1820,0"
+  expect points_of(tab, ".short-area") == points_of(tab, ".reserve-area")
+  expect points_of(tab, "#above-gas polygon").join(" ") == "0,200 {gas.join(" ")} 1820,200"
+}
+
+test "the stays and the axes' labels stand where the lines are drawn" {
+  tab = open_plan(round_plan(10, 15))
+  turtle = style_of(tab, ".stay.subject-turtle")
+  expect turtle.contains("left: 40%") and turtle.contains("top: 25%")
+  expect turtle.contains("width: 42.8")
+  expect tab.attribute(css("#sea > svg"), "viewBox") == "0 0 2100 40"
+
+  for (selector, label, place) in [
+    (".minutes span", "35 min", "left: 100%"),
+    (".tank .grid-line", "150 bar", "bottom: 75%"),
+  ] {
+    expect (tab.attribute(css(selector, text: label), "style") else "").contains(place)
+  }
+}
+
+test "the pressure axis makes room for a reserve that's above the fill" {
+  tab = open_plan(round_plan(10, 15))
+  enter(tab, "Tank size", "4")
+
+  // The 960 liters from 30 m are 240 bar, and 10 are kept.
+  expect tab.attribute(css(".tank svg"), "viewBox") == "0 -250 2100 250"
+}
+
+test "a stay is shown as too long only when it's over its available minutes" {
+  tab = open_plan(round_plan(7, 15))
+  expect tab.count(css(".over")) == 0
+  enter(tab, "Stay with Seahorse", "8")
+  expect text_of(tab, ".caption .over") == "7 min available | 13 min available"
 }
