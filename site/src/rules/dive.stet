@@ -75,10 +75,14 @@ pub fn Dive.first_shortfall(self) -> Instant? {
   }
 
   for index, leg in @legs {
+    invariant @keeps_reserve(index)
+
     supply = @gas_before(index)
     if leg.demand(@gear, leg.tightest_second(@gear)) <= supply { continue }
 
     for second in 0..=leg.seconds {
+      invariant every earlier in 0..second { @margin(index, earlier) >= 0 }
+
       if leg.demand(@gear, second) > supply { return Instant { leg: index, second } }
     }
   }
