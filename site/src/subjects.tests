@@ -26,6 +26,8 @@ test "staying for the available minutes mends the plan, and one more breaks it" 
 test "a subject that comes after the shortfall has no minutes" {
   tab = open_plan(round_plan(11, 2))
   expect text_of(tab, ".visit .minutes") == "10 min available | 0 min available"
+  enter(tab, "Stay with Turtle", "0")
+  expect tab.count(css(".subject-turtle .availability.over")) == 1
   expect text_of(tab, ".subject-turtle .remark")
     == "You reach the reserve before a minute here is up."
 }

@@ -84,7 +84,8 @@ fn fast_ascent(dive: Dive, index: Int) -> FastAscent {
 
 fn mark(dive: Dive, at: Instant) -> Mark { Mark { leg: at.leg, reading: dive.reading(at) } }
 
-pub fn Visit.is_too_long(self) -> Bool { @stop.minutes > @available }
+// A subject with no minutes to give counts too, even if none are planned.
+pub fn Visit.is_too_long(self) -> Bool { @stop.minutes > @available or @available == 0 }
 
 pub fn Visit.gas(self) -> Int { @gas_per_minute * @stop.minutes }
 
