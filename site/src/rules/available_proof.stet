@@ -21,7 +21,6 @@ proof fn margin_shifts(dive: Dive, changed: Dive, stay: Int, leg: Int, second: I
   claim changed.margin(leg, second) == dive.margin(leg, second) - shift
 
   supply_shifts(dive, changed, stay, leg)
-  prove changed.legs[leg] == dive.legs[leg]
 }
 
 // The reserve doesn't change during a stay, so the margin is least at its end.
@@ -41,6 +40,7 @@ proof fn end_of_stay_shifts(dive: Dive, changed: Dive, stay: Int) {
   claim changed.margin(stay, seconds)
     == dive.margin(stay, dive.legs[stay].seconds) - extra_gas(dive, stay, seconds)
 
+  // Both dives reach the stay with the same gas.
   supply_shifts(dive, changed, stay, stay)
 }
 
