@@ -1,6 +1,7 @@
 .chart {
   --left: 3.9rem;
   --right: 1.5rem;
+  --hatching: repeating-linear-gradient(135deg, var(--alarm) 0 4px, #5c1220 4px 8px);
   position: relative;
   container-type: inline-size;
   font-size: 0.75rem;

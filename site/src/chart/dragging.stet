@@ -20,8 +20,8 @@ var grab: Grab? = none
 
 pub live held = if planner.is_previewing { @grab?.handle } else { none }
 
-// The time axis doesn't shrink during a drag, so that the handle stays under the pointer.
-pub live room = scale.fitting(planner.forecast.dive).at_least(scale.fitting(planner.settled.dive))
+// The axes keep still during a drag for as long as they can, so the handle stays under the pointer.
+pub live room = scale.fitting(planner.settled.dive).stretched_for(planner.forecast.dive)
 
 pub fn press(handle: Handle, pointer: PointerEvent) {
   // Ctrl and a click opens a menu on a Mac, and no lift follows.

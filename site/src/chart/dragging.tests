@@ -117,9 +117,10 @@ test "the arrow keys move the handles" {
   expect stays(tab) == "9 min at 29 m | 15 min at 10 m"
 }
 
-test "a handle stays under the pointer while the dive shrinks" {
+test "a handle stays under the pointer while the dive shrinks, or grows within the chart" {
+  minutes = each(-8.0, 3.0)
   tab = open_plan(round_plan(10, 15))
-  target = beside(tab, leaving_seahorse, -8.0, 0.0)
-  pull(tab, leaving_seahorse, -8.0, 0.0)
+  target = beside(tab, leaving_seahorse, minutes, 0.0)
+  pull(tab, leaving_seahorse, minutes, 0.0)
   expect (beside(tab, leaving_seahorse, 0.0, 0.0).0 - target.0).abs() < 1.0
 }

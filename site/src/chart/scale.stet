@@ -13,8 +13,9 @@ pub fn fitting(dive: Dive) -> Scale {
   Scale { seconds, bar: highest.ceil_div(50) * 50 }
 }
 
-pub fn Scale.at_least(self, other: Scale) -> Scale {
-  Scale { seconds: max(@seconds, other.seconds), bar: max(@bar, other.bar) }
+// The same scale, made larger only if the dive wouldn't fit.
+pub fn Scale.stretched_for(self, dive: Dive) -> Scale {
+  Scale { seconds: max(@seconds, dive.duration() + 60), bar: max(@bar, fitting(dive).bar) }
 }
 
 // Places are percentages of a drawing's width or height.

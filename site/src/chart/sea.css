@@ -52,7 +52,7 @@ svg { overflow: visible }
   position: absolute;
   inset: 0 0 0 auto;
   border-radius: inherit;
-  background: repeating-linear-gradient(135deg, var(--alarm) 0 4px, #5c1220 4px 8px);
+  background: var(--hatching);
 }
 
 .surfacing { position: absolute; top: 0 }

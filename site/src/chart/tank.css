@@ -14,6 +14,8 @@
   li::before { content: ""; display: inline-block; width: 1rem; margin: 0 0.35rem 0.25em 0; border-top: 3px solid }
   .gas { color: var(--gas) }
   .reserve { color: var(--reserve) }
+  .hatched { color: var(--alarm-text) }
+  .hatched::before { height: 6px; margin-bottom: 0.1em; border: 0; background: var(--hatching) }
   .way-up::before { border-top-style: dotted }
 }
 

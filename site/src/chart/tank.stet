@@ -12,6 +12,7 @@ pub view Tank(room: Scale) {
       <li class="gas">"Your gas"</li>
       <li class="reserve">"Reserve for two"</li>
       <li class="reserve way-up">"Shared ascent"</li>
+      <li class="hatched">"Minutes too many"</li>
     </ul>
     <div class="plot">
       for bar in room.bar_ticks() {
