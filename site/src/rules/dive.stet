@@ -2,31 +2,50 @@
 // the gas falls below the reserve, which ascents are too fast, and how long a stay can last.
 import ./gas { Centimeters }
 import ./gear { Gear }
-import ./leg { Leg }
+import ./leg { Leg, max_cost, max_seconds }
 import ./reserve
 
-pub data Dive { gear: Gear, legs: List<Leg> }
+// Eight stays, the swims to them, and the swim to the surface.
+pub const max_legs = 17
+
+pub data Dive { gear: Gear, legs: List<Leg> } where 1 <= legs.size <= max_legs
+
+// The seconds since the dive began.
+pub type Time = Int where 0 <= it <= max_legs * max_seconds
 
 // A whole second of the dive, counted from the start of one of its legs.
 pub data Instant { leg: Int, second: Int }
 
 // What the diver's instruments would show. The gas is rounded down and the reserve up.
-pub data Reading { time: Int, depth: Centimeters, gas_bar: Int, reserve_bar: Int }
+pub data Reading { time: Time, depth: Centimeters, gas_bar: Int, reserve_bar: Int }
 
 pub fn Dive.has(self, at: Instant) -> Bool {
   0 <= at.leg < @legs.size and 0 <= at.second <= @legs[at.leg].seconds
 }
 
-pub fn Dive.start_of(self, leg: Int) -> Int { @legs[..leg].sum(it => it.seconds) }
+pub fn Dive.start_of(self, leg: Int) -> Time {
+  require 0 <= leg <= @legs.size
+  claim result <= leg * max_seconds
+  claim never panics
 
-pub fn Dive.duration(self) -> Int { @start_of(@legs.size) }
+  @legs[..leg].sum(it => it.seconds)
+}
+
+pub fn Dive.duration(self) -> Time { @start_of(@legs.size) }
 
 fn Dive.gas_before(self, leg: Int) -> Int {
+  require 0 <= leg <= @legs.size
+  claim -leg * max_cost <= result <= @gear.full_tank()
+  claim never panics
+
   @gear.full_tank() - @legs[..leg].sum(it => it.cost(@gear))
 }
 
 // This is negative once the plan has asked for more than the tank holds.
 pub fn Dive.gas_left(self, at: Instant) -> Int {
+  require @has(at)
+  claim never panics
+
   @gas_before(at.leg) - @legs[at.leg].gas_used(@gear, at.second)
 }
 
@@ -100,12 +119,28 @@ pub fn Dive.tightest_from(self, first: Int) -> (Instant, Int) {
     every second in 0..=@legs[leg].seconds { @margin(leg, second) >= result.1 }
   }
 
-  second = @legs[first].tightest_second(@gear)
-  here = (Instant { leg: first, second }, @gas_before(first) - @legs[first].demand(@gear, second))
-  if first + 1 == @legs.size { return here }
+  var tightest = @tightest_on(first)
+  for index in first + 1..@legs.size {
+    invariant @has(tightest.0) and tightest.0.leg >= first
+    invariant tightest.1 == @margin(tightest.0.leg, tightest.0.second)
+    invariant every leg in first..index {
+      every second in 0..=@legs[leg].seconds { @margin(leg, second) >= tightest.1 }
+    }
 
-  later = @tightest_from(first + 1)
-  if later.1 < here.1 { later } else { here }
+    here = @tightest_on(index)
+    if here.1 < tightest.1 { tightest = here }
+  }
+
+  tightest
+}
+
+fn Dive.tightest_on(self, leg: Int) -> (Instant, Int) {
+  require 0 <= leg < @legs.size
+  claim @has(result.0) and result.0.leg == leg and result.1 == @margin(leg, result.0.second)
+  claim every second in 0..=@legs[leg].seconds { @margin(leg, second) >= result.1 }
+
+  second = @legs[leg].tightest_second(@gear)
+  (Instant { leg, second }, @gas_before(leg) - @legs[leg].demand(@gear, second))
 }
 
 // The positions of the legs that rise faster than the limit.

@@ -71,9 +71,10 @@ test "the gas that's left agrees with a plain model" (
   turns: [(gas.Meters, ShortTime); 4],
 ) {
   rate = F64(gear.breathing.units) / 10.0
-  var dive = Dive { gear, legs: [] }, depth = 0, used = 0.0
+  var legs = List<Leg>(), depth = 0, used = 0.0
   for (to, seconds) in turns {
-    dive.legs.push(Leg { from: gas.Meters(depth), to, seconds })
+    legs.push(Leg { from: gas.Meters(depth), to, seconds })
+    dive = Dive { gear, legs }
     for second in 1..=seconds {
       midway = F64(depth) + F64(to - depth) * (F64(second) - 0.5) / F64(seconds)
       used += rate * (1.0 + midway / 10.0) / 60.0

@@ -8,6 +8,11 @@ pub const max_seconds = 200_000
 
 pub type Seconds = Int where 0 <= it <= max_seconds
 
+// No leg takes more gas than this, which is the longest one at 40 m and 60 liters a minute.
+pub const max_cost = 300 * gas.units_per_liter / 60 * max_seconds
+
+pub type Cost = Int where 0 <= it <= max_cost
+
 pub data Leg { from: Meters, to: Meters, seconds: Seconds }
 
 pub fn Leg.is_level(self) -> Bool { @from == @to }
@@ -25,13 +30,13 @@ pub fn Leg.depth_at(self, second: Int) -> Centimeters {
 }
 
 // The gas that the diver has breathed since this leg began.
-pub fn Leg.gas_used(self, gear: Gear, second: Int) -> Int {
+pub fn Leg.gas_used(self, gear: Gear, second: Int) -> Cost {
   require 0 <= second <= @seconds
 
   gas.breathed(gear.breathing.units, @from * 100, @depth_at(second), second)
 }
 
-pub fn Leg.cost(self, gear: Gear) -> Int {
+pub fn Leg.cost(self, gear: Gear) -> Cost {
   claim result == @gas_used(gear, @seconds)
   claim never panics
 

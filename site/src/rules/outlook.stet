@@ -31,6 +31,10 @@ pub data Outlook {
 }
 
 pub fn of(planned: Plan) -> Outlook {
+  // Every plan gets an answer, whether it was entered, saved or linked.
+  claim never panics
+  claim terminates
+
   // What the rules find reaches the page: the shortfall, each fast ascent and each stop's minutes.
   claim (result.shortfall is none) == result.dive.keeps_reserve(result.dive.legs.size)
   claim if result.dive.first_shortfall() is some(at) {
@@ -59,6 +63,8 @@ pub fn of(planned: Plan) -> Outlook {
 }
 
 fn visit(dive: Dive, index: Int, stop: Stop) -> Visit {
+  require 0 <= index < (dive.legs.size - 1) / 2 and dive.legs[2 * index + 1].is_level()
+
   stay = plan.stay_leg(index)
   way_up = Leg { from: stop.depth, to: 0, seconds: dive.gear.seconds_to_rise(stop.depth * 100) }
   Visit {
@@ -99,6 +105,9 @@ pub fn Outlook.turn_back_time(self) -> Int? {
 
 // The mark for a time in the dive. A time outside the dive gives its start or its end.
 pub fn Outlook.mark_at(self, time: Int) -> Mark {
+  claim never panics
+  claim terminates
+
   var leg = 0, second = max(0, time)
   while leg + 1 < @dive.legs.size and second > @dive.legs[leg].seconds {
     second -= @dive.legs[leg].seconds

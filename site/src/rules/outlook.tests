@@ -86,3 +86,33 @@ test "a visit's available minutes keep the reserve, and one more doesn't" (
     }
   }
 }
+
+test "the gear that lasts longest, and the gear that runs out soonest, both get an answer" {
+  stops: List<Stop> = [Stop { id: 0, subject: :jellyfish, depth: 1, swim: 15, minutes: 90 }]
+
+  // She arrives with 11,998.7 of 12,000 liters, and keeps 1 bar, or 40. A minute takes 5.5.
+  lasting = Gear {
+    tank_liters: 40,
+    fill_bar: 300,
+    breathing: 5,
+    buddy_breathing: 5,
+    stress: 1,
+    sorting_minutes: 0,
+    kept_bar: 0,
+  }
+
+  expect of(Plan(lasting, stops, 15)).visits[0].available == 2174
+
+  // She has 30 liters over what she keeps, and sorting it out would take 2,400.
+  brief = Gear {
+    tank_liters: 3,
+    fill_bar: 60,
+    breathing: 60,
+    buddy_breathing: 60,
+    stress: 4,
+    sorting_minutes: 5,
+    kept_bar: 50,
+  }
+
+  expect of(Plan(brief, stops, 15)).shortfall?.reading.time == 1
+}

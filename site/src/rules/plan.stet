@@ -54,6 +54,11 @@ pub Subject is Json
 pub Stop is Json
 pub Plan is Json
 
+// Any plan that's saved or put in a link reads back as the same plan.
+pub proof fn reads_back(planned: Plan) {
+  claim json.try_decode<Plan>(json.encode(planned)) == planned
+}
+
 pub fn Plan.new(gear: Gear, stops: [Stop], last_swim: Swim) -> Plan {
   require stops.size <= max_stops
   require every index, stop in stops { stop.id == index }
