@@ -3,6 +3,7 @@
 import ./gas { Centimeters }
 import ./gear { Gear }
 import ./leg { Leg, max_cost, max_seconds }
+import ./physics
 import ./reserve
 
 // Eight stays, the swims to them, and the swim to the surface.
@@ -25,13 +26,17 @@ pub fn Dive.has(self, at: Instant) -> Bool {
 
 pub fn Dive.start_of(self, leg: Int) -> Time {
   require 0 <= leg <= @legs.size
-  claim result <= leg * max_seconds
+  claim result == @legs[..leg].sum(it => it.seconds) and result <= leg * max_seconds
   claim never panics
 
   @legs[..leg].sum(it => it.seconds)
 }
 
-pub fn Dive.duration(self) -> Time { @start_of(@legs.size) }
+pub fn Dive.duration(self) -> Time {
+  claim result == @legs.sum(it => it.seconds)
+
+  @start_of(@legs.size)
+}
 
 fn Dive.gas_before(self, leg: Int) -> Int {
   require 0 <= leg <= @legs.size
@@ -46,6 +51,12 @@ pub fn Dive.gas_left(self, at: Instant) -> Int {
   require @has(at)
   claim never panics
 
+  // It's never more than she really has, and is exact except in the middle of a swim.
+  spec leg = @legs[at.leg]
+  spec uncounted = physics.left(self, at.leg, at.second) - result
+  claim 0 <= uncounted <= physics.breathed(@gear, leg, at.second) / 2000
+  claim if leg.from == leg.to or at.second == leg.seconds { uncounted == 0 }
+
   @gas_before(at.leg) - @legs[at.leg].gas_used(@gear, at.second)
 }
 
@@ -56,6 +67,9 @@ pub spec fn Dive.margin(self, leg: Int, second: Int) -> Int {
 
 pub fn Dive.reading(self, at: Instant) -> Reading {
   require @has(at)
+  claim result.time == @start_of(at.leg) + at.second
+  claim result.depth == @legs[at.leg].depth_at(at.second)
+  claim result.reserve_bar == reserve.bar(@gear, result.depth)
 
   // The gauge never shows more than there is, and shows less than the reserve exactly when the gas
   // is short. So the figures can't disagree with the mark.
@@ -83,6 +97,21 @@ pub spec fn Dive.keeps_reserve(self, count: Int) -> Bool {
   }
 }
 
+// The harm to rule out. Wherever the gas isn't counted as short, what she really has would get two
+// divers to the surface, and she hasn't touched what she meant to keep.
+pub proof fn nobody_runs_out(dive: Dive, at: Instant) {
+  require dive.has(at) and dive.margin(at.leg, at.second) >= 0
+
+  spec left = physics.left(dive, at.leg, at.second)
+  spec depth = dive.legs[at.leg].depth_at(at.second)
+  claim reserve.is_enough(dive.gear, depth, left / physics.held(dive.gear, 1))
+  claim left >= physics.held(dive.gear, dive.gear.kept_bar)
+
+  spec gauge = dive.reading(at).gas_bar
+  prove left >= dive.gas_left(at)
+  prove left / physics.held(dive.gear, 1) >= gauge
+}
+
 // The first second at which the gas is below the reserve.
 pub fn Dive.first_shortfall(self) -> Instant? {
   claim (result is none) == @keeps_reserve(@legs.size)
@@ -96,9 +125,9 @@ pub fn Dive.first_shortfall(self) -> Instant? {
   for index, leg in @legs {
     invariant @keeps_reserve(index)
 
-    supply = @gas_before(index)
-    if leg.demand(@gear, leg.tightest_second(@gear)) <= supply { continue }
+    if @tightest_on(index).1 >= 0 { continue }
 
+    supply = @gas_before(index)
     for second in 0..=leg.seconds {
       invariant every earlier in 0..second { @margin(index, earlier) >= 0 }
 

@@ -16,6 +16,11 @@ pub fn millibars_at(depth: Centimeters) -> Int { 1000 + depth }
 // The gas that's breathed while moving steadily between two depths, by someone who breathes `rate`
 // tenths of a liter a minute at the surface. The pressure changes evenly, so its mean is exact.
 pub fn breathed(rate: Int, from: Centimeters, to: Centimeters, seconds: Int) -> Int {
+  // At one depth, the liters are rate ÷ 10 × (1 + centimeters ÷ 1000) × seconds ÷ 60.
+  claim if from == to {
+    result * 10 * 1000 * 60 == rate * (1000 + from) * seconds * units_per_liter
+  }
+
   rate * (millibars_at(from) + millibars_at(to)) * seconds
 }
 

@@ -1,6 +1,7 @@
 // What the diver enters about her tank, her breathing and the ascent that she plans for.
 import json { Json }
 import ./gas { Tenths }
+import ./physics
 
 pub type TankSize = Tenths where 3 <= it <= 40
 pub type Fill = Int where 60 <= it <= 300
@@ -27,9 +28,17 @@ pub data Gear {
 pub Gear is Json
 
 // The gas that moves the gauge by one bar.
-pub fn Gear.gas_per_bar(self) -> Int { @tank_liters.units * (gas.units_per_liter / 10) }
+pub fn Gear.gas_per_bar(self) -> Int {
+  claim result == physics.held(self, 1)
 
-pub fn Gear.full_tank(self) -> Int { @fill_bar * @gas_per_bar() }
+  @tank_liters.units * (gas.units_per_liter / 10)
+}
+
+pub fn Gear.full_tank(self) -> Int {
+  claim result == physics.held(self, @fill_bar)
+
+  @fill_bar * @gas_per_bar()
+}
 
 // The fewest whole seconds in which a diver can rise by `height` without passing the limit.
 pub fn Gear.seconds_to_rise(self, height: gas.Centimeters) -> Int {

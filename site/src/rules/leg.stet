@@ -1,7 +1,10 @@
 // A leg is one straight piece of the depth profile: a swim between two depths, or a stay at one.
 import ./gas { Centimeters, Meters }
 import ./gear { Gear }
+import ./physics
 import ./reserve
+
+part leg_proof
 
 // No tank that can be entered lasts this long, even at the surface.
 pub const max_seconds = 200_000
@@ -20,10 +23,8 @@ pub fn Leg.is_level(self) -> Bool { @from == @to }
 // The depth is rounded to the deeper centimeter, which errs toward using more gas.
 pub fn Leg.depth_at(self, second: Int) -> Centimeters {
   require 0 <= second <= @seconds
-
-  // Both sides are in centimeters times the leg's seconds, so that nothing has to be divided.
-  spec on_the_line = 100 * (@from * (@seconds - second) + @to * second)
-  claim @seconds == 0 or 0 <= result * @seconds - on_the_line < @seconds
+  claim @seconds == 0 or 0 <= result * @seconds - physics.depth(self, second) < @seconds
+  claim if second == @seconds { result == @to * 100 }
 
   if second == @seconds { return @to * 100 }
   @from * 100 + ((@to - @from) * 100 * second).ceil_div(@seconds)
@@ -33,10 +34,17 @@ pub fn Leg.depth_at(self, second: Int) -> Centimeters {
 pub fn Leg.gas_used(self, gear: Gear, second: Int) -> Cost {
   require 0 <= second <= @seconds
 
+  // It's never less than she really breathes. Rounding the depth adds at most one part in 2000.
+  spec really = physics.breathed(gear, self, second)
+  claim really <= result <= really + really / 2000
+  claim if @from == @to or second == @seconds { result == really }
+
+  proof follows_the_physics(gear, self, second, @depth_at(second))
   gas.breathed(gear.breathing.units, @from * 100, @depth_at(second), second)
 }
 
 pub fn Leg.cost(self, gear: Gear) -> Cost {
+  claim result == physics.breathed(gear, self, @seconds)
   claim result == @gas_used(gear, @seconds)
   claim never panics
 
@@ -46,6 +54,7 @@ pub fn Leg.cost(self, gear: Gear) -> Cost {
 // The gas that she needs at the start of this leg, to still have the reserve at that second.
 pub fn Leg.demand(self, gear: Gear, second: Int) -> Int {
   require 0 <= second <= @seconds
+  claim result - @gas_used(gear, second) == physics.held(gear, reserve.bar(gear, @depth_at(second)))
   claim never panics
 
   @gas_used(gear, second) + reserve.bar(gear, @depth_at(second)) * gear.gas_per_bar()
