@@ -175,6 +175,7 @@ fn Dive.tightest_on(self, leg: Int) -> (Instant, Int) {
 // The positions of the legs that rise faster than the limit.
 pub fn Dive.fast_ascents(self) -> List<Int> {
   claim every index in result { 0 <= index < @legs.size }
+  claim every later in 1..result.size { result[later - 1] < result[later] }
   claim every index, leg in @legs {
     result.has(index) == ((leg.from - leg.to) * 60 > @gear.ascent_limit * leg.seconds)
   }

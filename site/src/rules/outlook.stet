@@ -3,6 +3,7 @@ import ./available
 import ./dive { Dive, Instant, Reading }
 import ./gas
 import ./leg { Leg }
+import ./physics
 import ./plan { Plan, Stop }
 
 // A stop, with its place in the dive. Times are in seconds from the start.
@@ -35,21 +36,30 @@ pub fn of(planned: Plan) -> Outlook {
   claim never panics
   claim terminates
 
-  // What the rules find reaches the page: the shortfall, each fast ascent and each stop's minutes.
-  claim (result.shortfall is none) == result.dive.keeps_reserve(result.dive.legs.size)
-  claim if result.dive.first_shortfall() is some(at) {
-    result.shortfall?.reading.time == result.dive.start_of(at.leg) + at.second
+  // The dive that's checked is the planned one, with the gear that was entered.
+  spec checked = result.dive
+  claim planned.is_dived_as(checked)
+
+  // The shortfall is marked if there is one, on its own leg and with the figures of that second.
+  claim (result.shortfall is none) == checked.keeps_reserve(checked.legs.size)
+  claim if checked.first_shortfall() is some(at) {
+    result.shortfall == Mark { leg: at.leg, reading: checked.reading(at) }
   }
 
-  claim result.fast_ascents.size == result.dive.fast_ascents().size
-  claim every index, leg in result.dive.fast_ascents() {
-    result.fast_ascents[index].leg == result.dive.legs[leg]
+  spec closest = checked.tightest_from(0).0
+  claim result.tightest == Mark { leg: closest.leg, reading: checked.reading(closest) }
+
+  // Each fast ascent is marked once, from its start, and names the swim that would slow it down.
+  claim result.fast_ascents.size == checked.fast_ascents().size
+  claim every index, leg in checked.fast_ascents() {
+    result.fast_ascents[index].leg == checked.legs[leg]
+      and result.fast_ascents[index].starts == checked.start_of(leg)
+      and result.fast_ascents[index].swim * 2 == leg
   }
 
   claim result.visits.size == planned.stops.size
   claim every index, found in result.visits {
-    found.stop == planned.stops[index]
-      and found.available == available.minutes(result.dive, 2 * index + 1)
+    found.stop == planned.stops[index] and found.is_stay(checked, 2 * index + 1)
   }
 
   dive = planned.dive()
@@ -60,6 +70,16 @@ pub fn of(planned: Plan) -> Outlook {
     shortfall: dive.first_shortfall().map(at => mark(dive, at)),
     tightest: mark(dive, dive.tightest_from(0).0),
   }
+}
+
+// Whether a visit has the times, the gas and the minutes of the level leg `stay`.
+pub spec fn Visit.is_stay(self, dive: Dive, stay: Int) -> Bool {
+  depth = dive.legs[stay].from
+  @arrives == dive.start_of(stay)
+    and @leaves == dive.start_of(stay + 1)
+    and @gas_per_minute
+      == physics.breathed(dive.gear, Leg { from: depth, to: depth, seconds: 60 }, 60)
+    and @available == available.minutes(dive, stay)
 }
 
 fn visit(dive: Dive, index: Int, stop: Stop) -> Visit {
@@ -108,8 +128,18 @@ pub fn Outlook.mark_at(self, time: Int) -> Mark {
   claim never panics
   claim terminates
 
+  claim result.reading.time == time.clamp(0, @dive.duration())
+  claim 0 <= result.leg < @dive.legs.size
+
+  // It has the figures of that second.
+  spec at = Instant { leg: result.leg, second: result.reading.time - @dive.start_of(result.leg) }
+  claim @dive.has(at) and result.reading == @dive.reading(at)
+
   var leg = 0, second = max(0, time)
   while leg + 1 < @dive.legs.size and second > @dive.legs[leg].seconds {
+    invariant 0 <= leg < @dive.legs.size and second >= 0
+    invariant @dive.start_of(leg) + second == max(0, time)
+
     second -= @dive.legs[leg].seconds
     leg += 1
   }

@@ -84,20 +84,26 @@ pub fn Plan.swim(self, index: Int) -> Leg {
   Leg { from, to: stop.depth, seconds: stop.swim }
 }
 
-pub fn Plan.dive(self) -> Dive {
-  claim result.gear == @gear and result.legs.size == 2 * @stops.size + 1
+// Whether this is the planned dive. It leaves nothing about the dive open.
+pub spec fn Plan.is_dived_as(self, dive: Dive) -> Bool {
+  legs = dive.legs
+  if dive.gear != @gear or legs.size != 2 * @stops.size + 1 { return false }
 
   // The dive begins and ends at the surface, and has no jumps that an ascent could hide in.
-  claim result.legs[0].from == 0 and result.legs[2 * @stops.size].to == 0
-  claim every index in 1..result.legs.size { result.legs[index].from == result.legs[index - 1].to }
+  is_unbroken = legs[0].from == 0
+    and legs[2 * @stops.size].to == 0
+    and every index in 1..legs.size { legs[index].from == legs[index - 1].to }
 
-  // It takes the times that were planned.
-  claim result.legs[2 * @stops.size].seconds == @last_swim
-  claim every index, stop in @stops {
-    result.legs[2 * index].seconds == stop.swim
-      and result.legs[2 * index + 1]
+  // It has the depths and the times that were planned.
+  is_unbroken and legs[2 * @stops.size].seconds == @last_swim and every index, stop in @stops {
+    legs[2 * index].seconds == stop.swim
+      and legs[2 * index + 1]
         == Leg { from: stop.depth, to: stop.depth, seconds: stop.minutes * 60 }
   }
+}
+
+pub fn Plan.dive(self) -> Dive {
+  claim @is_dived_as(result)
 
   Dive { gear: @gear, legs: List.filled_by(2 * @stops.size + 1, index => @leg(index)) }
 }
