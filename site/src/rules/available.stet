@@ -1,14 +1,17 @@
 // How long the diver can stay with a subject.
 import ./dive { Dive }
-import ./leg { Leg }
+import ./leg { Leg, max_seconds }
 
 part available_proof
 
+// A leg can be a minute longer than this, so the claims about one more minute always apply.
+pub type Minutes = Int where 0 <= it < max_seconds / 60
+
 // The most whole minutes that the level leg `stay` can last, with every other leg as it is, so
 // that the gas never falls below the reserve. It's 0 if not even one minute would do.
-pub fn minutes(dive: Dive, stay: Int) -> Int {
+pub fn minutes(dive: Dive, stay: Int) -> Minutes {
   require 0 <= stay < dive.legs.size and dive.legs[stay].is_level()
-  claim result >= 0
+  claim never panics
   claim every count: Int {
     if count >= 1 { (count <= result) == can_last(dive, stay, count * 60) }
   }
@@ -19,6 +22,7 @@ pub fn minutes(dive: Dive, stay: Int) -> Int {
   (_, spare) = dive.tightest_from(stay)
   leg = dive.legs[stay]
   per_minute = Leg { ..leg, seconds: 60 }.cost(dive.gear)
+  proof tightest_decides(dive, stay, spare, per_minute)
   max(0, (spare + leg.cost(dive.gear)).floor_div(per_minute))
 }
 
@@ -47,6 +51,21 @@ pub proof fn is_the_longest_safe_stay(dive: Dive, stay: Int, count: Int, changed
   claim changed.keeps_reserve(changed.legs.size) == (count <= minutes(dive, stay))
 
   keeps_reserve_if_it_can_last(dive, changed, stay)
+}
+
+// The same goes for a stay of any number of seconds, down to none at all.
+pub proof fn covers_every_length(dive: Dive, stay: Int, changed: Dive) {
+  require 0 <= stay < dive.legs.size and dive.legs[stay].is_level()
+  require differs_only_at(dive, changed, stay)
+
+  spec most = minutes(dive, stay)
+  spec seconds = changed.legs[stay].seconds
+  claim if most >= 1 and seconds <= most * 60 { changed.keeps_reserve(changed.legs.size) }
+  claim if seconds >= (most + 1) * 60 { not changed.keeps_reserve(changed.legs.size) }
+
+  keeps_reserve_if_it_can_last(dive, changed, stay)
+  longer_takes_more(dive, stay, seconds, most * 60)
+  longer_takes_more(dive, stay, (most + 1) * 60, seconds)
 }
 
 // Whether two dives are the same, apart from how long one leg lasts.

@@ -187,3 +187,26 @@ pub fn Dive.fast_ascents(self) -> List<Int> {
 
   found
 }
+
+// Whether `other` is this dive as far as leg `stay`, however long that lasts, and then rises to the
+// surface in the fewest seconds that keep to the limit.
+pub spec fn Dive.goes_straight_up_as(self, other: Dive, stay: Int) -> Bool {
+  if other.gear != @gear or other.legs.size != stay + 2 { return false }
+  (here, up) = (other.legs[stay], other.legs[stay + 1])
+  (every index in 0..stay { other.legs[index] == @legs[index] })
+    and here.from == @legs[stay].from
+    and here.to == @legs[stay].to
+    and up.from == here.to
+    and up.to == 0
+    and @gear.ascent_limit * (up.seconds - 1) < up.from * 60 <= @gear.ascent_limit * up.seconds
+}
+
+// The dive that she'd make if she went up at the end of leg `stay`.
+pub fn Dive.straight_up_from(self, stay: Int) -> Dive {
+  require 0 <= stay < @legs.size - 1
+  claim @goes_straight_up_as(result, stay) and result.legs[stay] == @legs[stay]
+
+  depth = @legs[stay].to
+  way_up = Leg { from: depth, to: 0, seconds: @gear.seconds_to_rise(depth * 100) }
+  Dive { gear: @gear, legs: @legs[..=stay] + [way_up] }
+}

@@ -88,3 +88,10 @@ test "the gas that's left agrees with a plain model" (
     depth = to
   }
 }
+
+test "going straight up drops the later legs, and rounds the time to rise up" {
+  dive = Dive { ..square_dive(10), gear: Gear { ascent_limit: 7 } }
+
+  // 30 m at 7 m a minute take 257.1 seconds.
+  expect dive.straight_up_from(1).legs == dive.legs[..2] + [Leg { from: 30, to: 0, seconds: 258 }]
+}

@@ -1,21 +1,21 @@
 // Everything that the page says about a plan, worked out once each time that the plan changes.
-import ./available
-import ./dive { Dive, Instant, Reading }
+import ./available { Minutes }
+import ./dive { Dive, Instant, Reading, Time }
 import ./gas
-import ./leg { Leg }
+import ./leg { Cost, Leg }
 import ./physics
 import ./plan { Plan, Stop }
 
 // A stop, with its place in the dive. Times are in seconds from the start.
 pub data Visit {
   stop: Stop,
-  arrives: Int,
-  leaves: Int,
-  gas_per_minute: Int,
+  arrives: Time,
+  leaves: Time,
+  gas_per_minute: Cost,
   // The minutes that fit with the rest of the plan as it is.
-  available: Int,
+  available: Minutes,
   // The minutes that would fit if she went up from here, at the ascent limit.
-  available_if_last: Int,
+  available_if_last: Minutes,
 }
 
 pub data FastAscent { swim: Int, starts: Int, leg: Leg }
@@ -80,27 +80,24 @@ pub spec fn Visit.is_stay(self, dive: Dive, stay: Int) -> Bool {
     and @gas_per_minute
       == physics.breathed(dive.gear, Leg { from: depth, to: depth, seconds: 60 }, 60)
     and @available == available.minutes(dive, stay)
+    and @available_if_last == available.minutes(dive.straight_up_from(stay), stay)
 }
 
 fn visit(dive: Dive, index: Int, stop: Stop) -> Visit {
   require 0 <= index < (dive.legs.size - 1) / 2 and dive.legs[2 * index + 1].is_level()
 
   stay = plan.stay_leg(index)
-  way_up = Leg { from: stop.depth, to: 0, seconds: dive.gear.seconds_to_rise(stop.depth * 100) }
   Visit {
     stop,
     arrives: dive.start_of(stay),
     leaves: dive.start_of(stay + 1),
     gas_per_minute: gas_per_minute(dive, stop.depth),
     available: available.minutes(dive, stay),
-    available_if_last: available.minutes(
-      Dive { ..dive, legs: dive.legs[..=stay] + [way_up] },
-      stay,
-    ),
+    available_if_last: available.minutes(dive.straight_up_from(stay), stay),
   }
 }
 
-pub fn gas_per_minute(dive: Dive, depth: gas.Meters) -> Int {
+pub fn gas_per_minute(dive: Dive, depth: gas.Meters) -> Cost {
   Leg { from: depth, to: depth, seconds: 60 }.cost(dive.gear)
 }
 
@@ -118,6 +115,10 @@ pub fn Visit.gas(self) -> Int { @gas_per_minute * @stop.minutes }
 // When she has to start up. If the plan runs short, that's its first second below the reserve.
 // Otherwise it's the end of the last subject's available minutes.
 pub fn Outlook.turn_back_time(self) -> Int? {
+  claim (result is none) == (@shortfall is none and @visits.is_empty())
+  claim if @shortfall is some(short) { result == short.reading.time }
+  claim never panics
+
   if @shortfall is some(short) { return short.reading.time }
   last = try @visits.last()
   last.arrives + last.available * 60

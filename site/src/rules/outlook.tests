@@ -36,6 +36,18 @@ test "lingering deep brings the turn forward, until the plan runs into it" {
   expect of(Plan(round_gear, [], 60)).turn_back_time() is none
 }
 
+test "a plan that holds with no minute for its last subject turns back as she arrives" {
+  // She reaches the turtle at 35:30 with 60 bar. The reserve is 58, and a minute takes 4.
+  stops: List<Stop> = [
+    Stop { id: 0, subject: :seahorse, depth: 10, swim: 120, minutes: 33 },
+    Stop { id: 1, subject: :turtle, depth: 10, swim: 30, minutes: 0 },
+  ]
+
+  found = of(Plan(round_gear, stops, 60))
+  expect found.shortfall is none and found.visits[1].available == 0
+  expect found.turn_back_time() == 120 + 33 * 60 + 30
+}
+
 test "a time outside the dive gives its start or its end" {
   found = of(two_subjects())
   expect found.mark_at(-5).reading.time == 0 and found.mark_at(9999).reading.time == 1785

@@ -1,4 +1,5 @@
 // What the diver can rely on, from her side: in the times on the clock and the stops of her plan.
+import ./available { differs_only_at }
 import ./dive { Dive }
 import ./outlook
 import ./plan { Plan }
@@ -53,4 +54,71 @@ pub proof fn every_fast_ascent_is_marked(planned: Plan, swim: Int) {
   if found.dive.fast_ascents().find(2 * swim) is some(index) {
     prove found.fast_ascents[index].swim == swim
   }
+}
+
+// "N min available": with the rest of the plan unchanged, any stay up to N minutes keeps the
+// reserve for the whole dive, and none that's a minute longer does.
+pub proof fn the_available_minutes_are_safe(planned: Plan, stop: Int, changed: Dive) {
+  require 0 <= stop < planned.stops.size
+  require differs_only_at(outlook.of(planned).dive, changed, 2 * stop + 1)
+
+  spec most = outlook.of(planned).visits[stop].available
+  spec seconds = changed.legs[2 * stop + 1].seconds
+  claim if most >= 1 and seconds <= most * 60 { changed.keeps_reserve(changed.legs.size) }
+  claim if seconds >= (most + 1) * 60 { not changed.keeps_reserve(changed.legs.size) }
+
+  available.covers_every_length(outlook.of(planned).dive, 2 * stop + 1, changed)
+}
+
+// "Or N min, if you go straight up from here": the same, for a dive that ends with that subject.
+pub proof fn going_straight_up_is_safe(planned: Plan, stop: Int, changed: Dive) {
+  require 0 <= stop < planned.stops.size
+  require outlook.of(planned).dive.goes_straight_up_as(changed, 2 * stop + 1)
+
+  spec most = outlook.of(planned).visits[stop].available_if_last
+  spec seconds = changed.legs[2 * stop + 1].seconds
+  claim if most >= 1 and seconds <= most * 60 { changed.keeps_reserve(changed.legs.size) }
+  claim if seconds >= (most + 1) * 60 { not changed.keeps_reserve(changed.legs.size) }
+
+  shortened = outlook.of(planned).dive.straight_up_from(2 * stop + 1)
+  prove shortened.legs[2 * stop + 2].seconds == changed.legs[2 * stop + 2].seconds
+  prove differs_only_at(shortened, changed, 2 * stop + 1)
+  available.covers_every_length(shortened, 2 * stop + 1, changed)
+}
+
+// "Turn back by", for a plan that holds: leaving the last subject at any second up to that time
+// keeps the reserve all the way to the surface, and leaving a minute or more after it doesn't.
+pub proof fn turning_back_in_time_is_safe(planned: Plan, turn: Int, changed: Dive) {
+  require outlook.of(planned).shortfall is none and outlook.of(planned).turn_back_time() == turn
+  require differs_only_at(outlook.of(planned).dive, changed, 2 * planned.stops.size - 1)
+
+  spec stay = 2 * planned.stops.size - 1
+  spec leaves = outlook.of(planned).dive.start_of(stay) + changed.legs[stay].seconds
+  claim if leaves <= turn { changed.keeps_reserve(changed.legs.size) }
+  claim if leaves >= turn + 60 { not changed.keeps_reserve(changed.legs.size) }
+
+  // The plan itself leaves in time.
+  claim outlook.of(planned).dive.start_of(stay + 1) <= turn
+
+  found = outlook.of(planned)
+  last = found.visits[planned.stops.size - 1]
+  prove last.is_stay(found.dive, stay)
+  prove turn == found.dive.start_of(stay) + last.available * 60
+  available.covers_every_length(found.dive, stay, found.dive)
+  available.covers_every_length(found.dive, stay, changed)
+  prove last.stop.minutes <= last.available
+  prove found.dive.legs[stay].seconds == last.stop.minutes * 60
+  prove if last.available == 0 and leaves <= turn { changed == found.dive }
+}
+
+// A plan that runs short warns of every subject. One that holds warns only of those with no
+// minutes.
+pub proof fn the_warnings_agree_with_the_mark(planned: Plan, stop: Int) {
+  require 0 <= stop < planned.stops.size
+
+  spec found = outlook.of(planned)
+  spec visit = found.visits[stop]
+  claim visit.is_too_long() == (found.shortfall is not none or visit.available == 0)
+
+  available.covers_every_length(found.dive, 2 * stop + 1, found.dive)
 }
