@@ -2,7 +2,7 @@
 import page
 import ../planner
 import ../rules/gas
-import ../rules/handles { Handle }
+import ../rules/handles { Handle, Steps, max_steps }
 import ./scale
 
 // Distances are measured by the chart as it was at the press. If they followed the chart as it grew
@@ -74,7 +74,7 @@ fn grab_of(pointer: PointerEvent) -> Grab? {
   if planner.is_previewing and @grab?.pointer == pointer.id { @grab } else { none }
 }
 
-fn nearest(count: F64) -> Int { count.round().to_int_clamped(-10_000, 10_000) }
+fn nearest(count: F64) -> Steps { count.round().to_int_clamped(-max_steps, max_steps) }
 
 // A button that's let go in another window may never be reported.
 task cancel_on_leaving {

@@ -10,6 +10,8 @@ pub table Example | title: Str {
 
 // The example's profile, dived with the diver's own gear.
 pub fn Example.plan(self, gear: Gear) -> Plan {
+  claim result.gear == gear
+
   match self {
     :deep_seahorse => Plan(gear, deep_seahorse, 60)
     :shallow_reef => Plan(gear, shallow_reef, 60)

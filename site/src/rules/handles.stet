@@ -10,6 +10,11 @@ pub type Handle =
   // The end of the dive sets how long the last ascent takes.
   | surfacing
 
+// This is far more than it takes to move any handle from one of its limits to the other.
+pub const max_steps = 10_000
+
+pub type Steps = Int where -max_steps <= it <= max_steps
+
 // The seconds that a handle moves in one step across the chart.
 pub fn Handle.step_seconds(self) -> Int {
   if self is :departure(_) { 60 } else { plan.swim_step }
@@ -17,7 +22,13 @@ pub fn Handle.step_seconds(self) -> Int {
 
 // The plan after a handle has moved so many steps later and meters deeper. A handle that's moved
 // too far stops at its limit.
-pub fn Handle.moved(self, start: Plan, steps: Int, meters: Int) -> Plan {
+pub fn Handle.moved(self, start: Plan, steps: Steps, meters: Steps) -> Plan {
+  claim never panics
+
+  // A drag never touches the gear, or adds, drops or reorders a subject.
+  claim result.gear == start.gear and result.stops.size == start.stops.size
+  claim every index, stop in start.stops { result.stops[index].id == stop.id }
+
   var next = start
   match self {
     :subject(id) => if start.position_of(id) is some(at) {
@@ -33,6 +44,6 @@ pub fn Handle.moved(self, start: Plan, steps: Int, meters: Int) -> Plan {
   next
 }
 
-fn lengthened(swim: plan.Swim, steps: Int) -> plan.Swim {
+fn lengthened(swim: plan.Swim, steps: Steps) -> plan.Swim {
   (swim + steps * plan.swim_step).clamp(plan.min_swim, plan.max_swim)
 }

@@ -78,6 +78,9 @@ pub fn stay_leg(stop: Int) -> Int { 2 * stop + 1 }
 
 pub fn Plan.swim(self, index: Int) -> Leg {
   require 0 <= index <= @stops.size
+  claim every dive: Dive {
+    if @is_dived_as(dive) { result == dive.legs[2 * index] }
+  }
 
   from: Meters = if index == 0 { 0 } else { @stops[index - 1].depth }
   stop = @stops.get(index) else return Leg { from, to: 0, seconds: @last_swim }

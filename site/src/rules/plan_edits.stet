@@ -20,6 +20,30 @@ pub type Edit =
   | move(StopId, to: Int)
 
 pub fn Plan.apply(edit self, change: Edit) {
+  claim never panics
+  claim terminates
+
+  // What she enters goes into the plan as it is, and nothing else changes.
+  spec before = old self
+  claim @gear == if change is :gear(gear) { gear } else { before.gear }
+  claim match change {
+    :gear(_) => @stops == before.stops and @last_swim == before.last_swim
+    :name(id, name) => @last_swim == before.last_swim
+      and @stops == before.stops.map(it => if it.id == id { Stop { ..it, name } } else { it })
+    :depth(id, depth) => @last_swim == before.last_swim
+      and @stops == before.stops.map(it => if it.id == id { Stop { ..it, depth } } else { it })
+    :minutes(id, minutes) => @last_swim == before.last_swim
+      and @stops == before.stops.map(it => if it.id == id { Stop { ..it, minutes } } else { it })
+    :swim(index, seconds) => @is_retimed(before, index)
+      and if 0 <= index <= @stops.size { @swim(index).seconds == seconds }
+    :slow_down(index) => @is_retimed(before, index)
+      and if 0 <= index <= @stops.size { not @swim(index).is_too_fast(@gear) }
+    // These three retime swims, but leave each other subject's depth and minutes.
+    :add(_) => before.stops.all(it => @has_stay(it))
+    :remove(id) => @position_of(id) is none and before.stops.all(it => it.id == id or @has_stay(it))
+    :move(_, _) => @stops.size == before.stops.size and before.stops.all(it => @has_stay(it))
+  }
+
   match change {
     :gear(gear) => @gear = gear
     :name(id, name) => if @position_of(id) is some(at) { @stops[at].name = name }
@@ -31,6 +55,20 @@ pub fn Plan.apply(edit self, change: Edit) {
     :remove(id) => @remove(id)
     :move(id, to) => @move(id, to)
   }
+}
+
+// Whether the plan is as it was before, apart from how long one swim takes.
+pub spec fn Plan.is_retimed(self, before: Plan, swim: Int) -> Bool {
+  @stops.size == before.stops.size
+    and (swim == @stops.size or @last_swim == before.last_swim)
+    and every index, stop in before.stops {
+      @stops[index] == if index == swim { Stop { ..stop, swim: @stops[index].swim } } else { stop }
+    }
+}
+
+// Whether the plan has this stop, whatever the swim to it takes.
+pub spec fn Plan.has_stay(self, stop: Stop) -> Bool {
+  any other in @stops { Stop { ..other, swim: stop.swim } == stop }
 }
 
 fn Plan.set_swim(edit self, index: Int, seconds: Swim) {
@@ -104,6 +142,9 @@ fn Plan.move(edit self, id: StopId, to: Int) {
 // Adding, removing or moving a stop makes swims that the diver never chose, and those get a gentle
 // time. A swim between the same two stops as before keeps its time, even if that's too fast.
 fn Plan.time_new_swims(edit self, before: Plan) {
+  claim @gear == old @gear and @stops.size == (old @stops).size
+  claim every index, stop in old @stops { Stop { ..@stops[index], swim: stop.swim } == stop }
+
   chosen = List.filled_by(before.stops.size + 1, index => before.ends_of(index))
   for index in 0..=@stops.size {
     if chosen.has(@ends_of(index)) { continue }

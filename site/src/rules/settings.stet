@@ -34,6 +34,7 @@ pub fn Setting.written(self, gear: Gear, value: Tenths) -> Gear {
   // Every value that the table lets a field accept is one that Gear can hold.
   claim never panics
   claim if value.units % @step.units == 0 { @read(result) == value }
+  claim every other: Setting { other == self or other.read(result) == other.read(gear) }
 
   whole = value.units / 10
   match self {
