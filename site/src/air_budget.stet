@@ -1,6 +1,7 @@
 // The tank, lying on its side and divided up by what its gas is spent on.
 import ./planner
 import ./rules/budget { Share }
+import ./rules/gas { Amount }
 import ./rules/gear { Gear }
 import ./words
 
@@ -35,7 +36,7 @@ pub view AirBudget() {
   </section>
 }
 
-fn summary(gear: Gear, whole: Int) -> Text {
+fn summary(gear: Gear, whole: Amount) -> Text {
   holds = "Your {words.tenths(gear.tank_liters.units)} L tank at {gear.fill_bar} bar holds "
     + "{words.liters(gear.full_tank())} of air"
   if whole > gear.full_tank() {

@@ -1,3 +1,7 @@
+// No sum, index or division in the page's own code may fail, since that would blank a view.
+must only panic explicitly
+must be proved
+
 import icons { Icon }
 import widgets/shortcuts
 import widgets/toasts

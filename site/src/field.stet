@@ -8,8 +8,8 @@ pub view NumberField(
   label: Str,
   unit: Str,
   number: Tenths,
-  low: Int,
-  high: Int,
+  low: gas.Entry,
+  high: gas.Entry,
   step: Tenths = 1,
   on.change: Tenths,
   ...input,

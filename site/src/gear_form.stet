@@ -3,6 +3,7 @@ import icons { Icon }
 import widgets/menus
 import ./field { NumberField }
 import ./planner
+import ./rules/gas { Tenths }
 import ./rules/settings { Setting }
 
 const main_settings: List<Setting> = [:tank, :fill, :breathing, :buddy, :ascent_limit]
@@ -23,6 +24,11 @@ pub view GearForm() {
   </section>
 }
 
+fn set(setting: Setting, value: Tenths) {
+  if not setting.allows(value) { panic("the field has the setting's limits") }
+  planner.change(:gear(setting.written(planner.current.gear, value)))
+}
+
 view SettingField(setting: Setting) {
   <NumberField
     label={setting.label}
@@ -31,6 +37,6 @@ view SettingField(setting: Setting) {
     low={setting.low}
     high={setting.high}
     step={setting.step}
-    on.change={planner.change(:gear(setting.written(planner.current.gear, value)))}
+    on.change={set(setting, value)}
   />
 }

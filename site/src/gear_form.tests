@@ -1,4 +1,4 @@
-import test_tabs { css }
+import test_tabs { css, wait }
 import ./helpers { available, enter, open_plan, round_plan, text_of }
 
 with test_tabs
@@ -59,4 +59,36 @@ test "a fraction isn't taken for a whole number" {
   tab = open_plan(round_plan(10, 15))
   enter(tab, "Ascent limit", "9.5")
   expect tab.is_visible("“Ascent limit” takes a whole number from 3 to 18, so it's still 10.")
+}
+
+// These limits are written out here, so that a field and its type can't drift apart unnoticed.
+test "each field takes both of its limits, and nothing beyond them" {
+  set_time_limit(120s)
+  fields = [
+    // The reserve's come first, since using any other field closes them.
+    ("Faster breathing", "0.9", "1", "4", "4.1"),
+    ("Sorting it out", "-1", "0", "5", "6"),
+    ("Safety stop at 5 m", "-1", "0", "5", "6"),
+    ("Left at the surface", "-1", "0", "50", "51"),
+    ("Tank size", "2.9", "3", "40", "40.1"),
+    ("Filled to", "59", "60", "300", "301"),
+    ("Your surface breathing", "4.9", "5", "60", "60.1"),
+    ("Your buddy's", "4.9", "5", "60", "60.1"),
+    ("Ascent limit", "2", "3", "18", "19"),
+    ("Depth of Turtle", "0", "1", "40", "41"),
+    ("Stay with Turtle", "-1", "0", "90", "91"),
+    ("Swim there, to Turtle", "14", "15", "900", "901"),
+  ]
+
+  tab = open_plan(round_plan(10, 15))
+  tab.click("Reserve")
+  for (field, below, low, high, above) in fields {
+    for (limit, beyond) in [(high, above), (low, below)] {
+      enter(tab, field, limit)
+      enter(tab, field, beyond)
+      expect tab.value(field) == limit
+      expect tab.screen().contains("from {low} to {high}, so it's still {limit}.")
+      wait(9s)
+    }
+  }
 }

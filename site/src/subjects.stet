@@ -115,8 +115,10 @@ fn remark(visit: Visit) -> Text {
   }
 }
 
+fn out_of_range() -> never { panic("a stop's fields have the limits of its types") }
+
 view StopFields(stop: Stop) {
-  fn set_swim(seconds: Int) {
+  fn set_swim(seconds: plan.Swim) {
     index = planner.current.position_of(stop.id) else return
     planner.change(:swim(index, seconds))
   }
@@ -129,7 +131,9 @@ view StopFields(stop: Stop) {
       number={gas.in_tenths(stop.depth)}
       low={1}
       high={gas.max_meters}
-      on.change={planner.change(:depth(stop.id, value.units / 10))}
+      on.change={planner.change(
+        :depth(stop.id, plan.StopDepth.of(value.units / 10) else out_of_range())
+      )}
     />
     <NumberField
       label="Stay"
@@ -138,7 +142,9 @@ view StopFields(stop: Stop) {
       number={gas.in_tenths(stop.minutes)}
       low={0}
       high={plan.max_stay}
-      on.change={planner.change(:minutes(stop.id, value.units / 10))}
+      on.change={planner.change(
+        :minutes(stop.id, plan.Stay.of(value.units / 10) else out_of_range())
+      )}
     />
     <NumberField
       label="Swim there"
@@ -147,7 +153,7 @@ view StopFields(stop: Stop) {
       number={gas.in_tenths(stop.swim)}
       low={plan.min_swim}
       high={plan.max_swim}
-      on.change={set_swim(value.units / 10)}
+      on.change={set_swim(plan.Swim.of(value.units / 10) else out_of_range())}
     />
   </div>
 }

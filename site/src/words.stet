@@ -18,14 +18,16 @@ pub fn depth(centimeters: Int) -> Text { "{tenths(centimeters.ceil_div(10))} m" 
 pub fn gauge(bar: Int) -> Text { "{max(0, bar)} bar" }
 
 // What something takes from the tank, rounded up to a tenth of a bar.
-pub fn cost(gear: Gear, amount: Int) -> Text {
+pub fn cost(gear: Gear, amount: gas.Amount) -> Text {
   "{tenths((amount * 10).ceil_div(gear.gas_per_bar()))} bar"
 }
 
-pub fn liters(amount: Int) -> Text { "{tenths(gas.liters_rounded_up(amount * 10))} L" }
+pub fn liters(amount: gas.Amount) -> Text { "{tenths(gas.liters_rounded_up(amount * 10))} L" }
 
 // This is rounded up, so that an ascent that's marked never reads as being at the limit.
 pub fn ascent_rate(leg: Leg) -> Text {
+  require leg.seconds > 0
+
   "{tenths(((leg.from - leg.to) * 600).ceil_div(leg.seconds))} m/min"
 }
 

@@ -3,7 +3,9 @@ import ../rules/dive { Dive }
 import ../rules/gas
 import ../rules/reserve
 
-pub data Scale { seconds: Int, bar: Int }
+pub type Span = Int where 0 <= it <= 2_000_000_000
+
+pub data Scale { seconds: Span, bar: Span }
 
 // There's room after the dive, so that a stay can be dragged longer.
 pub fn fitting(dive: Dive) -> Scale {
@@ -15,6 +17,9 @@ pub fn fitting(dive: Dive) -> Scale {
 
 // The same scale, made larger only if the dive wouldn't fit.
 pub fn Scale.stretched_for(self, dive: Dive) -> Scale {
+  // Every moment of the dive is on the chart, and so every mark is.
+  claim result.seconds > dive.duration() and result.bar >= dive.gear.fill_bar
+
   Scale { seconds: max(@seconds, dive.duration() + 60), bar: max(@bar, fitting(dive).bar) }
 }
 
@@ -25,16 +30,25 @@ pub fn Scale.up(self, bar: Int) -> F64 { 100.0 * F64(max(0, bar)) / F64(@bar) }
 
 pub fn down(centimeters: Int) -> F64 { F64(centimeters) / F64(gas.max_meters) }
 
-pub fn Scale.minute_ticks(self) -> List<Int> { ticks(@seconds / 60, 5, 8) }
+pub fn Scale.minute_ticks(self) -> List<Span> { ticks(@seconds / 60, 5, 8) }
 
-pub fn Scale.bar_ticks(self) -> List<Int> { ticks(@bar, 50, 6) }
+pub fn Scale.bar_ticks(self) -> List<Span> { ticks(@bar, 50, 6) }
 
-pub fn meter_ticks() -> List<Int> { ticks(gas.max_meters, 10, 4) }
+pub fn meter_ticks() -> List<Span> { ticks(gas.max_meters, 10, 4) }
 
 // Multiples of `least_step` from 0 to `end`, spread out until there are at most `gaps` gaps.
-fn ticks(end: Int, least_step: Int, gaps: Int) -> List<Int> {
+fn ticks(end: Span, least_step: Int, gaps: Int) -> List<Span> {
+  require least_step >= 1 and gaps >= 1
+  claim terminates
+
   var step = least_step
-  while end / step > gaps { step *= 2 }
+  while end / step > gaps {
+    invariant step >= 1
+    decreases end - step
+
+    step *= 2
+  }
+
   List.filled_by(end / step + 1, index => index * step)
 }
 

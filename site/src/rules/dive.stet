@@ -18,7 +18,7 @@ pub type Time = Int where 0 <= it <= max_legs * max_seconds
 pub data Instant { leg: Int, second: Int }
 
 // What the diver's instruments would show. The gas is rounded down and the reserve up.
-pub data Reading { time: Time, depth: Centimeters, gas_bar: Int, reserve_bar: Int }
+pub data Reading { time: Time, depth: Centimeters, gas_bar: gas.Bar, reserve_bar: gas.Bar }
 
 pub fn Dive.has(self, at: Instant) -> Bool {
   0 <= at.leg < @legs.size and 0 <= at.second <= @legs[at.leg].seconds

@@ -18,7 +18,7 @@ pub data Visit {
   available_if_last: Minutes,
 }
 
-pub data FastAscent { swim: Int, starts: Int, leg: Leg }
+pub data FastAscent { swim: Int, starts: Time, leg: Leg } where leg.seconds > 0
 
 // A reading, and the leg that it's taken on.
 pub data Mark { leg: Int, reading: Reading }
@@ -29,7 +29,7 @@ pub data Outlook {
   fast_ascents: List<FastAscent>,
   shortfall: Mark?,
   tightest: Mark,
-}
+} where visits.size <= plan.max_stops
 
 pub fn of(planned: Plan) -> Outlook {
   // Every plan gets an answer, whether it was entered, saved or linked.
@@ -110,7 +110,7 @@ fn mark(dive: Dive, at: Instant) -> Mark { Mark { leg: at.leg, reading: dive.rea
 // A subject with no minutes to give counts too, even if none are planned.
 pub fn Visit.is_too_long(self) -> Bool { @stop.minutes > @available or @available == 0 }
 
-pub fn Visit.gas(self) -> Int { @gas_per_minute * @stop.minutes }
+pub fn Visit.gas(self) -> gas.Amount { @gas_per_minute * @stop.minutes }
 
 // When she has to start up. If the plan runs short, that's its first second below the reserve.
 // Otherwise it's the end of the last subject's available minutes.

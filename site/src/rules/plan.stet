@@ -72,9 +72,7 @@ pub fn Stop.title(self) -> Text {
 
 // A plan's swims are numbered as the stops that they lead to, and the last leads to the surface.
 // Its legs take turns, so swim `n` is leg `2n`, and the stay at stop `n` is leg `2n + 1`.
-pub fn swim_leg(swim: Int) -> Int { 2 * swim }
-
-pub fn stay_leg(stop: Int) -> Int { 2 * stop + 1 }
+pub fn stay_leg(stop: Size) -> Int { 2 * stop + 1 }
 
 pub fn Plan.swim(self, index: Int) -> Leg {
   require 0 <= index <= @stops.size
@@ -112,6 +110,8 @@ pub fn Plan.dive(self) -> Dive {
 }
 
 fn Plan.leg(self, index: Int) -> Leg {
+  require 0 <= index <= 2 * @stops.size
+
   if index % 2 == 0 { return @swim(index / 2) }
   stop = @stops[index / 2]
   Leg { from: stop.depth, to: stop.depth, seconds: stop.minutes * 60 }

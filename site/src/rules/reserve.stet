@@ -2,15 +2,16 @@
 // to sort things out, rise at the ascent limit, and make a safety stop on the way.
 import ./gas { Centimeters }
 import ./gear { Gear }
+import ./leg { Seconds }
 
 pub const safety_stop_depth = 500
 
 // One stage of the shared ascent, and the gas that both divers breathe during it.
-pub data Stage { seconds: Int, gas: Int }
+pub data Stage { seconds: Seconds, gas: gas.Amount }
 
 pub data SharedAscent { sorting: Stage, rising: Stage, stopping: Stage }
 
-fn stage(gear: Gear, from: Centimeters, to: Centimeters, seconds: Int) -> Stage {
+fn stage(gear: Gear, from: Centimeters, to: Centimeters, seconds: Seconds) -> Stage {
   // This is in hundredths of a liter a minute, where `breathed` takes tenths.
   rate = (gear.breathing.units + gear.buddy_breathing.units) * gear.stress.units
   Stage { seconds, gas: gas.breathed(rate, from, to, seconds).ceil_div(10) }

@@ -28,8 +28,10 @@ pub fn Setting.read(self, gear: Gear) -> Tenths {
   }
 }
 
+pub fn Setting.allows(self, value: Tenths) -> Bool { @low * 10 <= value.units <= @high * 10 }
+
 pub fn Setting.written(self, gear: Gear, value: Tenths) -> Gear {
-  require @low * 10 <= value.units <= @high * 10
+  require @allows(value)
 
   // Every value that the table lets a field accept is one that Gear can hold.
   claim never panics
