@@ -29,6 +29,14 @@ pub fn Handle.moved(self, start: Plan, steps: Steps, meters: Steps) -> Plan {
   claim result.gear == start.gear and result.stops.size == start.stops.size
   claim every index, stop in start.stops { result.stops[index].id == stop.id }
 
+  // The handle's stop goes as far as it was moved, or to its limit.
+  claim every index, stop in start.stops {
+    deeper = if self == :subject(stop.id) { meters } else { 0 }
+    longer = if self == :departure(stop.id) { steps } else { 0 }
+    result.stops[index].depth == (stop.depth + deeper).clamp(1, gas.max_meters)
+      and result.stops[index].minutes == (stop.minutes + longer).clamp(0, plan.max_stay)
+  }
+
   var next = start
   match self {
     :subject(id) => if start.position_of(id) is some(at) {

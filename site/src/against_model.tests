@@ -1,0 +1,137 @@
+// What the page says and draws for generated plans, against a plain model.
+import test_tabs { BrowserTab, css }
+import ./helpers { open_plan, text_of }
+import ./model { Sketch, Stretch, clock }
+import ./rules/gear { Gear }
+import ./rules/plan { Plan, Stop }
+
+with test_tabs
+
+fn check_turn(tab: BrowserTab, gear: Gear, profile: [Stretch]) {
+  if model.first_short(gear, profile) is some(time) {
+    short = model.seconds(gear, profile)[time]
+    expect text_of(tab, ".turn-back") == "Below reserve at {clock(time)}"
+    expect text_of(tab, ".verdict h2") == "Turn back before {clock(time)}"
+    expect text_of(tab, ".verdict p").contains("below the {short.reserve} bar")
+    expect text_of(tab, ".verdict p").ends_with("m {short.place}.")
+    expect tab.count(css(".crossing")) == 1
+  } else {
+    last = profile.size / 2 - 1
+    arrives = profile[..2 * last + 1].sum(it => it.seconds)
+    turn = arrives + 60 * model.most_minutes(gear, profile, last)
+    expect text_of(tab, ".turn-back").replace(" →", "") == "Turn back by {clock(turn)}"
+    expect tab.count(css(".crossing")) == 0
+
+    spare = model.seconds(gear, profile).map(it => it.gauge - it.reserve).min() else 0
+    expect text_of(tab, ".verdict p").contains("with {spare} bar to spare")
+  }
+}
+
+fn check_minutes(tab: BrowserTab, gear: Gear, profile: [Stretch]) {
+  var captions = List<Text>(), remarks = List<Text>()
+  for stop in 0..profile.size / 2 {
+    most = model.most_minutes(gear, profile, stop)
+    if_last = model.most_minutes(gear, model.straight_up(gear, profile, stop), stop)
+    captions.push("{most} min available")
+    if if_last > most {
+      remarks.push("Or {if_last} min, if you go straight up from here.")
+    }
+  }
+
+  expect tab.texts(css(".visit .minutes")) == captions
+  expect tab.texts(css(".remark")).filter(it => it.starts_with("Or")) == remarks
+}
+
+fn check_ascents(tab: BrowserTab, gear: Gear, profile: [Stretch]) {
+  var time = 0, count = 0
+  for piece in profile {
+    (starts, ends) = (time, time + piece.seconds)
+    time = ends
+    if (piece.from - piece.to) * 60 <= gear.ascent_limit * piece.seconds { continue }
+
+    line =
+      `line.too-fast[x1="` + "{starts}\"][y1=\"{piece.from}\"][x2=\"{ends}\"][y2=\"{piece.to}\"]"
+    expect tab.count(css(line)) == 1
+    expect tab.texts(css(".fast-ascents span"))[count]
+      .starts_with("At {clock(starts)} you rise from {piece.from} m to {piece.to} m")
+    count += 1
+  }
+
+  for mark in [".too-fast", ".speed-tag", ".fast-ascents li"] {
+    expect tab.count(css(mark)) == count
+  }
+}
+
+fn points_of(tab: BrowserTab, selector: Str) -> List<(Int, F64)> {
+  points = tab.attribute(css(selector), "points") else panic("the line is missing")
+  points.split(' ').list().map(point => {
+    (x, some(y)) = point.cut(',') else panic("a point has two numbers")
+    (x.to_int() else panic("a time is whole"), y.to_float() else panic("a height is a number"))
+  })
+}
+
+fn check_curves(tab: BrowserTab, gear: Gear, profile: [Stretch]) {
+  seconds = model.seconds(gear, profile)
+
+  // The gas is drawn to a tenth of a bar, with a corner wherever the profile has one.
+  gas = points_of(tab, ".gas-line")
+  expect gas.all(((time, bar)) => (bar - seconds[time].gas).abs() <= 0.050001)
+  for count in 0..=profile.size {
+    expect gas.any(((time, _)) => time == profile[..count].sum(it => it.seconds))
+  }
+
+  // The reserve is right at every second, so between two corners it's level or takes one step.
+  corners = points_of(tab, ".reserve-line")
+  var drawn: List<F64> = [corners[0].1]
+  for index in 1..corners.size {
+    ((from, before), (to, after)) = (corners[index - 1], corners[index])
+    expect before == after or to == from + 1
+    for _ in from..to { drawn.push(after) }
+  }
+
+  expect drawn == seconds.map(it => F64(it.reserve))
+}
+
+fn check_page(planned: Plan) {
+  tab = open_plan(planned)
+  profile = model.stretches(planned)
+  check_turn(tab, planned.gear, profile)
+  check_minutes(tab, planned.gear, profile)
+  check_ascents(tab, planned.gear, profile)
+  check_curves(tab, planned.gear, profile)
+}
+
+test "the marks, the minutes and the curves agree with a plain model" (sketch: Sketch) {
+  set_time_limit(120s)
+  check_page(model.plan_from(sketch))
+}
+
+// Each row is a stop's depth, swim and stay.
+test "so do those of plans that are seldom drawn" {
+  set_time_limit(120s)
+  (rows, last_swim, short_place) = each(
+    // It runs short on the way down, and then rises too fast twice.
+    ([(10, 60, 28), (40, 300, 0), (20, 15, 0)], 15, "on the way to Ray 1"),
+    // It runs short only during a slow last ascent.
+    ([(10, 60, 20), (3, 60, 20), (3, 15, 31)], 900, "on the way to the surface"),
+    // It holds, with stays of no minutes at the top and the bottom of the range.
+    ([(1, 15, 0), (40, 15, 0), (1, 15, 0)], 15, "nowhere"),
+  )
+
+  var stops = List<Stop>()
+  for index, (depth, swim, minutes) in rows {
+    stops.push(Stop {
+      id: plan.StopId(index),
+      subject: :manta,
+      name: "Ray {index}",
+      depth,
+      swim,
+      minutes,
+    })
+  }
+
+  planned = Plan(Gear {}, stops, last_swim)
+  short = model.seconds(Gear {}, model.stretches(planned)).first_where(it => it.gauge < it.reserve)
+  expect (short?.place else "nowhere") == short_place
+  check_page(planned)
+}

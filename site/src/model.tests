@@ -1,0 +1,110 @@
+// A slow, plain dive for the page to be compared with. It follows the rules in README.md one second
+// at a time, and calls none of the page's functions.
+import ./rules/gear { Gear }
+import ./rules/plan { Plan, Stop, StopDepth, StopId, Swim }
+
+// A piece of the profile, in meters and seconds.
+pub data Stretch { from: Int, to: Int, seconds: Int, place: Text }
+
+// The depth is in centimeters, and the gas and the reserve in bar.
+pub data Second { depth: Int, gas: F64, gauge: Int, reserve: Int, place: Text }
+
+pub fn stretches(planned: Plan) -> List<Stretch> {
+  var found = List<Stretch>(), from = 0
+  for stop in planned.stops {
+    to = stop.depth
+    found.push(Stretch { from, to, seconds: stop.swim, place: "on the way to {stop.name}" })
+    found.push(Stretch { from: to, to, seconds: stop.minutes * 60, place: "with {stop.name}" })
+    from = to
+  }
+
+  found + [Stretch { from, to: 0, seconds: planned.last_swim, place: "on the way to the surface" }]
+}
+
+// Pressures are in halves of a millibar, so that the mean of two depths is whole.
+fn reserve_at(gear: Gear, depth: Int) -> Int {
+  var exposure = (depth * 60).ceil_div(gear.ascent_limit * 100) * (2000 + depth)
+  if depth > 0 { exposure += gear.sorting_minutes * 60 * (2000 + 2 * depth) }
+  if depth >= 500 { exposure += gear.safety_stop_minutes * 60 * 3000 }
+  rate = (gear.breathing.units + gear.buddy_breathing.units) * gear.stress.units
+  gear.kept_bar + (rate * exposure).ceil_div(gear.tank_liters.units * 10 * 2000 * 60)
+}
+
+// Every second of the dive, from 0 to its end.
+pub fn seconds(gear: Gear, profile: [Stretch]) -> List<Second> {
+  per_bar = gear.tank_liters.units * 2000 * 60
+  var found = List<Second>(), left = gear.fill_bar * per_bar
+  for piece in profile {
+    at_start = left
+    for second in (if found.is_empty() { 0 } else { 1 })..=piece.seconds {
+      depth = piece.from * 100 + ((piece.to - piece.from) * 100 * second).ceil_div(piece.seconds)
+      left = at_start - gear.breathing.units * (2000 + piece.from * 100 + depth) * second
+      found.push(Second {
+        depth,
+        gas: F64(left) / F64(per_bar),
+        gauge: left.floor_div(per_bar),
+        reserve: reserve_at(gear, depth),
+        place: piece.place,
+      })
+    }
+  }
+
+  found
+}
+
+pub fn first_short(gear: Gear, profile: [Stretch]) -> Int? {
+  seconds(gear, profile).find_where(it => it.gauge < it.reserve)
+}
+
+// The most minutes at a stop that keep the reserve, found by trying them.
+pub fn most_minutes(gear: Gear, profile: [Stretch], stop: Int) -> Int {
+  var tried: List<Stretch> = profile, safe = 0, step = 1
+  while step > 0 {
+    tried[2 * stop + 1].seconds = (safe + step) * 60
+    if first_short(gear, tried) is none {
+      (safe, step) = (safe + step, step * 2)
+    } else {
+      step /= 2
+    }
+  }
+
+  safe
+}
+
+pub fn straight_up(gear: Gear, profile: [Stretch], stop: Int) -> List<Stretch> {
+  from = profile[2 * stop + 1].to
+  up = Stretch { from, to: 0, seconds: (from * 60).ceil_div(gear.ascent_limit), place: "" }
+  profile[..2 * stop + 2] + [up]
+}
+
+pub fn clock(time: Int) -> Text { "{time / 60}:{(time % 60).zero_pad(2)}" }
+
+type ShortStay = Int where 0 <= it <= 20
+
+// What a test draws to make a plan from. Most drawn gear runs short within seconds, so half of the
+// plans take only its ascent limit.
+pub data Sketch {
+  gear: Gear,
+  has_usual_tank: Bool,
+  first: (StopDepth, Swim, ShortStay),
+  later: List<(StopDepth, Swim, ShortStay)>,
+  last_swim: Swim,
+} where later.size <= 3
+
+pub fn plan_from(sketch: Sketch) -> Plan {
+  rows = [sketch.first] + sketch.later
+  var stops = List<Stop>()
+  for index, (depth, swim, minutes) in rows {
+    stops.push(Stop {
+      id: StopId(index),
+      subject: :manta,
+      name: "Ray {index}",
+      depth,
+      swim,
+      minutes,
+    })
+  }
+
+  usual = Gear { ascent_limit: sketch.gear.ascent_limit }
+  Plan(if sketch.has_usual_tank { usual } else { sketch.gear }, stops, sketch.last_swim)
+}
