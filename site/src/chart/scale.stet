@@ -43,7 +43,6 @@ fn ticks(end: Span, least_step: Int, gaps: Int) -> List<Span> {
 
   var step = least_step
   while end / step > gaps {
-    invariant step >= 1
     decreases end - step
 
     step *= 2

@@ -65,7 +65,6 @@ pub proof fn covers_every_length(dive: Dive, stay: Int, changed: Dive) {
 
   keeps_reserve_if_it_can_last(dive, changed, stay)
   longer_takes_more(dive, stay, seconds, most * 60)
-  longer_takes_more(dive, stay, (most + 1) * 60, seconds)
 }
 
 // Whether two dives are the same, apart from how long one leg lasts.

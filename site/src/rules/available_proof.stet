@@ -63,6 +63,7 @@ proof fn keeps_reserve_if_it_can_last(dive: Dive, changed: Dive, stay: Int) {
       }
     }
   } by {
+    // Outside the stay, the margin moves only as the supply does.
     if leg != stay { margin_shifts(dive, changed, stay, leg, second) }
   }
 }
@@ -70,10 +71,6 @@ proof fn keeps_reserve_if_it_can_last(dive: Dive, changed: Dive, stay: Int) {
 proof fn longer_takes_more(dive: Dive, stay: Int, shorter: Int, longer: Int) {
   require 0 <= stay < dive.legs.size
   claim if shorter <= longer and can_last(dive, stay, longer) { can_last(dive, stay, shorter) }
-
-  prove if shorter <= longer {
-    extra_gas(dive, stay, shorter) <= extra_gas(dive, stay, longer)
-  }
 }
 
 proof fn tightest_decides(dive: Dive, stay: Int, spare: Int, per_minute: Int) {
@@ -91,17 +88,11 @@ proof fn tightest_decides(dive: Dive, stay: Int, spare: Int, per_minute: Int) {
   prove every count: Int { (count <= most) == can_last(dive, stay, count * 60) } by {
     prove extra_gas(dive, stay, count * 60) == count * per_minute - leg.cost(dive.gear)
     prove (count <= most) == (extra_gas(dive, stay, count * 60) <= spare)
-    lasts_if_it_is_spared(dive, stay, count * 60)
   }
 
   prove dive.legs[..stay].sum(it => it.cost(dive.gear)) >= 0
   prove leg.demand(dive.gear, leg.seconds) >= leg.cost(dive.gear)
-  prove spare <= dive.margin(stay, leg.seconds)
-  prove spare + leg.cost(dive.gear) <= dive.gear.full_tank() <= 2400 * per_minute
-}
 
-proof fn lasts_if_it_is_spared(dive: Dive, stay: Int, seconds: Int) {
-  require 0 <= stay < dive.legs.size and dive.keeps_reserve(stay)
-  claim can_last(dive, stay, seconds)
-    == (extra_gas(dive, stay, seconds) <= dive.tightest_from(stay).1)
+  // She can't have more to spare than the tank held.
+  prove spare + leg.cost(dive.gear) <= dive.gear.full_tank() <= 2400 * per_minute
 }

@@ -108,7 +108,6 @@ pub proof fn nobody_runs_out(dive: Dive, at: Instant) {
   claim left >= physics.held(dive.gear, dive.gear.kept_bar)
 
   spec gauge = dive.reading(at).gas_bar
-  prove left >= dive.gas_left(at)
   prove left / physics.held(dive.gear, 1) >= gauge
 }
 
@@ -150,7 +149,10 @@ pub fn Dive.tightest_from(self, first: Int) -> (Instant, Int) {
 
   var tightest = @tightest_on(first)
   for index in first + 1..@legs.size {
+    // The tightest so far is a real instant.
     invariant @has(tightest.0) and tightest.0.leg >= first
+
+    // The margin that's kept is that instant's.
     invariant tightest.1 == @margin(tightest.0.leg, tightest.0.second)
     invariant every leg in first..index {
       every second in 0..=@legs[leg].seconds { @margin(leg, second) >= tightest.1 }

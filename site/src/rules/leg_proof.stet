@@ -10,11 +10,9 @@ proof fn rounding_costs_little(factor: Int, exact: Int, rounded: Int, length: In
   claim if rounded * length == exact { really == factor * rounded }
 
   prove factor * exact <= factor * rounded * length
-  prove factor * exact >= (factor * rounded - factor) * length
-  prove factor * exact >= 2000 * factor * length
-  prove really <= factor * rounded
-  prove really >= factor * rounded - factor
-  prove really >= 2000 * factor
+
+  // The rounding adds less than 1 to a pressure that's at least 2000.
+  prove really >= factor * rounded - factor and really >= 2000 * factor
 }
 
 // What she breathes when her depth is taken as `depth`, against what she really breathes.
@@ -30,9 +28,7 @@ proof fn follows_the_physics(gear: Gear, leg: Leg, second: Int, depth: Int) {
   if leg.seconds > 0 {
     factor = gear.breathing.units * second
     exact = (2000 + leg.from * 100) * leg.seconds + physics.depth(leg, second)
-    prove physics.depth(leg, second) >= 0
     prove gear.breathing.units * physics.exposure(leg, second) == factor * exact
-    prove really == (factor * exact).ceil_div(leg.seconds)
     rounding_costs_little(factor, exact, 2000 + leg.from * 100 + depth, leg.seconds)
   }
 }

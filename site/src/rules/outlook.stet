@@ -138,7 +138,6 @@ pub fn Outlook.mark_at(self, time: Int) -> Mark {
 
   var leg = 0, second = max(0, time)
   while leg + 1 < @dive.legs.size and second > @dive.legs[leg].seconds {
-    invariant 0 <= leg < @dive.legs.size and second >= 0
     invariant @dive.start_of(leg) + second == max(0, time)
 
     second -= @dive.legs[leg].seconds

@@ -40,7 +40,8 @@ pub fn Plan.apply(edit self, change: Edit) {
       and if 0 <= index <= @stops.size { not @swim(index).is_too_fast(@gear) }
     // These three retime swims, but leave each other subject's depth and minutes.
     :add(_) => before.stops.all(it => @has_stay(it))
-    :remove(id) => @stops.all(it => it.id != id) and before.stops.all(it => it.id == id or @has_stay(it))
+    :remove(id) =>
+      @stops.all(it => it.id != id) and before.stops.all(it => it.id == id or @has_stay(it))
     :move(_, _) => @stops.size == before.stops.size and before.stops.all(it => @has_stay(it))
   }
 

@@ -21,16 +21,7 @@ pub proof fn the_first_short_moment_is_marked(planned: Plan, time: Int) {
   }
 
   leg = found.mark_at(time).leg
-  second = shown.time - found.dive.start_of(leg)
-  prove 0 <= leg < found.dive.legs.size and 0 <= second <= found.dive.legs[leg].seconds
-  prove (shown.gas_bar < shown.reserve_bar) == (found.dive.margin(leg, second) < 0)
-  if found.dive.first_shortfall() is some(at) {
-    legs_come_in_order(found.dive, at.leg, leg)
-    prove time >= found.dive.start_of(at.leg) + at.second or found.dive.margin(leg, second) >= 0
-  } else {
-    prove found.dive.keeps_reserve(found.dive.legs.size)
-    prove found.dive.margin(leg, second) >= 0
-  }
+  if found.dive.first_shortfall() is some(at) { legs_come_in_order(found.dive, at.leg, leg) }
 }
 
 // A swim is marked if it rises faster than the limit that she entered, and only then.
@@ -45,15 +36,8 @@ pub proof fn every_fast_ascent_is_marked(planned: Plan, swim: Int) {
   claim is_marked == ((from - to) * 60 > planned.gear.ascent_limit * seconds)
 
   found = outlook.of(planned)
-  leg = found.dive.legs[2 * swim]
-  prove swim == 0 or found.dive.legs[2 * (swim - 1) + 1].to == from
-  prove swim == stops.size or found.dive.legs[2 * swim + 1].from == to
-  prove leg.from == from and leg.to == to and leg.seconds == seconds
   prove found.dive.fast_ascents().has(2 * swim)
     == ((from - to) * 60 > planned.gear.ascent_limit * seconds)
-  if found.dive.fast_ascents().find(2 * swim) is some(index) {
-    prove found.fast_ascents[index].swim == swim
-  }
 }
 
 // "N min available": with the rest of the plan unchanged, any stay up to N minutes keeps the
@@ -81,8 +65,6 @@ pub proof fn going_straight_up_is_safe(planned: Plan, stop: Int, changed: Dive) 
   claim if seconds >= (most + 1) * 60 { not changed.keeps_reserve(changed.legs.size) }
 
   shortened = outlook.of(planned).dive.straight_up_from(2 * stop + 1)
-  prove shortened.legs[2 * stop + 2].seconds == changed.legs[2 * stop + 2].seconds
-  prove differs_only_at(shortened, changed, 2 * stop + 1)
   available.covers_every_length(shortened, 2 * stop + 1, changed)
 }
 
@@ -106,8 +88,8 @@ pub proof fn turning_back_in_time_is_safe(planned: Plan, turn: Int, changed: Div
   prove turn == found.dive.start_of(stay) + last.available * 60
   available.covers_every_length(found.dive, stay, found.dive)
   available.covers_every_length(found.dive, stay, changed)
-  prove last.stop.minutes <= last.available
-  prove found.dive.legs[stay].seconds == last.stop.minutes * 60
+
+  // With no minutes available she turns as she arrives, which is what the plan does already.
   prove if last.available == 0 and leaves <= turn { changed == found.dive }
 }
 
