@@ -44,29 +44,62 @@ first seconds of the ascent. That minute doesn't count as available.
 
 ## What's proved
 
-These hold for any gear and plan, whenever the calculation gives an answer. The claims are in
-site/src/rules.
+These hold for any gear and plan that can be entered, saved or linked. The claims are in
+site/src/rules, and promises.stet there has the main ones in the diver's terms.
 
-- The reserve is the smallest whole number of bar that covers the shared ascent, with the time to
+- **Every plan gets an answer.** The calculation always ends, and never panics. A plan that's
+  written as JSON, for a save or a link, reads back the same.
+- **The dive that's checked is the planned one,** with her gear, depths and times. It starts and ends
+  at the surface, and has no jumps between its legs.
+- **An edit puts its value in the plan,** and changes nothing else. Adding, removing or moving a
+  subject may retime swims, but keeps the gear and the other subjects' depths and minutes.
+- **The gas that's counted is what the physics says,** as physics.stet adds it up second by second.
+  That's exact during a stay and at the end of a swim. In the middle of a swim it may count up to
+  0.05% more of that swim's gas, and never less.
+- **The reserve** is the smallest whole number of bar that covers the shared ascent, with the time to
   rise rounded up to a second.
-- A shortfall is reported if the gas is below the reserve at any whole second, and only then. The
-  one that's reported is the first.
-- The gauge is rounded down, and reads less than the reserve exactly when the gas is short. At any
-  other second, what it reads would get both divers up.
-- Staying for the available minutes, or any fewer down to one, keeps the reserve for the whole dive.
-  Staying for one more doesn't.
-- The ascents that are reported are exactly those over the limit, and one that's been slowed down is
-  within it.
-- The dive that's checked has the planned depths and times, starts and ends at the surface, and has
-  no jumps between its legs.
+- **The shortfall is marked** if the gas is below the reserve at any whole second, and only then. The
+  mark has the time, the leg and the figures of the first such second.
+- **The gauge** is rounded down, and reads less than the reserve exactly when the gas is short. At
+  any other second, the gas that she really has would get both divers up.
+- **A swim is marked as too fast** exactly when it rises faster than the limit. It's marked once,
+  from its start, and slowing it down brings it within the limit.
+- **Available minutes:** if there are any, a stay of up to that long keeps the reserve for the whole
+  dive. A stay that's a minute or more longer doesn't. A subject is flagged as too long exactly when
+  the plan runs short, or it has no minutes.
+- **"Or N min, if you go straight up from here":** the same holds for a dive that ends with that
+  subject, and rises at the limit.
+- **"Turn back by":** leaving the last subject at any second up to then keeps the reserve to the
+  surface, and leaving a minute or more later doesn't.
+- **No sum, index or division in the page's own code can fail,** and the chart's time axis has room
+  for the whole dive.
+
+### Where the proofs stop
+
+- They end at the figures that the views are given. No claim says what's drawn or written.
+- They're about whole seconds, with the depth rounded to the deeper centimeter.
+- The available minutes and "Turn back by" take the other swims as planned, even one that's marked
+  as too fast. Slowing it down can change them.
+- physics.stet and `is_enough` in reserve.stet are the model that the code is proved against. They
+  were written from the rules above, and a mistake in those would be in both.
+- They take Stet's libraries and the browser as given, and suppose that memory doesn't run out.
+
+## What's checked as it runs
+
+- A saved or linked plan is checked against every limit as it's read. A bad link leaves her plan
+  alone, and a bad save gives way to the example.
+- A field turns down a number that's outside its limits. That those are the plan's own limits is
+  checked on every entry, and tested at both ends of each field.
 
 ## What's only tested
 
-- The gas that she breathes along the profile, which the proofs about shortfalls and minutes take
-  as given. It's compared with hand-worked dives, and with a separate second-by-second model.
 - All that's drawn or put into words: the curves, the marks, the gauge, the cards and the
-  explanations. Page tests read them back and compare them with hand-worked figures.
-- The minutes "if you go straight up from here", and the turn that's marked when the plan holds.
+  explanations. Page tests read them back and compare them with hand-worked figures. The marks, the
+  minutes and the curves are also compared with a plain model, on generated plans.
+- That each field, button and handle makes the edit that it should, and that the page shows the
+  figures of the current plan.
+- That a subject is added or moved to the right place, and the times of the swims that this makes.
+- How the reserve is divided into its stages, and the tank among the subjects.
 - Dragging, touch, keys, undo, saving, two tabs, links and small screens.
 
 Neither proofs nor tests say that the model fits a real diver. The page lists what it leaves out.
@@ -75,7 +108,8 @@ Neither proofs nor tests say that the model fits a real diver. The page lists wh
 
 site/src/rules has the calculations, with no vars or views. planner.stet holds the plan, and
 cursor.stet the moment that's shown. site/src/chart draws and drags the profile, and each other file
-in site/src is one part of the page or a helper for them.
+in site/src is one part of the page or a helper for them. rules/physics.stet and model.tests repeat
+the calculations on purpose, so don't merge either with the code that it checks.
 
 It uses Stet's look, icons, menus, toasts, shortcuts, extra/sortable and extra/undo. It leaves out:
 
