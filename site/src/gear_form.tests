@@ -92,3 +92,13 @@ test "each field takes both of its limits, and nothing beyond them" {
     }
   }
 }
+
+test "a reserve setting counts when she types it and then clicks elsewhere" {
+  tab = open_plan(round_plan(5, 40))
+  tab.click("Reserve")
+  tab.type("Left at the surface", "30")
+  tab.click(css("h1"))
+
+  // From 10 m, the shared ascent takes 48 bar.
+  expect text_of(tab, ".verdict p").contains("below the 78 bar")
+}
