@@ -117,4 +117,5 @@ It uses Stet's look, icons, menus, toasts, shortcuts, extra/sortable and extra/u
   sorted or filtered.
 - extra/gestures and extra/sortable/dragging. The first pans and zooms, and the second makes a
   finger rest before it drags, where a handle on the chart should move at once.
+- The menus' Popover, since a click outside closes it before its field has sent what was typed.
 - Dialogs and tooltips, since a change is undone and not confirmed, and the hints are always shown.

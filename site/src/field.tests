@@ -1,4 +1,4 @@
-import test_tabs { BrowserTab, css }
+import test_tabs { BrowserTab, css, open_tab }
 import ./helpers { open_plan, round_plan }
 
 with test_tabs
@@ -54,8 +54,8 @@ test "what she types in any field is saved, however she leaves it" {
     leave(tab, how)
   }
 
-  tab.reload()
-  show_reserve(tab)
-  expect tab.count(css("input[type=number]")) == entries.size
-  expect entries.map(((field, _)) => (field, tab.value(field))) == entries
+  later = open_tab("/")
+  show_reserve(later)
+  expect later.count(css("input[type=number]")) == entries.size
+  expect entries.map(((field, _)) => (field, later.value(field))) == entries
 }

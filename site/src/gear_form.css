@@ -9,10 +9,11 @@
   @media (width < 30rem) { grid-template-columns: 1fr 1fr }
 }
 
-.reserve-fields {
+.reserve-fields:not([hidden]) {
   display: grid;
-  grid-template-columns: 1fr 1fr;
-  gap: 0.6rem 0.75rem;
+  grid-column: 1 / -1;
+  grid-template-columns: subgrid;
+  row-gap: 0.5rem;
 
-  p { grid-column: 1 / -1 }
+  p { grid-column: 1 / -1; color: var(--faint); font-size: 0.9rem }
 }

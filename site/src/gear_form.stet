@@ -1,6 +1,5 @@
 // The fields for the tank, the breathing rates and the ascent.
 import icons { Icon }
-import widgets/menus
 import ./field { NumberField }
 import ./planner
 import ./rules/gas { Tenths }
@@ -9,18 +8,25 @@ import ./rules/settings { Setting }
 const main_settings: List<Setting> = [:tank, :fill, :breathing, :buddy, :ascent_limit]
 const reserve_settings: List<Setting> = [:stress, :sorting, :safety_stop, :kept]
 
+// The reserve's fields aren't in a popover, which would close and drop what she had just typed.
 pub view GearForm() {
+  var shows_reserve = false
+
   <section class="gear" aria-label="Tank and breathing">
     for setting in main_settings { <SettingField setting={setting}/> }
-    <menus.Popover popup_label="What the reserve allows for">
-      view label() { <Icon name={icons.sliders_horizontal}/> "Reserve" }
-      <div class="reserve-fields">
-        <p>
-          "The reserve gets you and your buddy to the surface on your tank alone. It allows for:"
-        </p>
-        for setting in reserve_settings { <SettingField setting={setting}/> }
-      </div>
-    </menus.Popover>
+    <button
+      aria-expanded={@shows_reserve}
+      aria-controls="reserve-fields"
+      on.click={@shows_reserve = not @shows_reserve}
+    >
+      <Icon name={icons.sliders_horizontal}/>
+      "Reserve"
+      <Icon name={if @shows_reserve { icons.chevron_up } else { icons.chevron_down }}/>
+    </button>
+    <div id="reserve-fields" class="reserve-fields" hidden={not @shows_reserve}>
+      <p>"The reserve gets you and your buddy to the surface on your tank alone. It allows for:"</p>
+      for setting in reserve_settings { <SettingField setting={setting}/> }
+    </div>
   </section>
 }
 

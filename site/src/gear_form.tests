@@ -65,7 +65,6 @@ test "a fraction isn't taken for a whole number" {
 test "each field takes both of its limits, and nothing beyond them" {
   set_time_limit(120s)
   fields = [
-    // The reserve's come first, since using any other field closes them.
     ("Faster breathing", "0.9", "1", "4", "4.1"),
     ("Sorting it out", "-1", "0", "5", "6"),
     ("Safety stop at 5 m", "-1", "0", "5", "6"),
