@@ -19,6 +19,14 @@ test "a plan that runs short says when and where" {
     == "Your gas first falls below the 58 bar that two divers need, at 10 m with Turtle."
 }
 
+test "a plan that runs short on the way up isn't told to turn back after it has" {
+  // She leaves the turtle at 20:00, and her slow ascent is below the reserve from 26:08. Leaving at
+  // 19:00 would do.
+  tab = open_plan(round_plan(10, 6, last_swim: 900))
+  expect text_of(tab, ".turn-back") == "Below reserve at 26:08"
+  expect text_of(tab, ".verdict h2") == "Turn back by 19:00"
+}
+
 test "a plan that holds says how close it comes" {
   // She leaves the seahorse at 12:00 with 110 bar. Two seconds later she has less, and the
   // shared ascent from 29.67 m takes 953 liters, so the reserve hasn't yet stepped down from 106.
