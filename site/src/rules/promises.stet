@@ -93,6 +93,27 @@ pub proof fn turning_back_in_time_is_safe(planned: Plan, turn: Int, changed: Div
   prove if last.available == 0 and leaves <= turn { changed == found.dive }
 }
 
+// The time to turn back, for a plan that runs short: she's with a subject then, and going straight
+// up at any second of that stay until then keeps the reserve all the way to the surface.
+pub proof fn turning_back_early_is_safe(planned: Plan, turn: Int, stop: Int, changed: Dive) {
+  require outlook.of(planned).shortfall is not none
+  require outlook.of(planned).turn_back_time() == turn
+
+  // This is the last subject that she has reached by then.
+  require 0 <= stop < planned.stops.size
+  require outlook.of(planned).visits[stop].arrives <= turn
+  require stop + 1 == planned.stops.size or turn < outlook.of(planned).visits[stop + 1].arrives
+  require outlook.of(planned).dive.goes_straight_up_as(changed, 2 * stop + 1)
+
+  spec visit = outlook.of(planned).visits[stop]
+  claim turn <= visit.leaves
+  claim if visit.arrives + changed.legs[2 * stop + 1].seconds <= turn {
+    changed.keeps_reserve(changed.legs.size)
+  }
+
+  going_straight_up_is_safe(planned, stop, changed)
+}
+
 // A plan that runs short warns of every subject. One that holds warns only of those with no
 // minutes.
 pub proof fn the_warnings_agree_with_the_mark(planned: Plan, stop: Int) {
