@@ -33,7 +33,11 @@ are metric. A plan has up to eight subjects, down to 40 m.
   things out, rise at the ascent limit, and make a safety stop if they were at 5 m or deeper. It's
   rounded up to a whole bar, and the pressure to keep at the surface is added.
 - **The first second below the reserve is always marked.** Having exactly the reserve isn't below
-  it. If the plan never gets there, the chart marks the end of the last subject's minutes instead.
+  it. If the plan never gets there, the chart marks the time to turn back instead.
+- **The time to turn back** is the end of the last subject's available minutes. If the plan runs
+  short, she goes straight up from the last subject that she can spend a minute with. The time is
+  then the end of its available minutes, or of its planned stay if it has none, and never later than
+  going straight up allows.
 - **Every ascent that's faster than the limit is marked.** One that's exactly at the limit isn't.
 - **Available minutes** are the most whole minutes that she can spend with a subject, with the rest
   of the plan unchanged, and never be below the reserve. They're 0 if even one wouldn't do.
@@ -69,8 +73,12 @@ site/src/rules, and promises.stet there has the main ones in the diver's terms.
   the plan runs short, or it has no minutes.
 - **"Or N min, if you go straight up from here":** the same holds for a dive that ends with that
   subject, and rises at the limit.
-- **"Turn back by":** leaving the last subject at any second up to then keeps the reserve to the
-  surface, and leaving a minute or more later doesn't.
+- **"Turn back by", for a plan that holds:** leaving the last subject at any second up to then keeps
+  the reserve to the surface, and leaving a minute or more later doesn't.
+- **"Turn back by", for a plan that runs short:** she's with the named subject then, and going
+  straight up at the limit at any second of the stay until then keeps the reserve. So does going on
+  as planned, if that subject has minutes available. No later subject has a minute to give. That
+  the time is no earlier than it need be is only tested.
 - **No sum, index or division in the page's own code can fail,** and the chart's time axis has room
   for the whole dive.
 

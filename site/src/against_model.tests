@@ -7,12 +7,32 @@ import ./rules/plan { Plan, Stop }
 
 with test_tabs
 
+// The heading of a plan that runs short.
+fn check_early_turn(tab: BrowserTab, gear: Gear, profile: [Stretch]) {
+  for stop in reverse 0..profile.size / 2 {
+    if_last = model.most_minutes(gear, model.straight_up(gear, profile, stop), stop)
+    if if_last == 0 { continue }
+
+    var stay = min(profile[2 * stop + 1].seconds, 60 * if_last)
+    as_planned = model.most_minutes(gear, profile, stop)
+    if as_planned > 0 { stay = min(stay, 60 * as_planned) }
+
+    arrives = profile[..2 * stop + 1].sum(it => it.seconds)
+    expect text_of(tab, ".verdict h2") == "Turn back by {clock(arrives + stay)}"
+    expect text_of(tab, ".verdict p").starts_with("Go straight up from Ray {stop}.")
+    return
+  }
+
+  expect text_of(tab, ".verdict h2") == "There's too little gas for this dive"
+}
+
 fn check_turn(tab: BrowserTab, gear: Gear, profile: [Stretch]) {
   if model.first_short(gear, profile) is some(time) {
     short = model.seconds(gear, profile)[time]
     expect text_of(tab, ".turn-back") == "Below reserve at {clock(time)}"
-    expect text_of(tab, ".verdict h2") == "Turn back before {clock(time)}"
-    expect text_of(tab, ".verdict p").contains("below the {short.reserve} bar")
+    check_early_turn(tab, gear, profile)
+    expect text_of(tab, ".verdict p")
+      .contains("at {clock(time)} you're below the {short.reserve} bar")
     expect text_of(tab, ".verdict p").ends_with("m {short.place}.")
     expect tab.count(css(".crossing")) == 1
   } else {

@@ -7,16 +7,26 @@ with test_tabs
 
 test "the first screen has a dive to mend, and says that decompression isn't calculated" {
   tab = open_tab("/")
-  expect text_of(tab, ".verdict h2") == "Turn back before 40:15"
+  expect text_of(tab, ".verdict h2") == "Turn back by 40:00"
   expect tab.is_visible("It doesn't calculate decompression.")
 }
 
 test "a plan that runs short says when and where" {
-  // She reaches the turtle at 14:00 with 98 bar, and is down to 58 ten minutes later.
+  // She reaches the turtle at 14:00 with 98 bar, and is down to 58 ten minutes later. Leaving just
+  // then would put her below the reserve a second into the ascent.
   tab = open_plan(round_plan(10, 15))
-  expect text_of(tab, ".verdict h2") == "Turn back before 24:01"
+  expect text_of(tab, ".verdict h2") == "Turn back by 23:00"
   expect text_of(tab, ".verdict p")
-    == "Your gas first falls below the 58 bar that two divers need, at 10 m with Turtle."
+    == "Go straight up from Turtle. "
+      + "As planned, at 24:01 you're below the 58 bar that two divers need, at 10 m with Turtle."
+}
+
+test "a plan that can't spare a minute for its last subject turns back from an earlier one" {
+  // She reaches the seahorse at 2:00 with 190 bar, which is 10.5 minutes above its reserve.
+  tab = open_plan(round_plan(11, 2))
+  expect text_of(tab, ".verdict h2") == "Turn back by 12:00"
+  expect text_of(tab, ".verdict p")
+    .starts_with("Go straight up from Seahorse. As planned, at 12:31")
 }
 
 test "a plan that runs short on the way up isn't told to turn back after it has" {
@@ -86,6 +96,7 @@ test "a reserve that's more than the tank ever held is marked from the first sec
 
   tab = open_plan(largest_plan(gear))
   expect text_of(tab, ".turn-back") == "Below reserve at 0:01"
+  expect text_of(tab, ".verdict h2") == "There's too little gas for this dive"
   expect tab.texts(css(".visit .minutes")) == List.filled(8, "0 min available")
 }
 

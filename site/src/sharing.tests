@@ -17,7 +17,7 @@ test "a link opens the same dive in another browser, and Undo brings back the on
   expect available(buddy) == "7 min available | 9 min available"
   expect text_of(buddy, ".verdict p").ends_with("with Tom & Jérôme #2.")
   buddy.click("Undo")
-  expect text_of(buddy, ".verdict h2") == "Turn back before 40:15"
+  expect text_of(buddy, ".verdict h2") == "Turn back by 40:00"
 }
 
 test "changes to a linked dive outlast a reload" {

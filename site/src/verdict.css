@@ -12,6 +12,7 @@
   :global(svg) { grid-row: span 2; align-self: center; width: 1.9rem; height: 1.9rem }
 
   @media (width < 50rem) { height: 6.5rem }
+  @media (width < 30rem) { height: 8rem }
 }
 
 h2 { color: inherit; font-size: 1.25rem }
@@ -23,4 +24,6 @@ p {
   font-size: 0.9rem;
   -webkit-box-orient: vertical;
   -webkit-line-clamp: 3;
+
+  @media (width < 30rem) { -webkit-line-clamp: 4 }
 }

@@ -11,8 +11,16 @@ pub view Verdict() {
   <div class="verdict" class.alarming={forecast.shortfall is not none or hurried > 0} role="status">
     if forecast.shortfall is some(short) {
       <Icon name={icons.triangle_alert}/>
-      <h2>"Turn back before {words.clock(short.reading.time)}"</h2>
-      <p>{why_short(forecast, short)}</p>
+      if forecast.turn() is some(turn) {
+        <h2>"Turn back by {words.clock(turn.time)}"</h2>
+        <p>
+          "Go straight up from {forecast.visits[turn.stop].stop.title()}. "
+          {why_short(forecast, short)}
+        </p>
+      } else {
+        <h2>"There's too little gas for this dive"</h2>
+        <p>{why_short(forecast, short)}</p>
+      }
     } else if forecast.visits.is_empty() {
       <Icon name={icons.camera}/>
       <h2>"There's no dive yet"</h2>
@@ -31,8 +39,8 @@ pub view Verdict() {
 
 fn why_short(forecast: Outlook, short: Mark) -> Text {
   reading = short.reading
-  "Your gas first falls below the {reading.reserve_bar} bar that two divers need, "
-    + "at {words.depth(reading.depth)} {words.place(forecast, short.leg)}."
+  "As planned, at {words.clock(reading.time)} you're below the {reading.reserve_bar} bar "
+    + "that two divers need, at {words.depth(reading.depth)} {words.place(forecast, short.leg)}."
 }
 
 fn how_close(forecast: Outlook) -> Text {

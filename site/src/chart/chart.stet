@@ -33,7 +33,7 @@ pub view Chart() {
     <div class="overlay">
       // During a drag, a faint line stays where the turn was.
       if planner.is_previewing
-          and planner.settled.turn_back_time() is some(was)
+          and planner.settled.marked_time() is some(was)
           and was <= @room.seconds {
         <div class="former-turn" style.left="{@room.across(was)}%"></div>
       }
@@ -45,7 +45,7 @@ pub view Chart() {
 
 // A plan that runs short is always on the chart, but a turn that it never reaches may lie beyond.
 view TurnBack(room: Scale) {
-  time = planner.forecast.turn_back_time() else return
+  time = planner.forecast.marked_time() else return
   is_short = planner.forecast.shortfall is not none
   is_beyond = time > room.seconds
   place = min(room.across(time), 100.0)

@@ -112,16 +112,36 @@ pub fn Visit.is_too_long(self) -> Bool { @stop.minutes > @available or @availabl
 
 pub fn Visit.gas(self) -> gas.Amount { @gas_per_minute * @stop.minutes }
 
-// When she has to start up. If the plan runs short, that's its first second below the reserve.
-// Otherwise it's the end of the last subject's available minutes.
-pub fn Outlook.turn_back_time(self) -> Int? {
-  claim (result is none) == (@shortfall is none and @visits.is_empty())
-  claim if @shortfall is some(short) { result == short.reading.time }
+// When she has to start up, and the position of the stop that she's at then.
+pub data Turn { stop: Int, time: Int }
+
+// If the plan holds, that's the end of the last subject's available minutes. If it runs short, she
+// goes straight up from the last subject that she can spend a minute with, if there is one.
+pub fn Outlook.turn(self) -> Turn? {
   claim never panics
+  claim (result is none) == @visits.all(it => @shortfall is not none and it.available_if_last == 0)
+  claim if result is some(turn) { 0 <= turn.stop < @visits.size }
+
+  if @shortfall is none {
+    last = try @visits.last()
+    return Turn { stop: @visits.size - 1, time: last.arrives + last.available * 60 }
+  }
+
+  stop = try @visits.find_last_where(it => it.available_if_last > 0)
+  last = @visits[stop]
+
+  // If a shorter stay would mend the plan, the time suits the planned way up as well.
+  minutes = if last.available > 0 { last.available } else { last.stop.minutes }
+  Turn { stop, time: last.arrives + min(minutes, last.available_if_last) * 60 }
+}
+
+// The time that the chart marks: the first second below the reserve, or else the turn.
+pub fn Outlook.marked_time(self) -> Int? {
+  claim never panics
+  claim result == if @shortfall is some(short) { some(short.reading.time) } else { @turn()?.time }
 
   if @shortfall is some(short) { return short.reading.time }
-  last = try @visits.last()
-  last.arrives + last.available * 60
+  @turn()?.time
 }
 
 // The mark for a time in the dive. A time outside the dive gives its start or its end.

@@ -30,10 +30,10 @@ test "the shortfall and the fast ascent are placed in the dive's time" {
 test "lingering deep brings the turn forward, until the plan runs into it" {
   var planned = two_subjects()
   planned.apply(:minutes(0, 5))
-  expect of(planned).shortfall is none and of(planned).turn_back_time() == 540 + 19 * 60
+  expect of(planned).shortfall is none and of(planned).marked_time() == 540 + 19 * 60
   planned.apply(:minutes(0, 10))
-  expect of(planned).turn_back_time() == 840 + 601
-  expect of(Plan(round_gear, [], 60)).turn_back_time() is none
+  expect of(planned).marked_time() == 840 + 601
+  expect of(Plan(round_gear, [], 60)).marked_time() is none
 }
 
 test "a plan that holds with no minute for its last subject turns back as she arrives" {
@@ -45,7 +45,7 @@ test "a plan that holds with no minute for its last subject turns back as she ar
 
   found = of(Plan(round_gear, stops, 60))
   expect found.shortfall is none and found.visits[1].available == 0
-  expect found.turn_back_time() == 120 + 33 * 60 + 30
+  expect found.marked_time() == 120 + 33 * 60 + 30
 }
 
 test "a time outside the dive gives its start or its end" {

@@ -1,7 +1,7 @@
 // What the diver can rely on, from her side: in the times on the clock and the stops of her plan.
 import ./available { differs_only_at }
 import ./dive { Dive }
-import ./outlook
+import ./outlook { Turn }
 import ./plan { Plan }
 
 part promises_proof
@@ -71,7 +71,7 @@ pub proof fn going_straight_up_is_safe(planned: Plan, stop: Int, changed: Dive) 
 // "Turn back by", for a plan that holds: leaving the last subject at any second up to that time
 // keeps the reserve all the way to the surface, and leaving a minute or more after it doesn't.
 pub proof fn turning_back_in_time_is_safe(planned: Plan, turn: Int, changed: Dive) {
-  require outlook.of(planned).shortfall is none and outlook.of(planned).turn_back_time() == turn
+  require outlook.of(planned).shortfall is none and outlook.of(planned).turn()?.time == turn
   require differs_only_at(outlook.of(planned).dive, changed, 2 * planned.stops.size - 1)
 
   spec stay = 2 * planned.stops.size - 1
@@ -93,25 +93,40 @@ pub proof fn turning_back_in_time_is_safe(planned: Plan, turn: Int, changed: Div
   prove if last.available == 0 and leaves <= turn { changed == found.dive }
 }
 
-// The time to turn back, for a plan that runs short: she's with a subject then, and going straight
-// up at any second of that stay until then keeps the reserve all the way to the surface.
-pub proof fn turning_back_early_is_safe(planned: Plan, turn: Int, stop: Int, changed: Dive) {
-  require outlook.of(planned).shortfall is not none
-  require outlook.of(planned).turn_back_time() == turn
+// "Turn back by", for a plan that runs short: she's with that subject then, and going straight up
+// at any second of the stay until then keeps the reserve all the way to the surface.
+pub proof fn turning_back_early_is_safe(planned: Plan, turn: Turn, changed: Dive) {
+  require outlook.of(planned).shortfall is not none and outlook.of(planned).turn() == turn
 
-  // This is the last subject that she has reached by then.
-  require 0 <= stop < planned.stops.size
-  require outlook.of(planned).visits[stop].arrives <= turn
-  require stop + 1 == planned.stops.size or turn < outlook.of(planned).visits[stop + 1].arrives
-  require outlook.of(planned).dive.goes_straight_up_as(changed, 2 * stop + 1)
-
-  spec visit = outlook.of(planned).visits[stop]
-  claim turn <= visit.leaves
-  claim if visit.arrives + changed.legs[2 * stop + 1].seconds <= turn {
+  spec found = outlook.of(planned)
+  spec visit = found.visits[turn.stop]
+  spec stay = 2 * turn.stop + 1
+  claim visit.arrives <= turn.time <= visit.leaves
+  claim if found.dive.goes_straight_up_as(changed, stay)
+      and visit.arrives + changed.legs[stay].seconds <= turn.time {
     changed.keeps_reserve(changed.legs.size)
   }
 
-  going_straight_up_is_safe(planned, stop, changed)
+  // If that subject has minutes available, so does going on from there as planned.
+  claim if visit.available > 0
+      and differs_only_at(found.dive, changed, stay)
+      and visit.arrives + changed.legs[stay].seconds <= turn.time {
+    changed.keeps_reserve(changed.legs.size)
+  }
+
+  // No later subject has a minute to give.
+  claim every later in turn.stop + 1..found.visits.size {
+    found.visits[later].available_if_last == 0
+  }
+
+  the_warnings_agree_with_the_mark(planned, turn.stop)
+  if found.dive.goes_straight_up_as(changed, stay) {
+    going_straight_up_is_safe(planned, turn.stop, changed)
+  }
+
+  if differs_only_at(found.dive, changed, stay) {
+    the_available_minutes_are_safe(planned, turn.stop, changed)
+  }
 }
 
 // A plan that runs short warns of every subject. One that holds warns only of those with no
