@@ -35,3 +35,15 @@ test "a link that's cut short, or breaks a limit, leaves the plan alone" {
   expect tab.is_visible("That link's dive couldn't be read, so yours is unchanged.")
   expect available(tab) == "7 min available | 9 min available"
 }
+
+test "her own plan can be had back after she has opened a link and closed its tab" {
+  link = link_to_round_plan()
+  own = open_tab("/", browser: "buddy")
+  enter(own, "Filled to", "232")
+  enter(own, "Stay with Turtle", "7")
+  open_tab(link, browser: "buddy").close()
+
+  own.click("Set aside")
+  own.click("Seahorse, Turtle, Clownfish · 41:00 · 12 L at 232 bar")
+  expect own.value("Filled to") == "232" and own.value("Stay with Turtle") == "7"
+}
