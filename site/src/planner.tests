@@ -1,5 +1,7 @@
-import test_tabs { open_tab }
+import json
+import test_tabs { BrowserTab, open_tab }
 import ./helpers { available, enter, open_plan, round_plan, text_of }
+import ./rules/gear
 
 with test_tabs
 
@@ -53,4 +55,38 @@ test "a saved plan that breaks a limit gives way to the example" {
   tab.store(:local, "plan", `{"gear":{"fill_bar":9000}}`)
   tab.reload()
   expect tab.value("Filled to") == "200"
+}
+
+type Step = stay(plan.Stay) | fill(gear.Fill) | example(Example) | link(plan.Stay) | reload
+data Session { steps: List<Step> } where steps.size <= 8
+
+fn saved_plan(tab: BrowserTab) -> Plan {
+  json.decode<Plan>(tab.stored(:local, "plan") else "") catch _ { panic("a plan is saved") }
+}
+
+test "no plan of hers is lost when another takes its place" (session: Session) {
+  set_time_limit(120s)
+  tab = open_plan(round_plan(10, 15))
+  var replaced = List<Plan>()
+  for step in session.steps {
+    before = saved_plan(tab)
+    match step {
+      :stay(minutes) => enter(tab, "Stay with {before.stops[0].title()}", "{minutes}")
+      :fill(bar) => enter(tab, "Filled to", "{bar}")
+      :example(example) => {
+        tab.click("Examples")
+        tab.click(example.title)
+      }
+      :link(minutes) => tab.visit("/?dive={json.encode(round_plan(minutes, 1))}")
+      :reload => tab.reload()
+    }
+
+    // An example that she hasn't changed is still in its menu, as long as she keeps her gear.
+    after = saved_plan(tab)
+    is_an_example = Example.all.any(it => before == it.plan(after.gear))
+    if step is :example(_) | :link(_) and not is_an_example { replaced.push(before) }
+  }
+
+  saves = tab.stored_keys(:local).filter_map(key => tab.stored(:local, key))
+  for hers in replaced { expect saves.any(it => it.contains(json.encode(hers))) }
 }
