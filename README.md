@@ -18,8 +18,10 @@ and this one has been tried only in Chromium.
 3. Read each subject's available minutes. Its card can rename, reorder or remove it.
 4. Point at the chart or press play, to see the gauge and the reserve at any moment.
 
-The plan is saved in the browser, every change can be undone, and **Copy link** shares it. Units
-are metric. A plan has up to eight subjects, down to 40 m.
+The plan is saved in the browser, and **Copy link** shares it. Every change can be undone until the
+tab is closed or reloaded, or another tab changes the plan. A plan of yours that a link or an example
+replaces is kept, with its gear, under **Set aside**. Units are metric. A plan has up to eight
+subjects, down to 40 m.
 
     stet run --watch    # serves it at http://127.0.0.1:8080, with Node 22.15 or later
     stet test           # runs the tests, some of them in Chromium
@@ -108,7 +110,7 @@ site/src/rules, and promises.stet there has the main ones in the diver's terms.
   figures of the current plan.
 - That a subject is added or moved to the right place, and the times of the swims that this makes.
 - How the reserve is divided into its stages, and the tank among the subjects.
-- Dragging, touch, keys, undo, saving, two tabs, links and small screens.
+- Dragging, touch, keys, undo, saving, two tabs, links, setting a plan aside, and small screens.
 
 Neither proofs nor tests say that the model fits a real diver. The page lists what it leaves out.
 

@@ -5,8 +5,10 @@ import ./rules/examples { Example }
 import ./rules/gear { Gear }
 import ./rules/outlook
 import ./rules/plan { Edit, Plan }
+import ./rules/set_aside { SetAside }
 
 live saved = storage.slot("plan", Example.deep_seahorse.plan(Gear {}), on.outside_change: forget())
+live shelf = storage.slot("set aside", SetAside())
 var history = undo.History<Plan>.new()
 
 // The plan as a drag would leave it. It's shown, but not yet saved.
@@ -17,6 +19,7 @@ pub live settled = outlook.of(@settled_plan)
 pub live current = @draft else @settled_plan
 pub live forecast = if @draft is some(draft) { outlook.of(draft) } else { @settled }
 pub live is_previewing = @draft is not none
+pub live plans_set_aside = @shelf.value.plans
 pub live can_undo = @history.can_undo()
 pub live can_redo = @history.can_redo()
 
@@ -24,6 +27,13 @@ pub fn change(edit_to_make: Edit) {
   var changed = copy @saved.value
   changed.apply(edit_to_make)
   switch_to(changed)
+}
+
+// Puts a whole other plan in place of hers, and sets hers aside.
+pub fn open(next: Plan) {
+  hers = copy @saved.value
+  @shelf.change(it => it.keep(hers, next))
+  switch_to(next)
 }
 
 // Makes this the plan, as one step that can be undone.

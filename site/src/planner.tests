@@ -1,5 +1,5 @@
 import json
-import test_tabs { BrowserTab, open_tab }
+import test_tabs { BrowserTab, css, open_tab }
 import ./helpers { available, enter, open_plan, round_plan, text_of }
 import ./rules/gear
 
@@ -84,9 +84,34 @@ test "no plan of hers is lost when another takes its place" (session: Session) {
     // An example that she hasn't changed is still in its menu, as long as she keeps her gear.
     after = saved_plan(tab)
     is_an_example = Example.all.any(it => before == it.plan(after.gear))
-    if step is :example(_) | :link(_) and not is_an_example { replaced.push(before) }
+    if step is :example(_) | :link(_) and after != before and not is_an_example {
+      replaced.push(before)
+    }
   }
 
   saves = tab.stored_keys(:local).filter_map(key => tab.stored(:local, key))
   for hers in replaced { expect saves.any(it => it.contains(json.encode(hers))) }
+}
+
+test "a plan that an example replaces is set aside, and an example that she hasn't changed isn't" {
+  tab = open_plan(round_plan(10, 15))
+  expect not tab.is_visible("Set aside")
+  for example in Example.all {
+    tab.click("Examples")
+    tab.click(example.title)
+  }
+
+  enter(tab, "Stay with Wreck", "1")
+  tab.reload()
+  tab.click("Set aside")
+  expect text_of(tab, ".summary") == "Seahorse, Turtle · 30:20 · 10 L at 200 bar"
+  tab.click(css(".summary"))
+  expect text_of(tab, ".caption b") == "10 min at 30 m | 15 min at 10 m"
+
+  // The wreck dive was hers too by then, and the newest comes first.
+  tab.click("Set aside")
+  expect tab.texts(css(".summary")) == [
+    "Wreck, Manta ray, Jellyfish · 21:15 · 10 L at 200 bar",
+    "Seahorse, Turtle · 30:20 · 10 L at 200 bar",
+  ]
 }

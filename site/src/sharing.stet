@@ -22,9 +22,9 @@ task open_link {
   text = router.query("dive") else return
   router.replace("/")
   if json.try_decode<Plan>(text) is some(shared) {
-    planner.switch_to(shared)
+    planner.open(shared)
     toasts.show(
-      "This dive and its gear came from a link. Undo brings back your own.",
+      "This dive and its gear came from a link. Undo or “Set aside” brings back your own.",
       duration: 10s,
     )
   } else {

@@ -4,3 +4,5 @@
   .toolbar { justify-content: space-between; width: 100% }
   .toolbar :global(button) { padding-inline: 0.4rem }
 }
+
+.summary { max-width: min(28rem, 80vw); white-space: normal; overflow-wrap: anywhere }
