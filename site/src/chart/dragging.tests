@@ -124,3 +124,11 @@ test "a handle stays under the pointer while the dive shrinks, or grows within t
   pull(tab, leaving_seahorse, minutes, 0.0)
   expect (beside(tab, leaving_seahorse, 0.0, 0.0).0 - target.0).abs() < 1.0
 }
+
+test "a drag works straight after she has typed in a field" {
+  tab = open_plan(round_plan(10, 15))
+  tab.type("Filled to", "210")
+  pull(tab, leaving_seahorse, -2.0, 0.0)
+  tab.pointer_up()
+  expect stays(tab) == "8 min at 30 m | 15 min at 10 m" and tab.value("Filled to") == "210"
+}
