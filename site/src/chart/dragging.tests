@@ -132,3 +132,22 @@ test "a drag works straight after she has typed in a field" {
   tab.pointer_up()
   expect stays(tab) == "8 min at 30 m | 15 min at 10 m" and tab.value("Filled to") == "210"
 }
+
+fn saved_after(field: Str, text: Str, grip: Str, presses_enter: Bool) -> Text? {
+  tab = open_plan(round_plan(10, 15))
+  tab.type(field, text)
+  if presses_enter { tab.press("enter") }
+  tab.hover(css(grip))
+  pull(tab, grip, -1.0, 3.0)
+  tab.pointer_up()
+  saved = tab.stored(:local, "plan")
+  tab.close()
+  saved
+}
+
+test "an entry and then a drag give the same plan, with or without Enter between them" {
+  set_time_limit(120s)
+  (field, text) = each(("Tank size", "12"), ("Depth of Turtle", "12"), ("Name of Turtle", "Tom"))
+  grip = each(seahorse, leaving_seahorse, ".surfacing .knob")
+  expect saved_after(field, text, grip, false) == saved_after(field, text, grip, true)
+}
