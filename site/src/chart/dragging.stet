@@ -14,6 +14,7 @@ data Grab {
   y: F64,
   seconds_per_pixel: F64,
   meters_per_pixel: F64,
+  has_moved: Bool = false,
 }
 
 var grab: Grab? = none
@@ -35,12 +36,14 @@ pub fn press(handle: Handle, pointer: PointerEvent) {
     seconds_per_pixel: F64(@room.seconds) / sea.width,
     meters_per_pixel: F64(gas.max_meters) / sea.height,
   }
-
-  planner.preview(planner.settled_plan)
 }
 
-pub fn move(pointer: PointerEvent) {
+// The preview starts here and not at the press. That takes the focus from any field that she was
+// typing in, and the field's change would end it.
+pub fn move(handle: Handle, pointer: PointerEvent) {
   from = grab_of(pointer) else return
+  if from.handle != handle { return }
+  @grab = Grab { ..from, has_moved: true }
   seconds = (pointer.client_x - from.x) * from.seconds_per_pixel
   steps = nearest(seconds / F64(from.handle.step_seconds()))
   meters = nearest((pointer.client_y - from.y) * from.meters_per_pixel)
@@ -48,11 +51,18 @@ pub fn move(pointer: PointerEvent) {
 }
 
 pub fn lift(pointer: PointerEvent) {
-  if grab_of(pointer) is not none { planner.switch_to(planner.current) }
+  if grab_of(pointer) is none { return }
+  planner.switch_to(planner.current)
+  let_go()
 }
 
 pub fn cancel(pointer: PointerEvent) {
-  if grab_of(pointer) is not none { planner.end_preview() }
+  if grab_of(pointer) is not none { let_go() }
+}
+
+fn let_go() {
+  @grab = none
+  planner.end_preview()
 }
 
 pub fn nudge(handle: Handle, key: KeyEvent) {
@@ -71,7 +81,9 @@ pub fn nudge(handle: Handle, key: KeyEvent) {
 
 // Anything else that changes the plan ends the preview, and the drag with it.
 fn grab_of(pointer: PointerEvent) -> Grab? {
-  if planner.is_previewing and @grab?.pointer == pointer.id { @grab } else { none }
+  from = try @grab
+  has_ended = from.has_moved and not planner.is_previewing
+  if from.pointer == pointer.id and not has_ended { from } else { none }
 }
 
 fn nearest(count: F64) -> Steps { count.round().to_int_clamped(-max_steps, max_steps) }
@@ -80,7 +92,7 @@ fn nearest(count: F64) -> Steps { count.round().to_int_clamped(-max_steps, max_s
 task cancel_on_leaving {
   loop {
     await Window.wait_for(["blur"])
-    planner.end_preview()
+    let_go()
   }
 }
 
@@ -92,7 +104,7 @@ pub view Grip(handle: Handle, children: view(), ...button) {
     class.held={@held == handle}
     aria-describedby="how-to-drag"
     on.pointerdown={press(handle, event)}
-    on.pointermove={move(event)}
+    on.pointermove={move(handle, event)}
     on.pointerup={lift(event)}
     on.pointercancel={cancel(event)}
     on.keydown={nudge(handle, event)}

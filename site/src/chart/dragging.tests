@@ -73,6 +73,8 @@ test "the chart grows during a drag, so that the whole dive stays on it" {
 test "a press that doesn't move changes nothing" {
   tab = open_plan(round_plan(10, 15))
   tab.click(css(seahorse))
+  box = tab.bounding_box(css(seahorse))
+  tab.point_at(css(seahorse), box.width - 2.0, box.height - 2.0)
   expect stays(tab) == untouched and tab.is_disabled("Undo")
 }
 
