@@ -107,3 +107,18 @@ test "a stay is shown as too long only when it's over its available minutes" {
   enter(tab, "Stay with Seahorse", "8")
   expect text_of(tab, ".caption .over") == "7 min available | 13 min available"
 }
+
+fn is_on_the_chart(tab: BrowserTab, selector: Str) -> Bool {
+  chart = tab.bounding_box(css(".chart"))
+  boxes = tab.bounding_boxes(css(selector))
+  not boxes.is_empty()
+    and boxes.all(it => it.x >= chart.x and it.x + it.width <= chart.x + chart.width)
+}
+
+test "the speed of an ascent at the start of the dive can be read" {
+  tab = open_plan(round_plan(0, 30))
+  enter(tab, "Swim there, to Seahorse", "30")
+  enter(tab, "Swim there, to Turtle", "45")
+  tab.resize(390, 800)
+  expect text_of(tab, ".speed-tag") == "↑ 26.7 m/min" and is_on_the_chart(tab, ".speed-tag")
+}
