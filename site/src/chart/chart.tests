@@ -1,5 +1,7 @@
+import json
 import test_tabs { BrowserTab, css }
 import ../helpers { enter, open_plan, round_plan, style_of, text_of }
+import ../rules/plan
 
 with test_tabs
 
@@ -121,4 +123,22 @@ test "the speed of an ascent at the start of the dive can be read" {
   enter(tab, "Swim there, to Turtle", "45")
   tab.resize(390, 800)
   expect text_of(tab, ".speed-tag") == "↑ 26.7 m/min" and is_on_the_chart(tab, ".speed-tag")
+}
+
+test "no label is cut off, wherever its mark falls on the narrowest chart" {
+  set_time_limit(120s)
+  tab = open_plan(round_plan(0, 0))
+  tab.resize(340, 800)
+  for deep in [0, 3, 8, 12, 20, 40, 90] {
+    for shallow in [0, 8, 40, 90] {
+      var planned = round_plan(plan.Stay(deep), plan.Stay(shallow), last_swim: 15)
+      planned.apply(:swim(0, 15))
+      planned.apply(:swim(1, 45))
+      tab.store(:local, "plan", json.encode(planned))
+      expect text_of(tab, ".caption b") == "{deep} min at 30 m | {shallow} min at 10 m"
+      cut_off =
+        [".turn-back span", ".speed-tag", ".caption"].filter(it => not is_on_the_chart(tab, it))
+      expect (deep, shallow, cut_off) == (deep, shallow, [])
+    }
+  }
 }
