@@ -5,3 +5,8 @@
 .input { width: 100%; min-width: 0; background: var(--deep) }
 
 input { width: 100%; min-width: 0; font-weight: 600 }
+
+/* A narrow field has no room for both its number and the browser's arrows. */
+@media (width < 30rem) {
+  input::-webkit-inner-spin-button { display: none }
+}

@@ -59,3 +59,11 @@ test "what she types in any field is saved, however she leaves it" {
   expect later.count(css("input[type=number]")) == entries.size
   expect entries.map(((field, _)) => (field, later.value(field))) == entries
 }
+
+test "no field cuts off its number in a narrow window" {
+  tab = open_page()
+  tab.resize(each(340, 390), 800)
+  show_reserve(tab)
+  tab.type("Stay with Seahorse", "90")
+  expect entries.filter(((field, _)) => tab.overflows_horizontally(field)) == []
+}

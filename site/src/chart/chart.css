@@ -50,18 +50,15 @@
 
   span {
     position: absolute;
-    right: 0;
+    left: -1px;
     padding: 0.1rem 0.5rem;
-    border-radius: 6px 0 0 6px;
+    border-radius: 6px;
     background: var(--tone);
     color: var(--deep);
     font-size: 0.8rem;
     font-weight: 700;
     white-space: nowrap;
   }
-
-  &.early span { right: auto; left: 0; border-radius: 0 6px 6px 0 }
-  &.beyond span { border-radius: 6px }
 }
 
 .former-turn { position: absolute; inset-block: 2.4rem 0; border-left: 1px dashed #ffffff80 }

@@ -50,14 +50,9 @@ view TurnBack(room: Scale) {
   is_beyond = time > room.seconds
   place = min(room.across(time), 100.0)
 
-  <div
-    class="turn-back"
-    class.short={is_short}
-    class.beyond={is_beyond}
-    class.early={place < 35.0}
-    style.left="{place}%"
-  >
-    <span>
+  <div class="turn-back" class.short={is_short} class.beyond={is_beyond} style.left="{place}%">
+    // The label slides along its line, so that it's on the chart at both ends.
+    <span style.translate="{-place}%">
       if is_short { "Below reserve at " } else { "Turn back by " }
       {words.clock(time)}
       if is_beyond { " →" }

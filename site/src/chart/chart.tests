@@ -130,7 +130,7 @@ test "no label is cut off, wherever its mark falls on the narrowest chart" {
   tab = open_plan(round_plan(0, 0))
   tab.resize(340, 800)
   for deep in [0, 3, 8, 12, 20, 40, 90] {
-    for shallow in [0, 8, 40, 90] {
+    for shallow in [0, 8, 40, 80, 90] {
       var planned = round_plan(plan.Stay(deep), plan.Stay(shallow), last_swim: 15)
       planned.apply(:swim(0, 15))
       planned.apply(:swim(1, 45))

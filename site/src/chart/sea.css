@@ -37,6 +37,8 @@ svg { overflow: visible }
   font-weight: 700;
   white-space: nowrap;
   pointer-events: none;
+
+  &.early { translate: 0.5rem -130% }
 }
 
 .stay {

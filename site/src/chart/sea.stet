@@ -119,10 +119,12 @@ view Surfacing(room: Scale) {
 
 view SpeedTag(ascent: FastAscent, room: Scale) {
   leg = ascent.leg
+  place = room.across(ascent.starts + leg.seconds)
 
   <span
     class="speed-tag"
-    style.left="{room.across(ascent.starts + leg.seconds)}%"
+    class.early={place < 25.0}
+    style.left="{place}%"
     style.top="{scale.down(leg.to * 100)}%"
   >
     "↑ {words.ascent_rate(leg)}"
