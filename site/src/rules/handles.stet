@@ -37,6 +37,14 @@ pub fn Handle.moved(self, start: Plan, steps: Steps, meters: Steps) -> Plan {
       and result.stops[index].minutes == (stop.minutes + longer).clamp(0, plan.max_stay)
   }
 
+  // So does the swim that leads to it, and no other swim changes.
+  claim every index in 0..=start.stops.size {
+    own = if index == start.stops.size { Handle.surfacing } else { :subject(start.stops[index].id) }
+    later = if self == own { steps * plan.swim_step } else { 0 }
+    result.swim(index).seconds
+      == (start.swim(index).seconds + later).clamp(plan.min_swim, plan.max_swim)
+  }
+
   var next = start
   match self {
     :subject(id) => if start.position_of(id) is some(at) {
