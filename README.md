@@ -9,10 +9,23 @@ computer or for training.
 The page is written in Stet and runs in the browser, with no server. Stet's pages are experimental,
 and this one has been tried only in Chromium.
 
+## Questions for the owner
+
+SPEC.md doesn't settle these. The figures are for the usual gear.
+
+1. **Should the minutes count on an ascent that's too fast?** They take every swim as planned, and
+   so does "Turn back by". After 8 min at 40 m and a 15-second dash to 5 m, the page marks the dash
+   and offers 39 min there. Slowed to the limit, it offers 31. The alternative is to show the lower
+   figure while an ascent is marked, which would no longer be the figure for the line that she drew.
+2. **Should the reserve keep the safety stop once she's above 5 m?** It goes by her depth at that
+   moment, however deep she has been. Moving the first example's clownfish from 5 m to 4 m takes it
+   from 9 available minutes to 20, and the plan then holds. The alternative is to keep the stop in
+   the reserve until she has made it. A diving instructor should review this, and the other rules.
+
 ## Using it
 
 1. Enter your tank, your and your buddy's breathing rates, and your ascent limit. **Reserve** has
-   the settings for the shared ascent.
+   the settings for the shared ascent. An entry counts once you press Enter or leave its field.
 2. Drag a subject up or down for its depth, and sideways for how long the swim to it takes. Drag
    the knob after it to linger. The arrow keys do the same, and Escape cancels a drag.
 3. Read each subject's available minutes. Its card can rename, reorder or remove it.
@@ -32,7 +45,7 @@ subjects, down to 40 m.
 
 - **Gas** for a minute is the surface rate × (1 + meters ÷ 10), for an ideal gas in seawater.
 - **The reserve** gets two divers up on her tank. Both breathe faster than usual while they sort
-  things out, rise at the ascent limit, and make a safety stop if they were at 5 m or deeper. It's
+  things out, rise at the ascent limit, and make a safety stop if they start from 5 m or deeper. It's
   rounded up to a whole bar, and the pressure to keep at the surface is added.
 - **The first second below the reserve is always marked.** Having exactly the reserve isn't below
   it. If the plan never gets there, the chart marks the time to turn back instead.
@@ -58,7 +71,8 @@ site/src/rules, and promises.stet there has the main ones in the diver's terms.
 - **The dive that's checked is the planned one,** with her gear, depths and times. It starts and ends
   at the surface, and has no jumps between its legs.
 - **An edit puts its value in the plan,** and changes nothing else. Adding, removing or moving a
-  subject may retime swims, but keeps the gear and the other subjects' depths and minutes.
+  subject may retime swims, but keeps the gear and the other subjects' depths and minutes. Moving a
+  handle changes its own depth, stay or swim by that much, up to its limit, and no other.
 - **The gas that's counted is what the physics says,** as physics.stet adds it up second by second.
   That's exact during a stay and at the end of a swim. In the middle of a swim it may count up to
   0.05% more of that swim's gas, and never less.
@@ -89,15 +103,16 @@ site/src/rules, and promises.stet there has the main ones in the diver's terms.
 - They end at the figures that the views are given. No claim says what's drawn or written.
 - They're about whole seconds, with the depth rounded to the deeper centimeter.
 - The available minutes and "Turn back by" take the other swims as planned, even one that's marked
-  as too fast. Slowing it down can change them.
+  as too fast. Slowing it down can lower them.
 - physics.stet and `is_enough` in reserve.stet are the model that the code is proved against. They
   were written from the rules above, and a mistake in those would be in both.
 - They take Stet's libraries and the browser as given, and suppose that memory doesn't run out.
 
 ## What's checked as it runs
 
-- A saved or linked plan is checked against every limit as it's read. A bad link leaves her plan
-  alone, and a bad save gives way to the example.
+- The numbers of a saved or linked plan are checked against their limits as it's read. A bad link
+  leaves her plan alone, and a bad save gives way to the example. A name's length isn't checked, and
+  any gear that a link leaves out gets its usual value.
 - A field turns down a number that's outside its limits. That those are the plan's own limits is
   checked on every entry, and tested at both ends of each field.
 

@@ -7,7 +7,7 @@ pub view Method() {
       <li>
         "The reserve is what you and your buddy would breathe from your tank, both faster than usual. "
         "You sort things out where you are, rise at the ascent limit, and make a safety stop if you "
-        "were at 5 m or deeper. What you want left at the surface is added on."
+        "start from 5 m or deeper. What you want left at the surface is added on."
       </li>
       <li>
         "The reserve is rounded up to a whole bar, and checked against your gas at every second. "
