@@ -9,19 +9,6 @@ computer or for training.
 The page is written in Stet and runs in the browser, with no server. Stet's pages are experimental,
 and this one has been tried only in Chromium.
 
-## Questions for the owner
-
-SPEC.md doesn't settle these. The figures are for the usual gear.
-
-1. **Should the minutes count on an ascent that's too fast?** They take every swim as planned, and
-   so does "Turn back by". After 8 min at 40 m and a 15-second dash to 5 m, the page marks the dash
-   and offers 39 min there. Slowed to the limit, it offers 31. The alternative is to show the lower
-   figure while an ascent is marked, which would no longer be the figure for the line that she drew.
-2. **Should the reserve keep the safety stop once she's above 5 m?** It goes by her depth at that
-   moment, however deep she has been. Moving the first example's clownfish from 5 m to 4 m takes it
-   from 9 available minutes to 20, and the plan then holds. The alternative is to keep the stop in
-   the reserve until she has made it. A diving instructor should review this, and the other rules.
-
 ## Using it
 
 1. Enter your tank, your and your buddy's breathing rates, and your ascent limit. **Reserve** has
@@ -43,19 +30,31 @@ subjects, down to 40 m.
 
 ## The rules
 
-- **Gas** for a minute is the surface rate × (1 + meters ÷ 10), for an ideal gas in seawater.
-- **The reserve** gets two divers up on her tank. Both breathe faster than usual while they sort
-  things out, rise at the ascent limit, and make a safety stop if they start from 5 m or deeper. It's
-  rounded up to a whole bar, and the pressure to keep at the surface is added.
-- **The first second below the reserve is always marked.** Having exactly the reserve isn't below
-  it. If the plan never gets there, the chart marks the time to turn back instead.
+- **Gas** for a minute is the surface rate × (1 + meters ÷ 10), for an ideal gas in seawater. Her
+  buddy dives her profile, at the buddy's own rate.
+- **Her buddy's tank** follows her size and fill while "Buddy's tank is the same as mine" is ticked.
+  Each time that she unticks it, its fields start from hers. Older saves and links open ticked.
+- **Each tank has its own reserve,** which gets two divers up on that tank. Both breathe faster than
+  usual while they sort things out, rise at the ascent limit, and make a safety stop if they're at
+  5 m or deeper at that moment. It's rounded up to a whole bar of that tank, and the pressure to keep
+  at the surface is added.
+- **The first second at which either tank is below its reserve is always marked,** with whose it is,
+  or both. Having exactly the reserve isn't below it. If the plan never gets there, the chart marks
+  the time to turn back instead, and the closest margin is the smallest on either tank, in bar.
 - **The time to turn back** is the end of the last subject's available minutes. If the plan runs
-  short, she goes straight up from the last subject that she can spend a minute with. The time is
+  short, they go straight up from the last subject that they can spend a minute with. The time is
   then the end of its available minutes, or of its planned stay if it has none, and never later than
   going straight up allows.
 - **Every ascent that's faster than the limit is marked.** One that's exactly at the limit isn't.
-- **Available minutes** are the most whole minutes that she can spend with a subject, with the rest
-  of the plan unchanged, and never be below the reserve. They're 0 if even one wouldn't do.
+- **Available minutes** are the most whole minutes that they can spend with a subject, with the rest
+  of the plan unchanged, and neither tank ever below its reserve. They're 0 if even one wouldn't do.
+  A card names the tank that allows fewer than the other. Every swim counts as she drew it, even one
+  that's marked as too fast.
+- **A leaving pressure** on the slate is the smallest whole number of bar with which that diver can
+  leave that subject, dive the rest as planned, and never be below the reserve from then on.
+- **There's no slate** for a plan that runs short, has an ascent that's too fast, or has no subjects.
+- **What a minute costs, and where the air goes,** are about her own tank.
+- **With the same tank, fill and breathing rate,** every figure is that of her tank alone.
 
 Gas is compared with the reserve after that's rounded up, so the mark always agrees with the figures
 on the page. The rounded reserve falls in steps, so a stay that ends right on it can dip below in the
