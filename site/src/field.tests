@@ -1,5 +1,5 @@
 import test_tabs { BrowserTab, css, open_tab }
-import ./helpers { open_plan, round_plan }
+import ./helpers { open_plan, round_plan, same_tanks }
 
 with test_tabs
 
@@ -7,6 +7,8 @@ with test_tabs
 const entries: List<(Text, Text)> = [
   ("Tank size", "11.1"),
   ("Filled to", "232"),
+  ("Buddy's tank size", "13.2"),
+  ("Buddy's tank filled to", "207"),
   ("Your surface breathing", "21"),
   ("Your buddy's", "22"),
   ("Ascent limit", "6"),
@@ -22,7 +24,9 @@ const entries: List<(Text, Text)> = [
 fn open_page() -> BrowserTab {
   var planned = round_plan(10, 15)
   planned.apply(:remove(1))
-  open_plan(planned)
+  tab = open_plan(planned)
+  tab.click(same_tanks)
+  tab
 }
 
 fn show_reserve(tab: BrowserTab) {

@@ -9,7 +9,7 @@
   @media (width < 30rem) { grid-template-columns: 1fr 1fr }
 }
 
-.reserve-fields:not([hidden]) {
+.buddy-fields, .reserve-fields:not([hidden]) {
   display: grid;
   grid-column: 1 / -1;
   grid-template-columns: subgrid;
@@ -17,3 +17,5 @@
 
   p { grid-column: 1 / -1; color: var(--faint); font-size: 0.9rem }
 }
+
+.same { grid-column: 1 / -1; justify-self: start; margin: 0; font-weight: 400 }

@@ -1,5 +1,5 @@
-import test_tabs { css, wait }
-import ./helpers { available, enter, open_plan, round_plan, text_of }
+import test_tabs { BrowserTab, css, open_tab, wait }
+import ./helpers { available, enter, open_plan, round_plan, same_tanks, text_of }
 
 with test_tabs
 
@@ -71,6 +71,8 @@ test "each field takes both of its limits, and nothing beyond them" {
     ("Left at the surface", "-1", "0", "50", "51"),
     ("Tank size", "2.9", "3", "40", "40.1"),
     ("Filled to", "59", "60", "300", "301"),
+    ("Buddy's tank size", "2.9", "3", "40", "40.1"),
+    ("Buddy's tank filled to", "59", "60", "300", "301"),
     ("Your surface breathing", "4.9", "5", "60", "60.1"),
     ("Your buddy's", "4.9", "5", "60", "60.1"),
     ("Ascent limit", "2", "3", "18", "19"),
@@ -81,6 +83,7 @@ test "each field takes both of its limits, and nothing beyond them" {
 
   tab = open_plan(round_plan(10, 15))
   tab.click("Reserve")
+  tab.click(same_tanks)
   for (field, below, low, high, above) in fields {
     for (limit, beyond) in [(high, above), (low, below)] {
       enter(tab, field, limit)
@@ -100,4 +103,70 @@ test "a reserve setting counts when she types it and then clicks elsewhere" {
 
   // From 10 m, the shared ascent takes 48 bar.
   expect text_of(tab, ".verdict p").contains("below the 78 bar")
+}
+
+fn buddys_tank(tab: BrowserTab) -> Text {
+  expect tab.is_checked(same_tanks) == not tab.is_visible("Buddy's tank size")
+  if tab.is_checked(same_tanks) { return "the same" }
+  "{tab.value("Buddy's tank size")} L at {tab.value("Buddy's tank filled to")} bar"
+}
+
+test "the buddy's tank follows hers until she unticks the box, and starts from hers each time" {
+  tab = open_tab("/")
+  expect buddys_tank(tab) == "the same"
+  enter(tab, "Tank size", "11.1")
+  tab.click(same_tanks)
+  expect buddys_tank(tab) == "11.1 L at 200 bar"
+  enter(tab, "Filled to", "232")
+  enter(tab, "Buddy's tank size", "15")
+  expect buddys_tank(tab) == "15 L at 200 bar" and tab.value("Tank size") == "11.1"
+  tab.click(same_tanks)
+  tab.click(same_tanks)
+  expect buddys_tank(tab) == "11.1 L at 232 bar"
+}
+
+test "what she's typing when she clicks the box counts, and Undo takes back each in turn" {
+  tab = open_tab("/")
+  tab.type("Filled to", "232")
+  tab.click(same_tanks)
+  expect buddys_tank(tab) == "12 L at 232 bar"
+  tab.type("Buddy's tank size", "15")
+  tab.click(same_tanks)
+  expect buddys_tank(tab) == "the same"
+  for expected in ["15 L at 232 bar", "12 L at 232 bar", "the same"] {
+    tab.press("ctrl+z")
+    expect buddys_tank(tab) == expected
+  }
+}
+
+test "the buddy's tank is kept by an example, and set aside when a link replaces it" {
+  tab = open_tab("/")
+  tab.click(same_tanks)
+  enter(tab, "Buddy's tank size", "15")
+  tab.click("Examples")
+  tab.click("A long, shallow reef")
+  expect buddys_tank(tab) == "15 L at 200 bar"
+
+  tab.visit("/?dive=\{\}")
+  expect buddys_tank(tab) == "the same"
+  tab.click("Set aside")
+  tab.click(
+    "Octopus, Nudibranch, Clownfish, Jellyfish · 53:00 · 12 L at 200 bar, buddy 15 L at 200 bar"
+  )
+
+  expect buddys_tank(tab) == "15 L at 200 bar"
+}
+
+test "a plan that was saved or set aside before there was a buddy's tank opens with the box ticked" {
+  saved = `{"gear":{"tank_liters":10.0,"fill_bar":230},"stops":[],"last_swim":60}`
+  tab = open_tab("/")
+  tab.store(:local, "plan", saved)
+  tab.store(:local, "set aside", `{"plans":[` + saved + "]\}")
+  tab.reload()
+  expect buddys_tank(tab) == "the same" and tab.value("Filled to") == "230"
+
+  tab.click(same_tanks)
+  tab.click("Set aside")
+  tab.click("No subjects · 1:00 · 10 L at 230 bar")
+  expect buddys_tank(tab) == "the same"
 }

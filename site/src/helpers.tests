@@ -15,6 +15,8 @@ pub fn round_plan(seahorse: Stay, turtle: Stay, last_swim: Swim = 80) -> Plan {
   Plan(round_gear, stops, last_swim)
 }
 
+pub const same_tanks = "Buddy's tank is the same as mine"
+
 pub fn open_plan(planned: Plan, has_touch: Bool = false) -> BrowserTab {
   tab = open_blank_tab()
   if has_touch { tab.add_touch_screen() }

@@ -29,7 +29,14 @@ test "changes to a linked dive outlast a reload" {
 
 test "a link that's cut short, or breaks a limit, leaves the plan alone" {
   stop = `{"id":0,"subject":"turtle","depth":9,"swim":60,"minutes":5}`
-  dive = each(`{"stops":[`, `{"gear":{"tank_liters":0}}`, `{"stops":[` + "{stop},{stop}]\}")
+  dive = each(
+    `{"stops":[`,
+    `{"gear":{"tank_liters":0}}`,
+    `{"gear":{"buddy_tank":{"liters":12,"fill_bar":301}}}`,
+    `{"gear":{"buddy_tank":{"liters":12}}}`,
+    `{"stops":[` + "{stop},{stop}]\}",
+  )
+
   tab = open_plan(round_plan(10, 15))
   tab.visit("/?dive={dive}")
   expect tab.is_visible("That link's dive couldn't be read, so yours is unchanged.")

@@ -42,7 +42,7 @@ view SetAsideMenu() {
 
 fn summary(planned: Plan) -> Text {
   subjects = planned.stops.map(stop => stop.title()).join(", ")
+  buddys = planned.gear.buddy_tank.map(tank => ", buddy {words.tank(tank)}") else ""
   "{if subjects.is_empty() { "No subjects" } else { subjects }} · "
-    + "{words.clock(planned.dive().duration())} · "
-    + "{words.tenths(planned.gear.tank_liters.units)} L at {planned.gear.fill_bar} bar"
+    + "{words.clock(planned.dive().duration())} · {words.tank(planned.gear.tank())}{buddys}"
 }

@@ -1,6 +1,6 @@
 // How figures are put into words.
 import ./rules/gas
-import ./rules/gear { Gear }
+import ./rules/gear { Gear, Tank }
 import ./rules/leg { Leg }
 import ./rules/outlook { Outlook }
 
@@ -13,6 +13,8 @@ pub fn tenths(count: Int) -> Text {
 }
 
 pub fn depth(centimeters: Int) -> Text { "{tenths(centimeters.ceil_div(10))} m" }
+
+pub fn tank(held: Tank) -> Text { "{tenths(held.liters.units)} L at {held.fill_bar} bar" }
 
 // What the gauge shows. A plan can ask for more than the tank holds, but a gauge stops at 0.
 pub fn gauge(bar: Int) -> Text { "{max(0, bar)} bar" }

@@ -1,4 +1,4 @@
-// What the diver enters about her tank, her breathing and the ascent that she plans for.
+// What the diver enters about both tanks, their breathing and the ascent that they plan for.
 import json { Json }
 import ./gas { Tenths }
 import ./physics
@@ -10,6 +10,8 @@ pub type AscentLimit = Int where 3 <= it <= 18
 pub type Stress = Tenths where 1 <= it <= 4
 pub type Pause = Int where 0 <= it <= 5
 pub type Kept = Int where 0 <= it <= 50
+
+pub data Tank { liters: TankSize, fill_bar: Fill }
 
 pub data Gear {
   tank_liters: TankSize = 12,
@@ -23,9 +25,26 @@ pub data Gear {
   safety_stop_minutes: Pause = 3,
   // What should still be in the tank when the two of them reach the surface.
   kept_bar: Kept = 10,
+  // This is none while her buddy's tank is the same as hers.
+  buddy_tank: Tank? = none,
 }
 
+pub Tank is Json
 pub Gear is Json
+
+pub fn Gear.tank(self) -> Tank { Tank { liters: @tank_liters, fill_bar: @fill_bar } }
+
+// The tank that her buddy dives with, whether or not it has been entered.
+pub fn Gear.other_tank(self) -> Tank { @buddy_tank else @tank() }
+
+// Ticks or unticks "Buddy's tank is the same as mine".
+pub fn Gear.with_same_tanks(self, are_same: Bool) -> Gear {
+  claim (result.buddy_tank is none) == are_same
+  claim result.other_tank() == if are_same { @tank() } else { @other_tank() }
+  claim Gear { ..result, buddy_tank: @buddy_tank } == self
+
+  Gear { ..self, buddy_tank: if are_same { none } else { @other_tank() } }
+}
 
 // The gas that moves the gauge by one bar.
 pub fn Gear.gas_per_bar(self) -> Int {

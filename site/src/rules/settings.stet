@@ -1,10 +1,12 @@
 // The gear, as a row of numbers for a form to show.
 import ./gas { Tenths }
-import ./gear { Gear }
+import ./gear { Gear, Tank }
 
 pub table Setting | label: Str               | unit: Str | low: Int | high: Int | step: Tenths {
   tank            | "Tank size"              | "L"       | 3        | 40        | 0.1
   fill            | "Filled to"              | "bar"     | 60       | 300       | 1
+  buddy_tank | "Buddy's tank size" | "L" | 3 | 40 | 0.1
+  buddy_fill | "Buddy's tank filled to" | "bar" | 60 | 300 | 1
   breathing       | "Your surface breathing" | "L/min"   | 5        | 60        | 0.1
   buddy           | "Your buddy's"           | "L/min"   | 5        | 60        | 0.1
   ascent_limit    | "Ascent limit"           | "m/min"   | 3        | 18        | 1
@@ -18,6 +20,8 @@ pub fn Setting.read(self, gear: Gear) -> Tenths {
   match self {
     :tank => gear.tank_liters
     :fill => gas.in_tenths(gear.fill_bar)
+    :buddy_tank => gear.other_tank().liters
+    :buddy_fill => gas.in_tenths(gear.other_tank().fill_bar)
     :breathing => gear.breathing
     :buddy => gear.buddy_breathing
     :ascent_limit => gas.in_tenths(gear.ascent_limit)
@@ -36,12 +40,20 @@ pub fn Setting.written(self, gear: Gear, value: Tenths) -> Gear {
   // Every value that the table lets a field accept is one that Gear can hold.
   claim never panics
   claim if value.units % @step.units == 0 { @read(result) == value }
-  claim every other: Setting { other == self or other.read(result) == other.read(gear) }
+
+  // No other setting changes, except that a buddy's tank that's the same as hers stays the same.
+  claim self is :buddy_tank | :buddy_fill or result.buddy_tank == gear.buddy_tank
+  claim every other: Setting {
+    follows = gear.buddy_tank is none and (self, other) is (:tank, :buddy_tank) | (:fill, :buddy_fill)
+    other == self or other.read(result) == if follows { @read(result) } else { other.read(gear) }
+  }
 
   whole = value.units / 10
   match self {
     :tank => Gear { ..gear, tank_liters: value }
     :fill => Gear { ..gear, fill_bar: whole }
+    :buddy_tank => Gear { ..gear, buddy_tank: Tank { ..gear.other_tank(), liters: value } }
+    :buddy_fill => Gear { ..gear, buddy_tank: Tank { ..gear.other_tank(), fill_bar: whole } }
     :breathing => Gear { ..gear, breathing: value }
     :buddy => Gear { ..gear, buddy_breathing: value }
     :ascent_limit => Gear { ..gear, ascent_limit: whole }
