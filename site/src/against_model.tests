@@ -1,7 +1,7 @@
 // What the page says and draws for generated plans, against a plain model.
 import test_tabs { BrowserTab, css }
 import ./helpers { open_plan, text_of }
-import ./model { Sketch, Stretch, clock }
+import ./model { Second, Sketch, Stretch, clock }
 import ./rules/gear { Gear }
 import ./rules/plan { Plan, Stop }
 
@@ -9,12 +9,13 @@ with test_tabs
 
 // The heading of a plan that runs short.
 fn check_early_turn(tab: BrowserTab, gear: Gear, profile: [Stretch]) {
+  tanks = model.supplies(gear)
   for stop in reverse 0..profile.size / 2 {
-    if_last = model.most_minutes(gear, model.straight_up(gear, profile, stop), stop)
+    if_last = model.most_minutes(tanks, model.straight_up(gear, profile, stop), stop)
     if if_last == 0 { continue }
 
     var stay = min(profile[2 * stop + 1].seconds, 60 * if_last)
-    as_planned = model.most_minutes(gear, profile, stop)
+    as_planned = model.most_minutes(tanks, profile, stop)
     if as_planned > 0 { stay = min(stay, 60 * as_planned) }
 
     arrives = profile[..2 * stop + 1].sum(it => it.seconds)
@@ -26,39 +27,66 @@ fn check_early_turn(tab: BrowserTab, gear: Gear, profile: [Stretch]) {
   expect text_of(tab, ".verdict h2") == "There's too little gas for this dive"
 }
 
+fn check_mark(tab: BrowserTab, time: Int, hers: Second, buddys: Second) {
+  are_short = (hers.gauge < hers.reserve, buddys.gauge < buddys.reserve)
+  (who, what) = match are_short {
+    (true, false) => ("You're", "your tank is below the {hers.reserve} bar")
+    (false, true) => ("Buddy", "your buddy's tank is below the {buddys.reserve} bar")
+    _ if hers.reserve == buddys.reserve => ("Both", "both tanks are below the {hers.reserve} bar")
+    else => (
+      "Both",
+      "both tanks are below their reserves, your {hers.reserve} bar and your buddy's {buddys.reserve} bar",
+    )
+  }
+
+  expect text_of(tab, ".turn-back") == "{who} below reserve at {clock(time)}"
+  expect text_of(tab, ".verdict p").contains("at {clock(time)} {what}")
+  expect text_of(tab, ".verdict p").ends_with("m {hers.place}.")
+  expect (tab.count(css(".crossing.you")) == 1, tab.count(css(".crossing.buddy")) == 1) == are_short
+}
+
 fn check_turn(tab: BrowserTab, gear: Gear, profile: [Stretch]) {
-  if model.first_short(gear, profile) is some(time) {
-    short = model.seconds(gear, profile)[time]
-    expect text_of(tab, ".turn-back") == "Below reserve at {clock(time)}"
+  tanks = model.supplies(gear)
+  (hers, buddys) = (model.seconds(tanks[0], profile), model.seconds(tanks[1], profile))
+  if tanks.filter_map(it => model.first_short(it, profile)).min() is some(time) {
+    check_mark(tab, time, hers[time], buddys[time])
     check_early_turn(tab, gear, profile)
-    expect text_of(tab, ".verdict p")
-      .contains("at {clock(time)} you're below the {short.reserve} bar")
-    expect text_of(tab, ".verdict p").ends_with("m {short.place}.")
-    expect tab.count(css(".crossing")) == 1
   } else {
     last = profile.size / 2 - 1
     arrives = profile[..2 * last + 1].sum(it => it.seconds)
-    turn = arrives + 60 * model.most_minutes(gear, profile, last)
+    turn = arrives + 60 * model.most_minutes(tanks, profile, last)
     expect text_of(tab, ".turn-back").replace(" →", "") == "Turn back by {clock(turn)}"
     expect tab.count(css(".crossing")) == 0
 
-    spare = model.seconds(gear, profile).map(it => it.gauge - it.reserve).min() else 0
+    spare = (hers + buddys).map(it => it.gauge - it.reserve).min() else 0
     expect text_of(tab, ".verdict p").contains("with {spare} bar to spare")
+
+    end = hers.size - 1
+    expect text_of(tab, ".verdict p").ends_with(
+      "{clock(end)} with {hers[end].gauge} bar, and your buddy with {buddys[end].gauge} bar."
+    )
   }
 }
 
 fn check_minutes(tab: BrowserTab, gear: Gear, profile: [Stretch]) {
-  var captions = List<Text>(), remarks = List<Text>()
+  tanks = model.supplies(gear)
+  var captions = List<Text>(), limits = List<Text>(), remarks = List<Text>()
   for stop in 0..profile.size / 2 {
-    most = model.most_minutes(gear, profile, stop)
-    if_last = model.most_minutes(gear, model.straight_up(gear, profile, stop), stop)
+    hers = model.most_minutes(tanks[..1], profile, stop)
+    buddys = model.most_minutes(tanks[1..], profile, stop)
+    most = min(hers, buddys)
     captions.push("{most} min available")
+    if hers < buddys { limits.push("Limited by your tank.") }
+    if buddys < hers { limits.push("Limited by your buddy's tank.") }
+
+    if_last = model.most_minutes(tanks, model.straight_up(gear, profile, stop), stop)
     if if_last > most {
       remarks.push("Or {if_last} min, if you go straight up from here.")
     }
   }
 
   expect tab.texts(css(".visit .minutes")) == captions
+  expect tab.texts(css(".visit .limit")) == limits
   expect tab.texts(css(".remark")).filter(it => it.starts_with("Or")) == remarks
 }
 
@@ -91,7 +119,7 @@ fn points_of(tab: BrowserTab, selector: Str) -> List<(Int, F64)> {
 }
 
 fn check_curves(tab: BrowserTab, gear: Gear, profile: [Stretch]) {
-  seconds = model.seconds(gear, profile)
+  seconds = model.seconds(model.supplies(gear)[0], profile)
 
   // The gas is drawn to a tenth of a bar, with a corner wherever the profile has one.
   gas = points_of(tab, ".gas-line")
@@ -151,7 +179,8 @@ test "so do those of plans that are seldom drawn" {
   }
 
   planned = Plan(Gear {}, stops, last_swim)
-  short = model.seconds(Gear {}, model.stretches(planned)).first_where(it => it.gauge < it.reserve)
+  hers = model.supplies(Gear {})[0]
+  short = model.seconds(hers, model.stretches(planned)).first_where(it => it.gauge < it.reserve)
   expect (short?.place else "nowhere") == short_place
   check_page(planned)
 }

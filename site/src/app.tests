@@ -18,7 +18,7 @@ test "a plan that runs short says when and where" {
   expect text_of(tab, ".verdict h2") == "Turn back by 23:00"
   expect text_of(tab, ".verdict p")
     == "Go straight up from Turtle. "
-      + "As planned, at 24:01 you're below the 58 bar that two divers need, at 10 m with Turtle."
+      + "As planned, at 24:01 both tanks are below the 58 bar that two divers need, at 10 m with Turtle."
 }
 
 test "a plan that can't spare a minute for its last subject turns back from an earlier one" {
@@ -33,7 +33,7 @@ test "a plan that runs short on the way up isn't told to turn back after it has"
   // She leaves the turtle at 20:00, and her slow ascent is below the reserve from 26:08. Leaving at
   // 19:00 would do.
   tab = open_plan(round_plan(10, 6, last_swim: 900))
-  expect text_of(tab, ".turn-back") == "Below reserve at 26:08"
+  expect text_of(tab, ".turn-back") == "Both below reserve at 26:08"
   expect text_of(tab, ".verdict h2") == "Turn back by 19:00"
 }
 
@@ -43,7 +43,8 @@ test "a plan that holds says how close it comes" {
   tab = open_plan(round_plan(10, 2))
   expect text_of(tab, ".verdict h2") == "The reserve holds all the way"
   expect text_of(tab, ".verdict p")
-    == "It's closest at 12:02, with 3 bar to spare. You surface at 17:20 with 86 bar."
+    == "It's closest at 12:02, with 3 bar to spare in each tank. "
+      + "You surface at 17:20 with 86 bar, and your buddy with 86 bar."
 }
 
 test "fast ascents are listed, and each can be slowed to the limit" {
@@ -95,7 +96,7 @@ test "a reserve that's more than the tank ever held is marked from the first sec
   }
 
   tab = open_plan(largest_plan(gear))
-  expect text_of(tab, ".turn-back") == "Below reserve at 0:01"
+  expect text_of(tab, ".turn-back") == "Both below reserve at 0:01"
   expect text_of(tab, ".verdict h2") == "There's too little gas for this dive"
   expect tab.texts(css(".visit .minutes")) == List.filled(8, "0 min available")
 }

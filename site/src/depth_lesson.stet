@@ -61,6 +61,6 @@ fn against_the_shallows(dive: Dive, visit: Visit) -> Text {
   minutes = max(1, stop.minutes)
   lasts = visit.gas_per_minute * minutes / outlook.gas_per_minute(dive, shallows)
   "The air for {minutes} min with {stop.title()} would last {lasts} min at {shallows} m. "
-    + "The way up is longer too, so the reserve there is {reserve.bar(dive.gear, stop.depth * 100)} "
+    + "The way up is longer too, so your tank's reserve there is {reserve.bar(dive.gear, stop.depth * 100)} "
     + "bar, against {reserve.bar(dive.gear, shallows * 100)} bar at {shallows} m."
 }

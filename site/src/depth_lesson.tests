@@ -13,7 +13,7 @@ test "the lesson is about the deepest subject" {
   // 800 liters last 26.7 minutes at 30 liters a minute.
   expect comparison
     == "The air for 10 min with Seahorse would last 26 min at 5 m. The way up is longer too, "
-      + "so the reserve there is 106 bar, against 50 bar at 5 m."
+      + "so your tank's reserve there is 106 bar, against 50 bar at 5 m."
 }
 
 test "each subject's bar is as long as its minute is costly" {

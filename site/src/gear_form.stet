@@ -25,7 +25,9 @@ pub view GearForm() {
       <Icon name={if @shows_reserve { icons.chevron_up } else { icons.chevron_down }}/>
     </button>
     <div id="reserve-fields" class="reserve-fields" hidden={not @shows_reserve}>
-      <p>"The reserve gets you and your buddy to the surface on your tank alone. It allows for:"</p>
+      <p>
+        "Each tank's reserve gets you and your buddy to the surface on that tank alone. It allows for:"
+      </p>
       for setting in reserve_settings { <SettingField setting={setting}/> }
     </div>
     <BuddyTank/>

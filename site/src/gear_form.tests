@@ -9,8 +9,8 @@ test "each field moves the minutes as it should" {
     // The tank holds 2220 liters, and the turtle's reserve is 54 bar, or 599 liters.
     ("Tank size", "11.1", "9 min available | 14 min available"),
     ("Filled to", "210", "8 min available | 12 min available"),
-    // A minute takes 4 and 2 bar, and the reserves are 82 and 46.
-    ("Your surface breathing", "10", "28 min available | 51 min available"),
+    // The reserves are 82 and 46, and her buddy's minutes still take 8 and 4 bar.
+    ("Your surface breathing", "10", "8 min available | 12 min available"),
     // The reserves are 82 and 46.
     ("Your buddy's", "10", "8 min available | 12 min available"),
   ] {
@@ -19,6 +19,16 @@ test "each field moves the minutes as it should" {
     expect available(tab) == expected
     tab.close()
   }
+}
+
+test "her own breathing sets the minutes when her buddy has gas to spare" {
+  tab = open_plan(round_plan(10, 15))
+  tab.click(same_tanks)
+  enter(tab, "Buddy's tank size", "40")
+
+  // A minute takes 4 and 2 bar, and the reserves are 82 and 46.
+  enter(tab, "Your surface breathing", "10")
+  expect available(tab) == "28 min available | 51 min available"
 }
 
 test "each of the reserve's settings moves it" {

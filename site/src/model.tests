@@ -1,7 +1,28 @@
 // A slow, plain dive for the page to be compared with. It follows the rules in README.md one second
 // at a time, and calls none of the page's functions.
-import ./rules/gear { Gear }
+import ./rules/gas { Tenths }
+import ./rules/gear { Gear, Tank }
 import ./rules/plan { Plan, Stop, StopDepth, StopId, Swim }
+
+// One diver's tank and breathing, both in tenths, with the gear that the two of them plan by.
+pub data Supply { liters: Int, fill: Int, rate: Int, gear: Gear }
+
+// Hers, and then her buddy's.
+pub fn supplies(gear: Gear) -> [Supply; 2] {
+  hers = Supply {
+    liters: gear.tank_liters.units,
+    fill: gear.fill_bar,
+    rate: gear.breathing.units,
+    gear,
+  }
+
+  var buddys = Supply { ..hers, rate: gear.buddy_breathing.units }
+  if gear.buddy_tank is some(tank) {
+    (buddys.liters, buddys.fill) = (tank.liters.units, tank.fill_bar)
+  }
+
+  [hers, buddys]
+}
 
 // A piece of the profile, in meters and seconds.
 pub data Stretch { from: Int, to: Int, seconds: Int, place: Text }
@@ -22,28 +43,29 @@ pub fn stretches(planned: Plan) -> List<Stretch> {
 }
 
 // Pressures are in halves of a millibar, so that the mean of two depths is whole.
-fn reserve_at(gear: Gear, depth: Int) -> Int {
+fn reserve_at(supply: Supply, depth: Int) -> Int {
+  gear = supply.gear
   var exposure = (depth * 60).ceil_div(gear.ascent_limit * 100) * (2000 + depth)
   if depth > 0 { exposure += gear.sorting_minutes * 60 * (2000 + 2 * depth) }
   if depth >= 500 { exposure += gear.safety_stop_minutes * 60 * 3000 }
   rate = (gear.breathing.units + gear.buddy_breathing.units) * gear.stress.units
-  gear.kept_bar + (rate * exposure).ceil_div(gear.tank_liters.units * 10 * 2000 * 60)
+  gear.kept_bar + (rate * exposure).ceil_div(supply.liters * 10 * 2000 * 60)
 }
 
 // Every second of the dive, from 0 to its end.
-pub fn seconds(gear: Gear, profile: [Stretch]) -> List<Second> {
-  per_bar = gear.tank_liters.units * 2000 * 60
-  var found = List<Second>(), left = gear.fill_bar * per_bar
+pub fn seconds(supply: Supply, profile: [Stretch]) -> List<Second> {
+  per_bar = supply.liters * 2000 * 60
+  var found = List<Second>(), left = supply.fill * per_bar
   for piece in profile {
     at_start = left
     for second in (if found.is_empty() { 0 } else { 1 })..=piece.seconds {
       depth = piece.from * 100 + ((piece.to - piece.from) * 100 * second).ceil_div(piece.seconds)
-      left = at_start - gear.breathing.units * (2000 + piece.from * 100 + depth) * second
+      left = at_start - supply.rate * (2000 + piece.from * 100 + depth) * second
       found.push(Second {
         depth,
         gas: F64(left) / F64(per_bar),
         gauge: left.floor_div(per_bar),
-        reserve: reserve_at(gear, depth),
+        reserve: reserve_at(supply, depth),
         place: piece.place,
       })
     }
@@ -52,16 +74,16 @@ pub fn seconds(gear: Gear, profile: [Stretch]) -> List<Second> {
   found
 }
 
-pub fn first_short(gear: Gear, profile: [Stretch]) -> Int? {
-  seconds(gear, profile).find_where(it => it.gauge < it.reserve)
+pub fn first_short(supply: Supply, profile: [Stretch]) -> Int? {
+  seconds(supply, profile).find_where(it => it.gauge < it.reserve)
 }
 
-// The most minutes at a stop that keep the reserve, found by trying them.
-pub fn most_minutes(gear: Gear, profile: [Stretch], stop: Int) -> Int {
+// The most minutes at a stop that keep all of these tanks' reserves, found by trying them.
+pub fn most_minutes(tanks: [Supply], profile: [Stretch], stop: Int) -> Int {
   var tried: List<Stretch> = profile, safe = 0, step = 1
   while step > 0 {
     tried[2 * stop + 1].seconds = (safe + step) * 60
-    if first_short(gear, tried) is none {
+    if tanks.all(supply => first_short(supply, tried) is none) {
       (safe, step) = (safe + step, step * 2)
     } else {
       step /= 2
@@ -80,12 +102,16 @@ pub fn straight_up(gear: Gear, profile: [Stretch], stop: Int) -> List<Stretch> {
 pub fn clock(time: Int) -> Text { "{time / 60}:{(time % 60).zero_pad(2)}" }
 
 type ShortStay = Int where 0 <= it <= 20
+type LikelyRate = Tenths where 12 <= it <= 24
+type LikelySize = Tenths where 10 <= it <= 18
+type LikelyFill = Int where 180 <= it <= 232
 
 // What a test draws to make a plan from. Most drawn gear runs short within seconds, so half of the
-// plans take only its ascent limit.
+// plans take only its ascent limit, and have a buddy who's much like her.
 pub data Sketch {
   gear: Gear,
   has_usual_tank: Bool,
+  likely_buddy: (LikelyRate, (LikelySize, LikelyFill)?)?,
   first: (StopDepth, Swim, ShortStay),
   later: List<(StopDepth, Swim, ShortStay)>,
   last_swim: Swim,
@@ -105,6 +131,11 @@ pub fn plan_from(sketch: Sketch) -> Plan {
     })
   }
 
-  usual = Gear { ascent_limit: sketch.gear.ascent_limit }
+  var usual = Gear { ascent_limit: sketch.gear.ascent_limit }
+  if sketch.likely_buddy is some((rate, tank)) {
+    usual.buddy_breathing = rate
+    usual.buddy_tank = tank.map(((liters, fill_bar)) => Tank { liters, fill_bar })
+  }
+
   Plan(if sketch.has_usual_tank { usual } else { sketch.gear }, stops, sketch.last_swim)
 }

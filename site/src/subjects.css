@@ -48,6 +48,8 @@ header { display: flex; flex-wrap: wrap; align-items: end; justify-content: spac
   b { font-size: 2rem; line-height: 1.1 }
 }
 
+.limit { grid-column: 1 / -1; font-size: 0.85rem; font-weight: 600 }
+
 .remark, .cost { grid-column: 1 / -1; color: var(--faint); font-size: 0.85rem }
 
 .fields { display: grid; grid-template-columns: repeat(3, 1fr); gap: 0.5rem }

@@ -16,7 +16,7 @@ pub view Subjects() {
       <hgroup>
         <h2 id="subjects-title">"Your subjects"</h2>
         <p>
-          "Available minutes are the most you can stay with one, if the rest of the plan stays as it is."
+          "Available minutes are the most you can both stay with one, if the rest of the plan stays as it is."
         </p>
       </hgroup>
       <AddMenu/>
@@ -80,7 +80,7 @@ view Card(visit: Visit) {
     <Availability visit={visit}/>
     <StopFields stop={stop}/>
     <p class="cost">
-      "Each minute takes {words.cost(gear, visit.gas_per_minute)}, "
+      "Each minute costs you {words.cost(gear, visit.gas_per_minute)}, "
       "and this stay {words.cost(gear, visit.gas())}."
     </p>
   </article>
@@ -101,6 +101,7 @@ view Availability(visit: Visit) {
         "Cut to {visit.available} min"
       </button>
     }
+    if visit.limited_by is some(diver) { <p class="limit">"Limited by {words.tank_of(diver)}."</p> }
     <p class="remark">{remark(visit)}</p>
   </div>
 }
@@ -109,9 +110,9 @@ fn remark(visit: Visit) -> Text {
   if visit.available_if_last > visit.available {
     "Or {visit.available_if_last} min, if you go straight up from here."
   } else if visit.available == 0 {
-    "You reach the reserve before a minute here is up."
+    "One of you reaches the reserve before a minute here is up."
   } else {
-    "Any longer, and you'd be breathing the reserve."
+    "Any longer, and one of you would be breathing the reserve."
   }
 }
 

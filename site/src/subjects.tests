@@ -7,10 +7,10 @@ test "each card has the subject's minutes and what they cost" {
   tab = open_plan(round_plan(10, 15))
   expect text_of(tab, ".visit .minutes") == "7 min available | 9 min available"
   expect text_of(tab, ".remark")
-    == "Or 10 min, if you go straight up from here. | Any longer, and you'd be breathing the reserve."
+    == "Or 10 min, if you go straight up from here. | Any longer, and one of you would be breathing the reserve."
   expect tab.texts(css(".visit .cost")) == [
-    "Each minute takes 8 bar, and this stay 80 bar.",
-    "Each minute takes 4 bar, and this stay 60 bar.",
+    "Each minute costs you 8 bar, and this stay 80 bar.",
+    "Each minute costs you 4 bar, and this stay 60 bar.",
   ]
 }
 
@@ -29,7 +29,7 @@ test "a subject that comes after the shortfall has no minutes" {
   enter(tab, "Stay with Turtle", "0")
   expect tab.count(css(".subject-turtle .availability.over")) == 1
   expect text_of(tab, ".subject-turtle .remark")
-    == "You reach the reserve before a minute here is up."
+    == "One of you reaches the reserve before a minute here is up."
 }
 
 test "a stop's fields change the profile" {

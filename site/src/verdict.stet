@@ -2,6 +2,7 @@
 import icons { Icon }
 import ./planner
 import ./rules/outlook { Mark, Outlook }
+import ./rules/pair
 import ./words
 
 pub view Verdict() {
@@ -38,15 +39,36 @@ pub view Verdict() {
 }
 
 fn why_short(forecast: Outlook, short: Mark) -> Text {
-  reading = short.reading
-  "As planned, at {words.clock(reading.time)} you're below the {reading.reserve_bar} bar "
-    + "that two divers need, at {words.depth(reading.depth)} {words.place(forecast, short.leg)}."
+  "As planned, at {words.clock(short.reading.time)} {what_is_short(short)}, "
+    + "at {words.depth(short.reading.depth)} {words.place(forecast, short.leg)}."
+}
+
+fn what_is_short(short: Mark) -> Text {
+  if words.short_diver(short) is some(diver) {
+    needed = short.seen_by(diver).reserve_bar
+    return "{words.tank_of(diver)} is below the {needed} bar that two divers need"
+  }
+
+  (yours, buddys) = (short.reading.reserve_bar, short.buddy_reading.reserve_bar)
+  if yours == buddys {
+    return "both tanks are below the {yours} bar that two divers need"
+  }
+
+  "both tanks are below their reserves, your {yours} bar and your buddy's {buddys} bar"
 }
 
 fn how_close(forecast: Outlook) -> Text {
-  tightest = forecast.tightest.reading
-  end = forecast.mark_at(forecast.dive.duration()).reading
-  "It's closest at {words.clock(tightest.time)}, "
-    + "with {tightest.gas_bar - tightest.reserve_bar} bar to spare. "
-    + "You surface at {words.clock(end.time)} with {words.gauge(end.gas_bar)}."
+  tightest = forecast.tightest
+  (yours, buddys) = (tightest.reading.spare_bar(), tightest.buddy_reading.spare_bar())
+  tank = if pair.who_has_less(yours, buddys) is some(diver) {
+    words.tank_of(diver)
+  } else {
+    "each tank"
+  }
+
+  end = forecast.mark_at(forecast.dive.duration())
+  "It's closest at {words.clock(tightest.reading.time)}, "
+    + "with {min(yours, buddys)} bar to spare in {tank}. "
+    + "You surface at {words.clock(end.reading.time)} with {words.gauge(end.reading.gas_bar)}, "
+    + "and your buddy with {words.gauge(end.buddy_reading.gas_bar)}."
 }

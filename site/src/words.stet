@@ -1,8 +1,8 @@
 // How figures are put into words.
 import ./rules/gas
-import ./rules/gear { Gear, Tank }
+import ./rules/gear { Diver, Gear, Tank }
 import ./rules/leg { Leg }
-import ./rules/outlook { Outlook }
+import ./rules/outlook { Mark, Outlook }
 
 // Minutes and seconds, as a dive computer shows them. The minutes go on past 60.
 pub fn clock(seconds: Int) -> Text { "{seconds / 60}:{(seconds % 60).zero_pad(2)}" }
@@ -15,6 +15,16 @@ pub fn tenths(count: Int) -> Text {
 pub fn depth(centimeters: Int) -> Text { "{tenths(centimeters.ceil_div(10))} m" }
 
 pub fn tank(held: Tank) -> Text { "{tenths(held.liters.units)} L at {held.fill_bar} bar" }
+
+pub table tank_of(diver: Diver) -> Str {
+  :you   => "your tank"
+  :buddy => "your buddy's tank"
+}
+
+// Whose gas is below the reserve at a shortfall, or none if both divers' is.
+pub fn short_diver(short: Mark) -> Diver? {
+  if not short.is_short(:buddy) { :you } else if not short.is_short(:you) { :buddy } else { none }
+}
 
 // What the gauge shows. A plan can ask for more than the tank holds, but a gauge stops at 0.
 pub fn gauge(bar: Int) -> Text { "{max(0, bar)} bar" }

@@ -2,6 +2,7 @@
 import page
 import ../cursor
 import ../planner
+import ../rules/gear { Diver }
 import ../words
 import ./dragging
 import ./scale { Scale }
@@ -53,9 +54,19 @@ view TurnBack(room: Scale) {
   <div class="turn-back" class.short={is_short} class.beyond={is_beyond} style.left="{place}%">
     // The label slides along its line, so that it's on the chart at both ends.
     <span style.translate="{-place}%">
-      if is_short { "Below reserve at " } else { "Turn back by " }
+      if planner.forecast.shortfall is some(short) {
+        "{who_is(words.short_diver(short))} below reserve at "
+      } else {
+        "Turn back by "
+      }
       {words.clock(time)}
       if is_beyond { " →" }
     </span>
   </div>
+}
+
+table who_is(diver: Diver?) -> Str {
+  some(:you)   => "You're"
+  some(:buddy) => "Buddy"
+  none         => "Both"
 }

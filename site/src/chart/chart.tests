@@ -50,10 +50,12 @@ test "each subject shows its available minutes, and the part of its stay that's 
 test "the first moment below the reserve is marked on both halves of the chart" {
   // It's second 1441 of the 2100 that the chart shows, at 58 bar of 200.
   tab = open_plan(round_plan(10, 15))
-  expect text_of(tab, ".turn-back") == "Below reserve at 24:01"
+  expect text_of(tab, ".turn-back") == "Both below reserve at 24:01"
   expect style_of(tab, ".turn-back").contains("left: 68.6")
-  expect style_of(tab, ".crossing").contains("left: 68.6")
-  expect style_of(tab, ".crossing").contains("bottom: 29%")
+  for crossing in [".crossing.you", ".crossing.buddy"] {
+    expect style_of(tab, crossing).contains("left: 68.6")
+    expect style_of(tab, crossing).contains("bottom: 29%")
+  }
 }
 
 test "a plan that holds marks the latest turn, even if that's off the chart" {

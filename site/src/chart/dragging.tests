@@ -31,7 +31,7 @@ test "dragging a stay shorter moves the turn as it goes, and is undone in one st
   pull(tab, leaving_seahorse, -2.0, 0.0)
 
   // Two minutes less at 30 m are four more at 10 m.
-  expect text_of(tab, ".turn-back") == "Below reserve at 26:01"
+  expect text_of(tab, ".turn-back") == "Both below reserve at 26:01"
   expect tab.count(css(".former-turn")) == 1
   tab.pointer_up()
   expect stays(tab) == "8 min at 30 m | 15 min at 10 m" and tab.count(css(".former-turn")) == 0

@@ -1,5 +1,6 @@
 // The lower half of the chart: the gas that's left, against the reserve.
 import ../planner
+import ../rules/gear { Diver }
 import ./curves
 import ./scale { Scale }
 
@@ -41,11 +42,14 @@ pub view Tank(room: Scale) {
         </g>
       </svg>
       if planner.forecast.shortfall is some(short) {
-        <div
-          class="crossing"
-          style.left="{room.across(short.reading.time)}%"
-          style.bottom="{room.up(short.reading.reserve_bar)}%"
-        ></div>
+        for diver in Diver.all {
+          if not short.is_short(diver) { continue }
+          <div
+            class="crossing {diver.name}"
+            style.left="{room.across(short.reading.time)}%"
+            style.bottom="{room.up(short.seen_by(diver).reserve_bar)}%"
+          ></div>
+        }
       }
     </div>
   </div>

@@ -1,7 +1,8 @@
 // A dive is a tank and the legs that are swum on it. This has the rules that the page is for: when
 // the gas falls below the reserve, which ascents are too fast, and how long a stay can last.
+// They're about one tank, and pair.stet applies them to both.
 import ./gas { Centimeters }
-import ./gear { Gear }
+import ./gear { Diver, Gear }
 import ./leg { Leg, max_cost, max_seconds }
 import ./physics
 import ./reserve
@@ -19,6 +20,15 @@ pub data Instant { leg: Int, second: Int }
 
 // What the diver's instruments would show. The gas is rounded down and the reserve up.
 pub data Reading { time: Time, depth: Centimeters, gas_bar: gas.Bar, reserve_bar: gas.Bar }
+
+pub fn Reading.spare_bar(self) -> Int { @gas_bar - @reserve_bar }
+
+// The same profile, on that diver's tank and at that diver's rate.
+pub fn Dive.seen_by(self, diver: Diver) -> Dive {
+  claim result.legs == @legs and result.gear == @gear.seen_by(diver)
+
+  Dive { gear: @gear.seen_by(diver), legs: @legs }
+}
 
 pub fn Dive.has(self, at: Instant) -> Bool {
   0 <= at.leg < @legs.size and 0 <= at.second <= @legs[at.leg].seconds

@@ -11,6 +11,8 @@ pub type Stress = Tenths where 1 <= it <= 4
 pub type Pause = Int where 0 <= it <= 5
 pub type Kept = Int where 0 <= it <= 50
 
+pub type Diver = you | buddy
+
 pub data Tank { liters: TankSize, fill_bar: Fill }
 
 pub data Gear {
@@ -44,6 +46,33 @@ pub fn Gear.with_same_tanks(self, are_same: Bool) -> Gear {
   claim Gear { ..result, buddy_tank: @buddy_tank } == self
 
   Gear { ..self, buddy_tank: if are_same { none } else { @other_tank() } }
+}
+
+// The gear as that diver would have entered it. The rules for one tank are about `tank_liters`,
+// `fill_bar` and `breathing`, so this is how they're applied to her buddy's.
+pub fn Gear.seen_by(self, diver: Diver) -> Gear {
+  claim if diver == :you {
+    result == self
+  } else {
+    result.tank() == @other_tank()
+      and result.other_tank() == @tank()
+      and (result.breathing, result.buddy_breathing) == (@buddy_breathing, @breathing)
+  }
+
+  // They share one ascent.
+  claim (result.ascent_limit, result.stress, result.kept_bar) == (@ascent_limit, @stress, @kept_bar)
+  claim result.sorting_minutes == @sorting_minutes
+  claim result.safety_stop_minutes == @safety_stop_minutes
+
+  if diver == :you { return self }
+  Gear {
+    ..self,
+    tank_liters: @other_tank().liters,
+    fill_bar: @other_tank().fill_bar,
+    breathing: @buddy_breathing,
+    buddy_breathing: @breathing,
+    buddy_tank: if @buddy_tank is none { none } else { @tank() },
+  }
 }
 
 // The gas that moves the gauge by one bar.

@@ -2,7 +2,9 @@
 import ./available { Minutes }
 import ./dive { Dive, Instant, Reading, Time }
 import ./gas
+import ./gear { Diver }
 import ./leg { Cost, Leg }
+import ./pair
 import ./physics
 import ./plan { Plan, Stop }
 
@@ -11,17 +13,34 @@ pub data Visit {
   stop: Stop,
   arrives: Time,
   leaves: Time,
+  // What a minute takes from her own tank.
   gas_per_minute: Cost,
-  // The minutes that fit with the rest of the plan as it is.
+  // The minutes that fit in both tanks, with the rest of the plan as it is.
   available: Minutes,
-  // The minutes that would fit if she went up from here, at the ascent limit.
+  // Whose tank allows fewer of those than the other does.
+  limited_by: Diver?,
+  // The minutes that would fit if they went up from here, at the ascent limit.
   available_if_last: Minutes,
 }
 
 pub data FastAscent { swim: Int, starts: Time, leg: Leg } where leg.seconds > 0
 
-// A reading, and the leg that it's taken on.
-pub data Mark { leg: Int, reading: Reading }
+// Her reading and her buddy's at one second, and the leg that they're taken on.
+pub data Mark { leg: Int, reading: Reading, buddy_reading: Reading }
+
+pub fn Mark.seen_by(self, diver: Diver) -> Reading {
+  if diver == :you { @reading } else { @buddy_reading }
+}
+
+pub fn Mark.is_short(self, diver: Diver) -> Bool { @seen_by(diver).spare_bar() < 0 }
+
+// Whether a mark has the figures of this second of the dive.
+pub spec fn Mark.is_at(self, dive: Dive, at: Instant) -> Bool {
+  dive.has(at)
+    and @leg == at.leg
+    and @reading == dive.reading(at)
+    and @buddy_reading == dive.seen_by(:buddy).reading(at)
+}
 
 pub data Outlook {
   dive: Dive,
@@ -41,13 +60,12 @@ pub fn of(planned: Plan) -> Outlook {
   claim planned.is_dived_as(checked)
 
   // The shortfall is marked if there is one, on its own leg and with the figures of that second.
-  claim (result.shortfall is none) == checked.keeps_reserve(checked.legs.size)
-  claim if checked.first_shortfall() is some(at) {
-    result.shortfall == Mark { leg: at.leg, reading: checked.reading(at) }
+  claim (result.shortfall is none) == pair.keeps_both_reserves(checked)
+  claim if pair.first_shortfall(checked) is some(at) {
+    result.shortfall is some(short) and short.is_at(checked, at)
   }
 
-  spec closest = checked.tightest_from(0).0
-  claim result.tightest == Mark { leg: closest.leg, reading: checked.reading(closest) }
+  claim result.tightest.is_at(checked, pair.tightest(checked))
 
   // Each fast ascent is marked once, from its start, and names the swim that would slow it down.
   claim result.fast_ascents.size == checked.fast_ascents().size
@@ -67,8 +85,8 @@ pub fn of(planned: Plan) -> Outlook {
     dive,
     visits: List.filled_by(planned.stops.size, index => visit(dive, index, planned.stops[index])),
     fast_ascents: dive.fast_ascents().map(index => fast_ascent(dive, index)),
-    shortfall: dive.first_shortfall().map(at => mark(dive, at)),
-    tightest: mark(dive, dive.tightest_from(0).0),
+    shortfall: pair.first_shortfall(dive).map(at => mark(dive, at)),
+    tightest: mark(dive, pair.tightest(dive)),
   }
 }
 
@@ -79,21 +97,23 @@ pub spec fn Visit.is_stay(self, dive: Dive, stay: Int) -> Bool {
     and @leaves == dive.start_of(stay + 1)
     and @gas_per_minute
       == physics.breathed(dive.gear, Leg { from: depth, to: depth, seconds: 60 }, 60)
-    and @available == available.minutes(dive, stay)
-    and @available_if_last == available.minutes(dive.straight_up_from(stay), stay)
+    and (@available, @limited_by) == pair.minutes(dive, stay)
+    and @available_if_last == pair.minutes(dive.straight_up_from(stay), stay).0
 }
 
 fn visit(dive: Dive, index: Int, stop: Stop) -> Visit {
   require 0 <= index < (dive.legs.size - 1) / 2 and dive.legs[2 * index + 1].is_level()
 
   stay = plan.stay_leg(index)
+  (minutes, limited_by) = pair.minutes(dive, stay)
   Visit {
     stop,
     arrives: dive.start_of(stay),
     leaves: dive.start_of(stay + 1),
     gas_per_minute: gas_per_minute(dive, stop.depth),
-    available: available.minutes(dive, stay),
-    available_if_last: available.minutes(dive.straight_up_from(stay), stay),
+    available: minutes,
+    limited_by,
+    available_if_last: pair.minutes(dive.straight_up_from(stay), stay).0,
   }
 }
 
@@ -105,7 +125,9 @@ fn fast_ascent(dive: Dive, index: Int) -> FastAscent {
   FastAscent { swim: index / 2, starts: dive.start_of(index), leg: dive.legs[index] }
 }
 
-fn mark(dive: Dive, at: Instant) -> Mark { Mark { leg: at.leg, reading: dive.reading(at) } }
+fn mark(dive: Dive, at: Instant) -> Mark {
+  Mark { leg: at.leg, reading: dive.reading(at), buddy_reading: dive.seen_by(:buddy).reading(at) }
+}
 
 // A subject with no minutes to give counts too, even if none are planned.
 pub fn Visit.is_too_long(self) -> Bool { @stop.minutes > @available or @available == 0 }
@@ -135,7 +157,7 @@ pub fn Outlook.turn(self) -> Turn? {
   Turn { stop, time: last.arrives + min(minutes, last.available_if_last) * 60 }
 }
 
-// The time that the chart marks: the first second below the reserve, or else the turn.
+// The time that the chart marks: the first second below either reserve, or else the turn.
 pub fn Outlook.marked_time(self) -> Int? {
   claim never panics
   claim result == if @shortfall is some(short) { some(short.reading.time) } else { @turn()?.time }
@@ -154,7 +176,7 @@ pub fn Outlook.mark_at(self, time: Int) -> Mark {
 
   // It has the figures of that second.
   spec at = Instant { leg: result.leg, second: result.reading.time - @dive.start_of(result.leg) }
-  claim @dive.has(at) and result.reading == @dive.reading(at)
+  claim result.is_at(@dive, at)
 
   var leg = 0, second = max(0, time)
   while leg + 1 < @dive.legs.size and second > @dive.legs[leg].seconds {

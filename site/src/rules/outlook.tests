@@ -23,7 +23,7 @@ test "the shortfall and the fast ascent are placed in the dive's time" {
 
   // She reaches the turtle with 98 bar, which is 10 minutes above the reserve of 58.
   reading = Reading { time: 840 + 601, depth: 1000, gas_bar: 57, reserve_bar: 58 }
-  expect found.shortfall == Mark { leg: 3, reading }
+  expect found.shortfall == Mark { leg: 3, reading, buddy_reading: reading }
   expect found.fast_ascents.map(it => (it.swim, it.starts)) == [(2, 1740)]
 }
 
@@ -65,7 +65,7 @@ fn plan_of(gear: Gear, rows: [(plan.StopDepth, BriefSwim, BriefStay)], last: Bri
   Plan(gear, stops, last)
 }
 
-test "the shortfall is the first time that a reading shows less gas than reserve" (
+test "the shortfall is the first time that either reading shows less gas than reserve" (
   gear: Gear,
   rows: [(plan.StopDepth, BriefSwim, BriefStay); 2],
   last: BriefSwim,
@@ -73,9 +73,9 @@ test "the shortfall is the first time that a reading shows less gas than reserve
   found = of(plan_of(gear, rows, last))
   var first: Int? = none
   for time in 0..=found.dive.duration() {
-    reading = found.mark_at(time).reading
-    expect reading.time == time
-    if reading.gas_bar < reading.reserve_bar {
+    shown = found.mark_at(time)
+    expect shown.reading.time == time
+    if [shown.reading, shown.buddy_reading].any(it => it.gas_bar < it.reserve_bar) {
       first = time
       break
     }
@@ -84,7 +84,7 @@ test "the shortfall is the first time that a reading shows less gas than reserve
   expect found.shortfall?.reading.time == first
 }
 
-test "a visit's available minutes keep the reserve, and one more doesn't" (
+test "a visit's available minutes keep both reserves, and one more doesn't" (
   gear: Gear,
   rows: [(plan.StopDepth, BriefSwim, BriefStay); 3],
   last: BriefSwim,
@@ -94,7 +94,8 @@ test "a visit's available minutes keep the reserve, and one more doesn't" (
     for minutes in max(1, visit.available)..=min(visit.available + 1, plan.max_stay) {
       var changed = copy planned
       changed.apply(:minutes(visit.stop.id, minutes))
-      expect (changed.dive().first_shortfall() is none) == (minutes == visit.available)
+      holds = Diver.all.all(diver => changed.dive().seen_by(diver).first_shortfall() is none)
+      expect holds == (minutes == visit.available)
     }
   }
 }

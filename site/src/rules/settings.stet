@@ -5,8 +5,8 @@ import ./gear { Gear, Tank }
 pub table Setting | label: Str               | unit: Str | low: Int | high: Int | step: Tenths {
   tank            | "Tank size"              | "L"       | 3        | 40        | 0.1
   fill            | "Filled to"              | "bar"     | 60       | 300       | 1
-  buddy_tank | "Buddy's tank size" | "L" | 3 | 40 | 0.1
-  buddy_fill | "Buddy's tank filled to" | "bar" | 60 | 300 | 1
+  buddy_tank      | "Buddy's tank size"      | "L"       | 3        | 40        | 0.1
+  buddy_fill      | "Buddy's tank filled to" | "bar"     | 60       | 300       | 1
   breathing       | "Your surface breathing" | "L/min"   | 5        | 60        | 0.1
   buddy           | "Your buddy's"           | "L/min"   | 5        | 60        | 0.1
   ascent_limit    | "Ascent limit"           | "m/min"   | 3        | 18        | 1
@@ -44,7 +44,8 @@ pub fn Setting.written(self, gear: Gear, value: Tenths) -> Gear {
   // No other setting changes, except that a buddy's tank that's the same as hers stays the same.
   claim self is :buddy_tank | :buddy_fill or result.buddy_tank == gear.buddy_tank
   claim every other: Setting {
-    follows = gear.buddy_tank is none and (self, other) is (:tank, :buddy_tank) | (:fill, :buddy_fill)
+    follows =
+      gear.buddy_tank is none and (self, other) is (:tank, :buddy_tank) | (:fill, :buddy_fill)
     other == self or other.read(result) == if follows { @read(result) } else { other.read(gear) }
   }
 
