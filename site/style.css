@@ -10,6 +10,8 @@
   --faint: #9dbccb;
   --gas: #5fd8f5;
   --reserve: #ffc94d;
+  --buddy-gas: #e56bff;
+  --buddy-reserve: #f4f7ff;
   --alarm: #ff6b6b;
   --alarm-text: #ffa3a3;
   --fine: #6fe3b4;

@@ -118,18 +118,18 @@ fn points_of(tab: BrowserTab, selector: Str) -> List<(Int, F64)> {
   })
 }
 
-fn check_curves(tab: BrowserTab, gear: Gear, profile: [Stretch]) {
-  seconds = model.seconds(model.supplies(gear)[0], profile)
+fn check_curves(tab: BrowserTab, supply: model.Supply, profile: [Stretch], prefix: Str) {
+  seconds = model.seconds(supply, profile)
 
   // The gas is drawn to a tenth of a bar, with a corner wherever the profile has one.
-  gas = points_of(tab, ".gas-line")
+  gas = points_of(tab, ".{prefix}gas-line")
   expect gas.all(((time, bar)) => (bar - seconds[time].gas).abs() <= 0.050001)
   for count in 0..=profile.size {
     expect gas.any(((time, _)) => time == profile[..count].sum(it => it.seconds))
   }
 
   // The reserve is right at every second, so between two corners it's level or takes one step.
-  corners = points_of(tab, ".reserve-line")
+  corners = points_of(tab, ".{prefix}reserve-line")
   var drawn: List<F64> = [corners[0].1]
   for index in 1..corners.size {
     ((from, before), (to, after)) = (corners[index - 1], corners[index])
@@ -146,7 +146,8 @@ fn check_page(planned: Plan) {
   check_turn(tab, planned.gear, profile)
   check_minutes(tab, planned.gear, profile)
   check_ascents(tab, planned.gear, profile)
-  check_curves(tab, planned.gear, profile)
+  check_curves(tab, model.supplies(planned.gear)[0], profile, "")
+  check_curves(tab, model.supplies(planned.gear)[1], profile, "buddy-")
 }
 
 test "the marks, the minutes and the curves agree with a plain model" (sketch: Sketch) {

@@ -21,7 +21,7 @@ main { display: grid; grid-template-columns: minmax(0, 1fr); gap: 1rem }
 .dive { overflow: clip }
 
 @media (width >= 64rem) {
-  main { grid-template-columns: minmax(0, 1fr) 17rem }
+  main { grid-template-columns: minmax(0, 1fr) 19rem }
   main > :global(:not(.dive, .moment)) { grid-column: 1 / -1 }
 }
 

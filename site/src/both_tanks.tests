@@ -121,3 +121,14 @@ test "the closest margin is the smallest in bar, though the other tank has fewer
   tab = open_plan(plan_of(gear, [(60, 10, 10)], 60))
   expect text_of(tab, ".verdict p").contains("with 67 bar to spare in your buddy's tank")
 }
+
+test "what the verdict says of both tanks stays in its box, however wide the window is" {
+  set_time_limit(120s)
+  gear = Gear { ..round_gear, buddy_tank: Tank { liters: 20, fill_bar: 105 } }
+  tab = open_plan(each(reef_with_a_big_tank(), plan_of(gear, [(60, 40, 10)], 60)))
+  for width in [340, 480, 800, 1024] {
+    tab.resize(width, 800)
+    (box, words) = (tab.bounding_box(css(".verdict")), tab.bounding_box(css(".verdict p")))
+    expect (width, words.y + words.height <= box.y + box.height) == (width, true)
+  }
+}

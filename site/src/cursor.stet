@@ -1,4 +1,4 @@
-// The moment of the dive that the gauge and the little diver show.
+// The moment of the dive that the gauges and the little diver show.
 import ./planner
 
 // A dive plays back at this many of its seconds for each real one.

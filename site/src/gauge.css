@@ -1,4 +1,4 @@
-svg { width: 100%; max-width: 14rem; justify-self: center }
+svg { width: 100%; max-width: 10rem; justify-self: center }
 
 .track, .gas, .reserve { fill: none; stroke-width: 13 }
 .track { stroke: var(--deep) }
@@ -10,6 +10,6 @@ svg { width: 100%; max-width: 14rem; justify-self: center }
 .hub { fill: var(--edge); stroke: #fff; stroke-width: 2 }
 
 text { text-anchor: middle; dominant-baseline: central }
-.number { fill: var(--faint); font-size: 13px }
-.pressure { fill: var(--gas); font-size: 26px; font-weight: 700 }
+.number { fill: var(--faint); font-size: 17px }
+.pressure { fill: var(--gas); font-size: 34px; font-weight: 700 }
 .pressure.short { fill: var(--alarm-text) }

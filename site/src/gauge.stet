@@ -1,4 +1,4 @@
-// A pressure gauge, whose amber band is the reserve.
+// A pressure gauge, whose lower band is the reserve.
 import ./chart/scale { Scale }
 import ./rules/dive { Reading }
 import ./words
@@ -7,14 +7,14 @@ import ./words
 const sweep = 270.0
 
 pub view Gauge(reading: Reading, room: Scale) {
-  <svg viewBox="-100 -100 200 186" aria-hidden="true">
+  <svg viewBox="-100 -100 200 200" aria-hidden="true">
     <Band class="track" percent={100.0}/>
     <Band class="gas" percent={room.up(reading.gas_bar)}/>
     <Band class="reserve" percent={room.up(reading.reserve_bar)}/>
     for bar in room.bar_ticks() {
       angle = angle_of(room.up(bar))
       <line class="tick" y1="-78" y2="-71" transform="rotate({angle})"/>
-      <text class="number" transform="rotate({angle}) translate(0 -57) rotate({-angle})">
+      <text class="number" transform="rotate({angle}) translate(0 -52) rotate({-angle})">
         "{bar}"
       </text>
     }
@@ -24,7 +24,7 @@ pub view Gauge(reading: Reading, room: Scale) {
       transform="rotate({angle_of(room.up(reading.gas_bar))})"
     />
     <circle class="hub" r="8"/>
-    <text class="pressure" class.short={reading.gas_bar < reading.reserve_bar} y="72">
+    <text class="pressure" class.short={reading.gas_bar < reading.reserve_bar} y="82">
       {words.gauge(reading.gas_bar)}
     </text>
   </svg>

@@ -1,4 +1,4 @@
-// One moment of the dive: the gauge, and what the reserve is made of there.
+// One moment of the dive: both gauges, and what each reserve is made of there.
 import icons { Icon }
 import ./chart/dragging
 import ./cursor
@@ -6,7 +6,8 @@ import ./gauge { Gauge }
 import ./planner
 import ./rules/dive { Reading }
 import ./rules/gas
-import ./rules/gear { Gear }
+import ./rules/gear { Diver, Gear }
+import ./rules/outlook { Mark }
 import ./rules/reserve { Stage }
 import ./words
 
@@ -23,19 +24,27 @@ pub view Moment() {
       <input
         type="range"
         aria-label="Time in the dive"
-        aria-valuetext="{words.clock(@reading.time)}, {words.gauge(@reading.gas_bar)}"
+        aria-valuetext="{words.clock(@reading.time)}, {both_gauges(cursor.mark)}"
         min="0"
         max={planner.forecast.dive.duration()}
         value={@reading.time}
         on.input={cursor.choose(value)}
       />
     </div>
-    <Gauge reading={@reading} room={dragging.room}/>
-    <p class="margin" class.short={@reading.gas_bar < @reading.reserve_bar}>{margin(@reading)}</p>
+    <div class="gauges">
+      for diver in Diver.all {
+        shown = cursor.mark.seen_by(diver)
+        <div class={diver.name}>
+          <h3>{words.title(diver)}</h3>
+          <Gauge reading={shown} room={dragging.room}/>
+          <p class="margin" class.short={cursor.mark.is_short(diver)}>{margin(shown)}</p>
+        </div>
+      }
+    </div>
     <p class="breathing">
       "You're breathing {words.liters(minute_at(planner.current.gear, @reading.depth))} a minute."
     </p>
-    <ReserveParts reading={@reading}/>
+    <ReserveParts mark={cursor.mark}/>
   </section>
 }
 
@@ -49,28 +58,42 @@ view PlayButton() {
   </button>
 }
 
+fn both_gauges(mark: Mark) -> Text {
+  "{words.gauge(mark.reading.gas_bar)}, buddy {words.gauge(mark.buddy_reading.gas_bar)}"
+}
+
 fn minute_at(gear: Gear, depth: gas.Centimeters) -> Int {
   gas.breathed(gear.breathing.units, depth, depth, 60)
 }
 
 fn margin(reading: Reading) -> Text {
-  spare = reading.gas_bar - reading.reserve_bar
+  spare = reading.spare_bar()
   if reading.gas_bar < 0 { return "The tank is empty" }
   if spare < 0 { "{-spare} bar below the reserve" } else { "{spare} bar above the reserve" }
 }
 
-view ReserveParts(reading: Reading) {
+// The ascent takes the same liters from either tank, which may be a different number of bar.
+view ReserveParts(mark: Mark) {
   gear = planner.current.gear
-  ascent = reserve.shared_ascent(gear, reading.depth)
+  ascent = reserve.shared_ascent(gear, mark.reading.depth)
 
   <div class="parts">
-    <h3>"If your buddy ran out of air now"</h3>
+    <h3>"If one of you ran out of air now"</h3>
+    <p class="heads" aria-hidden="true"><span>"Yours"</span><span>"Buddy's"</span></p>
     <dl>
       <StageRow label="Sort it out" stage={ascent.sorting}/>
       <StageRow label="Rise together" stage={ascent.rising}/>
       <StageRow label="Safety stop" stage={ascent.stopping}/>
-      <div><dt>"Left at the surface"</dt><dd>"{gear.kept_bar} bar"</dd></div>
-      <div class="total"><dt>"Reserve, rounded up"</dt><dd>"{reading.reserve_bar} bar"</dd></div>
+      <div>
+        <dt>"Left at the surface"</dt>
+        for diver in Diver.all { <Part diver={diver} amount="{gear.kept_bar} bar"/> }
+      </div>
+      <div class="total">
+        <dt>"Reserve, rounded up"</dt>
+        for diver in Diver.all {
+          <Part diver={diver} amount="{mark.seen_by(diver).reserve_bar} bar"/>
+        }
+      </div>
     </dl>
   </div>
 }
@@ -78,6 +101,14 @@ view ReserveParts(reading: Reading) {
 view StageRow(label: Str, stage: Stage) {
   <div>
     <dt>"{label}, {words.clock(stage.seconds)}"</dt>
-    <dd>{words.cost(planner.current.gear, stage.gas)}</dd>
+    for diver in Diver.all {
+      <Part diver={diver} amount={words.cost(planner.current.gear.seen_by(diver), stage.gas)}/>
+    }
   </div>
+}
+
+view Part(diver: Diver, amount: Str) {
+  <dd class={diver.name}>
+    <span class="sr-only">"{words.title(diver)}: "</span><span class="amount">{amount}</span>
+  </dd>
 }

@@ -1,10 +1,10 @@
 import test_tabs { BrowserTab, css, wait }
-import ./helpers { enter, open_plan, round_plan, style_of, text_of }
+import ./helpers { enter, open_plan, reef_with_a_big_tank, round_plan, style_of, text_of }
 
 with test_tabs
 
 fn moment(tab: BrowserTab) -> Text {
-  text_of(tab, ".moment hgroup > *, .moment .pressure, .moment .margin")
+  text_of(tab, ".moment hgroup > *, .gauges .you .pressure, .gauges .you .margin")
 }
 
 test "the gauge starts at the first moment below the reserve" {
@@ -19,16 +19,40 @@ test "any moment shows its gas, and what its reserve is made of" {
   expect text_of(tab, ".breathing") == "You're breathing 80 L a minute."
   expect tab.texts(css(".parts dt"))[..3]
     == ["Sort it out, 1:00", "Rise together, 3:00", "Safety stop, 3:00"]
-  expect text_of(tab, ".parts dd") == "24 bar | 45 bar | 27 bar | 10 bar | 106 bar"
+  expect text_of(tab, ".parts .you .amount") == "24 bar | 45 bar | 27 bar | 10 bar | 106 bar"
   expect tab.attribute(css("polyline.way-up"), "points")
     == "420,30.0 480,30.0 630,5.0 810,5.0 840,0.0"
 
   // The dial has 200 bar in 270 degrees, with 100 bar straight up.
-  expect tab.attribute(css(".needle"), "transform") == "rotate(67.5)"
-  expect tab.attribute(css("circle.gas"), "stroke-dasharray") == "202.5 360"
-  expect tab.attribute(css("circle.reserve"), "stroke-dasharray") == "143.1 360"
+  expect tab.attribute(css(".you .needle"), "transform") == "rotate(67.5)"
+  expect tab.attribute(css(".you circle.gas"), "stroke-dasharray") == "202.5 360"
+  expect tab.attribute(css(".you circle.reserve"), "stroke-dasharray") == "143.1 360"
   expect style_of(tab, ".diver").contains("left: 20%")
     and style_of(tab, ".diver").contains("top: 75%")
+}
+
+test "a moment shows each tank's gas and reserve" {
+  tab = open_plan(reef_with_a_big_tank())
+  tab.type("Time in the dive", "660")
+  expect text_of(tab, ".gauges .you :is(h3, .pressure, .margin)")
+    == "Your tank | 143 bar | 50 bar above the reserve"
+  expect text_of(tab, ".gauges .buddy :is(h3, .pressure, .margin)")
+    == "Buddy's tank | 139 bar | 62 bar above the reserve"
+
+  // The stages take 239.4, 471.24 and 283.5 liters, from 12 liters or from 15.
+  expect text_of(tab, ".parts .you .amount") == "20 bar | 39.3 bar | 23.7 bar | 10 bar | 93 bar"
+  expect text_of(tab, ".parts .buddy .amount") == "16 bar | 31.5 bar | 18.9 bar | 10 bar | 77 bar"
+  expect tab.attribute(css(".buddy circle.gas"), "stroke-dasharray") == "187.65 360"
+  expect tab.attribute(css(".buddy circle.reserve"), "stroke-dasharray") == "103.95 360"
+  expect text_of(tab, ".breathing") == "You're breathing 68.4 L a minute."
+}
+
+test "only the gauge that's below its reserve is shown as short" {
+  tab = open_plan(reef_with_a_big_tank())
+  enter(tab, "Buddy's tank size", "12")
+  expect text_of(tab, ".moment h2") == "21:49 at 16 m"
+  expect text_of(tab, ".gauges .buddy .short") == "64 bar | 1 bar below the reserve"
+  expect tab.count(css(".gauges .you .short")) == 0
 }
 
 test "a plan that asks for more than the tank holds shows it empty" {

@@ -112,7 +112,7 @@ fn remark(visit: Visit) -> Text {
   } else if visit.available == 0 {
     "One of you reaches the reserve before a minute here is up."
   } else {
-    "Any longer, and one of you would be breathing the reserve."
+    "Any longer, and one of you is into the reserve."
   }
 }
 

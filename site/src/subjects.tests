@@ -7,7 +7,7 @@ test "each card has the subject's minutes and what they cost" {
   tab = open_plan(round_plan(10, 15))
   expect text_of(tab, ".visit .minutes") == "7 min available | 9 min available"
   expect text_of(tab, ".remark")
-    == "Or 10 min, if you go straight up from here. | Any longer, and one of you would be breathing the reserve."
+    == "Or 10 min, if you go straight up from here. | Any longer, and one of you is into the reserve."
   expect tab.texts(css(".visit .cost")) == [
     "Each minute costs you 8 bar, and this stay 80 bar.",
     "Each minute costs you 4 bar, and this stay 60 bar.",

@@ -21,6 +21,11 @@ pub table tank_of(diver: Diver) -> Str {
   :buddy => "your buddy's tank"
 }
 
+pub table title(diver: Diver) -> Str {
+  :you   => "Your tank"
+  :buddy => "Buddy's tank"
+}
+
 // Whose gas is below the reserve at a shortfall, or none if both divers' is.
 pub fn short_diver(short: Mark) -> Diver? {
   if not short.is_short(:buddy) { :you } else if not short.is_short(:you) { :buddy } else { none }

@@ -1,6 +1,8 @@
 import json
 import test_tabs { BrowserTab, css }
-import ../helpers { enter, open_plan, round_plan, style_of, text_of }
+import ../helpers {
+  enter, open_plan, reef_with_a_big_tank, round_plan, same_tanks, style_of, text_of,
+}
 import ../rules/plan
 
 with test_tabs
@@ -102,6 +104,26 @@ test "the pressure axis makes room for a reserve that's above the fill" {
   enter(tab, "Tank size", "4")
 
   // The 960 liters from 30 m are 240 bar, and 10 are kept.
+  expect tab.attribute(css(".tank svg"), "viewBox") == "0 -250 2100 250"
+}
+
+test "her buddy's gas and reserve have their own lines and shading" {
+  tab = open_plan(reef_with_a_big_tank())
+  lines = [".gas-line", ".reserve-line", ".buddy-gas-line", ".buddy-reserve-line"]
+  expect lines.map(line => height_at(tab, line, 660)) == [143.6, 93.0, 139.8, 77.0]
+  expect tab.texts(css(".legend li"))[..4]
+    == ["Your gas", "Your reserve", "Buddy's gas", "Buddy's reserve"]
+
+  (gas, reserve) = (points_of(tab, ".buddy-gas-line"), points_of(tab, ".buddy-reserve-line"))
+  expect points_of(tab, ".buddy-short-area").join(" ") == "0,0 {reserve.join(" ")} 2160,0"
+  expect points_of(tab, "#above-buddy-gas polygon").join(" ") == "0,200 {gas.join(" ")} 2160,200"
+}
+
+test "the pressure axis makes room for her buddy's fill and reserve too" {
+  (field, text) = each(("Buddy's tank size", "4"), ("Buddy's tank filled to", "201"))
+  tab = open_plan(round_plan(10, 15))
+  tab.click(same_tanks)
+  enter(tab, field, text)
   expect tab.attribute(css(".tank svg"), "viewBox") == "0 -250 2100 250"
 }
 

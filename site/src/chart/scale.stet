@@ -1,6 +1,7 @@
 // How much time and pressure the chart has room for, and where its ticks go.
 import ../rules/dive { Dive }
 import ../rules/gas
+import ../rules/gear { Gear }
 import ../rules/reserve
 
 pub type Span = Int where 0 <= it <= 2_000_000_000
@@ -11,14 +12,19 @@ pub data Scale { seconds: Span, bar: Span }
 pub fn fitting(dive: Dive) -> Scale {
   seconds = max(20 * 60, (dive.duration() * 23 / 20).ceil_div(300) * 300)
   deepest = dive.legs.map(it => it.to).max() else 0
-  highest = max(dive.gear.fill_bar, reserve.bar(dive.gear, deepest * 100))
+  highest = max(highest_bar(dive.gear, deepest), highest_bar(dive.gear.seen_by(:buddy), deepest))
   Scale { seconds, bar: highest.ceil_div(50) * 50 }
+}
+
+fn highest_bar(gear: Gear, deepest: gas.Meters) -> Int {
+  max(gear.fill_bar, reserve.bar(gear, deepest * 100))
 }
 
 // The same scale, made larger only if the dive wouldn't fit.
 pub fn Scale.stretched_for(self, dive: Dive) -> Scale {
   // Every moment of the dive is on the chart, and so every mark is.
   claim result.seconds > dive.duration() and result.bar >= dive.gear.fill_bar
+  claim result.bar >= dive.gear.other_tank().fill_bar
 
   Scale { seconds: max(@seconds, dive.duration() + 60), bar: max(@bar, fitting(dive).bar) }
 }

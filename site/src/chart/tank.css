@@ -1,6 +1,6 @@
 .tank { padding-top: 0.5rem }
 
-.plot { height: clamp(7.5rem, 17vh, 12rem) }
+.plot { height: clamp(9.5rem, 19vh, 13rem) }
 
 .legend {
   display: flex;
@@ -14,6 +14,9 @@
   li::before { content: ""; display: inline-block; width: 1rem; margin: 0 0.35rem 0.25em 0; border-top: 3px solid }
   .gas { color: var(--gas) }
   .reserve { color: var(--reserve) }
+  .buddy.gas { color: var(--buddy-gas) }
+  .buddy.reserve { color: var(--buddy-reserve) }
+  .buddy::before { border-top-style: dashed }
   .hatched { color: var(--alarm-text) }
   .hatched::before { height: 6px; margin-bottom: 0.1em; border: 0; background: var(--hatching) }
   .way-up::before { border-top-style: dotted }
@@ -21,9 +24,14 @@
 
 .gas-area { fill: var(--gas); opacity: 0.16 }
 .reserve-area { fill: #5e4a1c; opacity: 0.85 }
-.short-area { fill: var(--alarm); opacity: 0.85 }
+.short-area, .buddy-short-area { fill: var(--alarm); opacity: 0.85 }
 .gas-line { fill: none; stroke: var(--gas); stroke-width: 2.5 }
 .reserve-line { fill: none; stroke: var(--reserve); stroke-width: 2 }
+
+.dash-edge, .buddy-gas-line, .buddy-reserve-line { fill: none; stroke-dasharray: 7 12 }
+.dash-edge { stroke: var(--panel); stroke-width: 3; stroke-linecap: square }
+.buddy-gas-line { stroke: var(--buddy-gas); stroke-width: 3 }
+.buddy-reserve-line { stroke: var(--buddy-reserve); stroke-width: 2.5 }
 
 .crossing {
   position: absolute;
