@@ -1,6 +1,6 @@
 // What the page says and draws for generated plans, against a plain model.
 import test_tabs { BrowserTab, css }
-import ./helpers { open_plan, text_of }
+import ./helpers { open_plan, slate_rows, text_of }
 import ./model { Second, Sketch, Stretch, clock }
 import ./rules/gear { Gear }
 import ./rules/plan { Plan, Stop }
@@ -110,6 +110,24 @@ fn check_ascents(tab: BrowserTab, gear: Gear, profile: [Stretch]) {
   }
 }
 
+fn check_slate(tab: BrowserTab, gear: Gear, profile: [Stretch]) {
+  tanks = model.supplies(gear)
+  if tanks.any(it => model.first_short(it, profile) is not none)
+      or profile.any(it => (it.from - it.to) * 60 > gear.ascent_limit * it.seconds) {
+    expect slate_rows(tab) == [] and tab.is_visible("There's no slate for this plan yet.")
+    return
+  }
+
+  expect slate_rows(tab) == List.filled_by(profile.size / 2, stop => {
+    stay = profile[2 * stop + 1]
+    arrives = profile[..2 * stop + 1].sum(it => it.seconds)
+    pressures = tanks.map(
+      it => "{model.least_to_leave(it, profile, stop)} bar | {model.reserve_at(it, stay.to * 100)} bar"
+    )
+    "Ray {stop} | {stay.to} m | {clock(arrives)} | {clock(arrives + stay.seconds)} | {pressures.join(" | ")}"
+  })
+}
+
 fn points_of(tab: BrowserTab, selector: Str) -> List<(Int, F64)> {
   points = tab.attribute(css(selector), "points") else panic("the line is missing")
   points.split(' ').list().map(point => {
@@ -146,6 +164,7 @@ fn check_page(planned: Plan) {
   check_turn(tab, planned.gear, profile)
   check_minutes(tab, planned.gear, profile)
   check_ascents(tab, planned.gear, profile)
+  check_slate(tab, planned.gear, profile)
   check_curves(tab, model.supplies(planned.gear)[0], profile, "")
   check_curves(tab, model.supplies(planned.gear)[1], profile, "buddy-")
 }
@@ -165,6 +184,8 @@ test "so do those of plans that are seldom drawn" {
     ([(10, 60, 20), (3, 60, 20), (3, 15, 31)], 900, "on the way to the surface"),
     // It holds, with stays of no minutes at the top and the bottom of the range.
     ([(1, 15, 0), (40, 15, 0), (1, 15, 0)], 15, "nowhere"),
+    // It gets a slate, and its slow last ascent sets the leaving pressures.
+    ([(1, 15, 0), (18, 60, 5), (4, 120, 10)], 900, "nowhere"),
   )
 
   var stops = List<Stop>()

@@ -13,6 +13,7 @@ import ./gear_form { GearForm }
 import ./method { Method }
 import ./moment { Moment }
 import ./planner
+import ./slate_panel { SlatePanel }
 import ./subjects { Subjects }
 import ./toolbar { Toolbar }
 import ./verdict { Verdict }
@@ -64,6 +65,7 @@ view Page() {
       </section>
       <Moment/>
       <Subjects/>
+      <SlatePanel/>
       <div class="lessons"><DepthLesson/> <AirBudget/></div>
       <Method/>
     </main>

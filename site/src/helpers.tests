@@ -59,3 +59,10 @@ pub fn enter(tab: BrowserTab, field: Str, text: Str) {
 }
 
 pub fn available(tab: BrowserTab) -> Text { text_of(tab, ".caption span") }
+
+pub fn slate_rows(tab: BrowserTab) -> List<Text> {
+  List.filled_by(
+    tab.count(css(".slate tbody tr")),
+    index => text_of(tab, ".slate tbody tr:nth-child({index + 1}) td"),
+  )
+}

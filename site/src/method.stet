@@ -16,6 +16,10 @@ pub view Method() {
         "The gauges and the available minutes are rounded down."
       </li>
       <li>
+        "A leaving pressure on the slate is the least, in whole bar, with which that diver can leave "
+        "the subject, dive the rest as planned and never be below the reserve."
+      </li>
+      <li>
         "It assumes seawater at sea level, an ideal gas and steady breathing. Cold, current, effort "
         "and filling your jacket all take more, and above 200 bar a tank holds less than this counts."
       </li>

@@ -43,7 +43,7 @@ pub fn stretches(planned: Plan) -> List<Stretch> {
 }
 
 // Pressures are in halves of a millibar, so that the mean of two depths is whole.
-fn reserve_at(supply: Supply, depth: Int) -> Int {
+pub fn reserve_at(supply: Supply, depth: Int) -> Int {
   gear = supply.gear
   var exposure = (depth * 60).ceil_div(gear.ascent_limit * 100) * (2000 + depth)
   if depth > 0 { exposure += gear.sorting_minutes * 60 * (2000 + 2 * depth) }
@@ -91,6 +91,18 @@ pub fn most_minutes(tanks: [Supply], profile: [Stretch], stop: Int) -> Int {
   }
 
   safe
+}
+
+// The fewest bar with which a diver can leave a stop and keep the reserve, found by trying them.
+pub fn least_to_leave(supply: Supply, profile: [Stretch], stop: Int) -> Int {
+  var short = -1, step = 512
+  while step > 0 {
+    tried = Supply { ..supply, fill: short + step }
+    if first_short(tried, profile[2 * stop + 2..]) is not none { short += step }
+    step /= 2
+  }
+
+  short + 1
 }
 
 pub fn straight_up(gear: Gear, profile: [Stretch], stop: Int) -> List<Stretch> {

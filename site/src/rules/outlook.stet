@@ -48,7 +48,7 @@ pub data Outlook {
   fast_ascents: List<FastAscent>,
   shortfall: Mark?,
   tightest: Mark,
-} where visits.size <= plan.max_stops
+} where visits.size <= plan.max_stops and dive.legs.size == 2 * visits.size + 1
 
 pub fn of(planned: Plan) -> Outlook {
   // Every plan gets an answer, whether it was entered, saved or linked.

@@ -1,0 +1,116 @@
+// The slate to dive by, or what to mend before there can be one.
+import fields
+import extra/data_table
+import ./planner
+import ./rules/gear { Diver, Gear }
+import ./rules/outlook { Outlook }
+import ./rules/slate { Row }
+import ./words
+
+pub view SlatePanel() {
+  live rows = slate.rows(planner.forecast)
+
+  <section class="panel slate" aria-labelledby="slate-title">
+    <header><h2 id="slate-title">"Dive slate"</h2></header>
+    if @rows is some(rows) {
+      <Slate rows={rows}/>
+    } else {
+      <p>"There's no slate for this plan yet."</p>
+      <ul class="to-mend">
+        for advice in to_mend(planner.forecast) { <li>{advice}</li> }
+      </ul>
+    }
+  </section>
+}
+
+fn to_mend(forecast: Outlook) -> List<Text> {
+  if forecast.visits.is_empty() { return ["Add a subject."] }
+
+  var advice = List<Text>()
+  if forecast.shortfall is some(short) {
+    tank = if words.short_diver(short) is some(diver) { words.tank_of(diver) } else { "both tanks" }
+    advice.push(
+      "The plan runs short at {words.clock(short.reading.time)}, in {tank}. "
+        + "Shorten a stay, go less deep or take more gas."
+    )
+  }
+
+  for ascent in forecast.fast_ascents {
+    advice.push("Slow down the ascent at {words.clock(ascent.starts)}, which is too fast.")
+  }
+
+  advice
+}
+
+// A row, as it's written.
+data Line {
+  id: Int,
+  name: Text,
+  depth: Text,
+  arrive: Text,
+  leave: Text,
+  your_pressure: Text,
+  your_reserve: Text,
+  buddy_pressure: Text,
+  buddy_reserve: Text,
+}
+
+Line is fields.Fields
+
+fn line(row: Row) -> Line {
+  stop = row.visit.stop
+  Line {
+    id: stop.id,
+    name: stop.title(),
+    depth: "{stop.depth} m",
+    arrive: words.clock(row.visit.arrives),
+    leave: words.clock(row.visit.leaves),
+    your_pressure: "{row.yours.leaving_bar} bar",
+    your_reserve: "{row.yours.reserve_bar} bar",
+    buddy_pressure: "{row.buddys.leaving_bar} bar",
+    buddy_reserve: "{row.buddys.reserve_bar} bar",
+  }
+}
+
+// The rows are in the dive's order, so no column can be sorted.
+fn figures(field: Str, label: Str, cell_class: HtmlName? = none) -> data_table.Column {
+  data_table.column(field, label, sortable: false, numeric: true, cell_class: cell_class)
+}
+
+view Slate(rows: List<Row>) {
+  live columns = [
+    data_table.column("name", "Subject", sortable: false, cell_class: "wrap"),
+    figures("depth", "Depth"),
+    figures("arrive", "Arrive"),
+    figures("leave", "Leave", cell_class: "cue"),
+    figures("your_pressure", "Your leaving pressure", cell_class: "cue"),
+    figures("your_reserve", "Your reserve"),
+    figures("buddy_pressure", "Buddy's leaving pressure", cell_class: "cue"),
+    figures("buddy_reserve", "Buddy's reserve"),
+  ]
+
+  live table = data_table.table(rows.map(line), it => "{it.id}", @columns)
+
+  dive = planner.forecast.dive
+
+  <p class="rule">
+    "Move on at the leaving time, or when either gauge is down to its leaving pressure, "
+    "whichever comes first."
+  </p>
+  <data_table.Table table={@table} label="Subjects, with when to leave each" class="rows"/>
+  <dl class="facts">
+    for diver in Diver.all {
+      <div><dt>{words.title(diver)}</dt><dd>{supply(dive.gear.seen_by(diver))}</dd></div>
+    }
+    <div><dt>"Ascent limit"</dt><dd>"{dive.gear.ascent_limit} m/min"</dd></div>
+    <div><dt>"Surface at"</dt><dd>{words.clock(dive.duration())}</dd></div>
+  </dl>
+  <p class="caveat">
+    <strong>"This slate doesn't calculate decompression."</strong>
+    " It counts gas only. Follow your computer and your training."
+  </p>
+}
+
+fn supply(gear: Gear) -> Text {
+  "{words.tank(gear.tank())}, breathing {words.tenths(gear.breathing.units)} L/min"
+}
