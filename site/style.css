@@ -21,7 +21,7 @@ html { background: var(--deep) }
 
 h1, h2, h3, p, dl, dd { margin: 0 }
 
-/* The look's grays become the colors of deep water. The page is always dark, even on paper. */
+/* The look's grays become the colors of deep water. The whole page is dark, even on paper. */
 :root, .dark {
   --background: light-dark(#fff, #04141f);
   --card: light-dark(#fff, #0a2231);
@@ -66,4 +66,15 @@ body {
   overflow-wrap: anywhere;
 
   p { color: var(--faint) }
+}
+
+/* "Print slate" leaves out all that isn't the slate, in it or around it. */
+@media print {
+  html:has(.prints-alone) {
+    color-scheme: light;
+
+    &, body, .page { min-height: 0; padding: 0; background: #fff }
+    main { display: block }
+    body :not(.prints-alone, .prints-alone *, :has(.prints-alone)) { display: none }
+  }
 }

@@ -6,6 +6,13 @@ header { display: flex; align-items: center; justify-content: space-between; gap
 
 .rule { font-weight: 600 }
 
+.rows, .rows :global(:is(table, tr, th, td)) { background: none }
+
+/* Headings wrap, or a sheet of paper would lose the last column. */
+@media print, (width < 64rem) {
+  .rows :global(:is(th, th *)) { white-space: normal }
+}
+
 /* These are the figures that tell them to move on. */
 .rows :global(td.cue) { font-weight: 700 }
 
@@ -14,3 +21,26 @@ header { display: flex; align-items: center; justify-content: space-between; gap
 
 .caveat { color: var(--faint) }
 .caveat strong { color: var(--reserve) }
+
+/* A link can carry a name of any length, which mustn't push the slate onto a second page. */
+.name {
+  display: -webkit-box;
+  overflow: hidden;
+  overflow-wrap: anywhere;
+  -webkit-box-orient: vertical;
+  -webkit-line-clamp: 3;
+}
+
+@media print {
+  button { display: none }
+
+  .prints-alone {
+    padding: 0;
+    border: 0;
+    font-size: 11pt;
+
+    &, :global(*) { background: #fff !important; color: #000 !important }
+    .rows :global(table) { border-collapse: collapse }
+    .rows :global(:is(th, td)) { padding: 0.15rem 0.4rem; border: 1px solid #000; font-size: inherit; line-height: 1.2 }
+  }
+}

@@ -1,5 +1,6 @@
 // The slate to dive by, or what to mend before there can be one.
 import fields
+import icons { Icon }
 import extra/data_table
 import ./planner
 import ./rules/gear { Diver, Gear }
@@ -7,11 +8,31 @@ import ./rules/outlook { Outlook }
 import ./rules/slate { Row }
 import ./words
 
+// While this is true, a printout has only the slate. Otherwise it has the whole page.
+var prints_alone = false
+
+// A phone draws its printout again whenever the paper is changed, even after "afterprint". So the
+// slate stays alone until she's back on the page.
+action print_slate() {
+  restart if running
+
+  @prints_alone = true
+  _ = await Window.next_frame()
+  Window.print()
+  await Window.wait_for(["pointerdown", "keydown"])
+  @prints_alone = false
+}
+
 pub view SlatePanel() {
   live rows = slate.rows(planner.forecast)
 
-  <section class="panel slate" aria-labelledby="slate-title">
-    <header><h2 id="slate-title">"Dive slate"</h2></header>
+  <section class="panel slate" class.prints-alone={@prints_alone} aria-labelledby="slate-title">
+    <header>
+      <h2 id="slate-title">"Dive slate"</h2>
+      if @rows is not none {
+        <button on.click={print_slate()}><Icon name={icons.printer}/> "Print slate"</button>
+      }
+    </header>
     if @rows is some(rows) {
       <Slate rows={rows}/>
     } else {
@@ -97,7 +118,11 @@ view Slate(rows: List<Row>) {
     "Move on at the leaving time, or when either gauge is down to its leaving pressure, "
     "whichever comes first."
   </p>
-  <data_table.Table table={@table} label="Subjects, with when to leave each" class="rows"/>
+  <data_table.Table table={@table} label="Subjects, with when to leave each" class="rows">
+    view cell(record, field) {
+      <span class.name={field == "name"}>{@table.cell_text(record, field)}</span>
+    }
+  </data_table.Table>
   <dl class="facts">
     for diver in Diver.all {
       <div><dt>{words.title(diver)}</dt><dd>{supply(dive.gear.seen_by(diver))}</dd></div>

@@ -1,8 +1,10 @@
-import test_tabs { BrowserTab, css, open_tab }
+import json
+import test_tabs { BrowserTab, css, open_tab, wait }
 import ./helpers {
   deep_subject_last, enter, open_plan, plan_of, reef_with_a_big_tank, round_plan, same_tanks,
   slate_rows, text_of,
 }
+import ./rules/plan { Plan }
 
 with test_tabs
 
@@ -87,4 +89,56 @@ test "a plan with two faults is told of both, and one with no subjects to add on
   expect advice(tab).starts_with("The plan runs short at 24:01")
   expect advice(tab).ends_with("| Slow down the ascent at 29:00, which is too fast.")
   expect advice(open_plan(plan_of(Gear {}, [], 60))) == "Add a subject."
+}
+
+// It has eight subjects, with names as long as a link might give them.
+fn longest_slate() -> Plan {
+  var planned = plan_of(Gear { tank_liters: 30 }, List.filled(8, (120, 12, 10)), 120)
+  for id in 0..8 { planned.apply(:name(id, "W".repeat(300))) }
+  planned
+}
+
+fn start_printing(tab: BrowserTab) {
+  tab.click("Print slate")
+  wait(100ms)
+  tab.set_printing(true)
+}
+
+test "“Print slate” prints it alone, and eight subjects fit on one sheet" {
+  tab = open_plan(longest_slate())
+  start_printing(tab)
+  expect tab.screen().starts_with("at /\nDive slate")
+    and tab.screen().ends_with("and your training.")
+  expect not tab.is_visible("Print slate") and slate_rows(tab).size == 8
+
+  // These are the pixels inside the margins of A4 or Letter, upright and on its side.
+  for (width, height) in [(700, 960), (960, 700)] {
+    tab.resize(width, height)
+    expect (width, tab.bounding_box(css("html")).height <= F64(height)) == (width, true)
+    expect not tab.overflows_horizontally(css(".slate .rows"))
+  }
+}
+
+test "the browser's own Print has the whole page, once she's back on it" {
+  tab = open_plan(reef_with_a_big_tank())
+  start_printing(tab)
+  expect not tab.is_visible(css(".chart"))
+  tab.set_printing(false)
+  tab.press("ctrl+p")
+  tab.set_printing(true)
+  expect tab.is_visible(css(".chart"))
+}
+
+test "no slate gets onto paper if another tab makes the plan run short meanwhile" {
+  tab = open_plan(reef_with_a_big_tank())
+  start_printing(tab)
+  tab.store(:local, "plan", json.encode(round_plan(10, 15)))
+  expect advice(tab).starts_with("The plan runs short at 24:01")
+}
+
+test "the slate fits a phone" {
+  tab = open_plan(longest_slate())
+  tab.resize(each(340, 700), 800)
+  expect not tab.overflows_horizontally(css("html"))
+  expect not tab.overflows_horizontally(css(".slate .rows"))
 }

@@ -10,7 +10,9 @@ pub data Pressures { leaving_bar: Int, reserve_bar: Int }
 
 pub data Row { visit: Visit, yours: Pressures, buddys: Pressures }
 
-pub fn Row.seen_by(self, diver: Diver) -> Pressures { if diver == :you { @yours } else { @buddys } }
+pub fn Row.seen_by(self, diver: Diver) -> Pressures {
+  if diver == :you { @yours } else { @buddys }
+}
 
 // A row for each subject, or none if the plan isn't fit to dive by.
 pub fn rows(found: Outlook) -> List<Row>? {
