@@ -28,6 +28,10 @@ pub table title(diver: Diver) -> Str {
 
 // Whose gas is below the reserve at a shortfall, or none if both divers' is.
 pub fn short_diver(short: Mark) -> Diver? {
+  claim if short.is_short(:you) or short.is_short(:buddy) {
+    every diver: Diver { short.is_short(diver) == (result is none or result == diver) }
+  }
+
   if not short.is_short(:buddy) { :you } else if not short.is_short(:you) { :buddy } else { none }
 }
 

@@ -1,27 +1,72 @@
 // What the diver can rely on, from her side: in the times on the clock and the stops of her plan.
 import ./available { differs_only_at }
-import ./dive { Dive }
+import ./dive { Dive, Instant }
+import ./gas { Centimeters }
+import ./gear { Diver, Gear }
 import ./outlook { Turn }
+import ./pair { keeps_both_reserves }
+import ./physics
 import ./plan { Plan }
+import ./reserve
+import ./slate
 
 part promises_proof
 
-// Wherever she looks before the mark, the gauge is at or above the reserve, and at the mark it's
-// below. If there's no mark, that holds for the whole dive.
-pub proof fn the_first_short_moment_is_marked(planned: Plan, time: Int) {
+// Wherever they look before the mark, each gauge is at or above its reserve, and at the mark one of
+// them is below. If there's no mark, that holds for the whole dive.
+pub proof fn the_first_short_moment_is_marked(planned: Plan, time: Int, diver: Diver) {
   require time >= 0
 
   spec found = outlook.of(planned)
-  spec shown = found.mark_at(time).reading
+  spec shown = found.mark_at(time).seen_by(diver)
   claim if found.shortfall is some(short) {
-    short.reading.gas_bar < short.reading.reserve_bar
+    (short.reading.gas_bar < short.reading.reserve_bar
+        or short.buddy_reading.gas_bar < short.buddy_reading.reserve_bar)
       and (time >= short.reading.time or shown.gas_bar >= shown.reserve_bar)
   } else {
     shown.gas_bar >= shown.reserve_bar
   }
 
   leg = found.mark_at(time).leg
-  if found.dive.first_shortfall() is some(at) { legs_come_in_order(found.dive, at.leg, leg) }
+  if pair.first_shortfall(found.dive) is some(at) { legs_come_in_order(found.dive, at.leg, leg) }
+}
+
+// "With N bar to spare": neither gauge is ever closer to its reserve than that.
+pub proof fn the_closest_margin_is_the_smallest(planned: Plan, time: Int, diver: Diver) {
+  spec found = outlook.of(planned)
+  spec shown = found.mark_at(time).seen_by(diver)
+  claim shown.gas_bar - shown.reserve_bar
+    >= min(found.tightest.reading.spare_bar(), found.tightest.buddy_reading.spare_bar())
+
+  mark = found.mark_at(time)
+  at = Instant { leg: mark.leg, second: mark.reading.time - found.dive.start_of(mark.leg) }
+  pair.tightest_spares_least(found.dive, at)
+  pair.tightest_spares_least(found.dive.seen_by(:buddy), at)
+}
+
+// Her buddy's reserve is for the same shared ascent, so it's what hers would be in a tank that
+// size.
+pub proof fn they_share_one_ascent(gear: Gear, depth: Centimeters) {
+  claim reserve.bar(gear.seen_by(:buddy), depth)
+    == reserve.bar(Gear { ..gear, tank_liters: gear.other_tank().liters }, depth)
+}
+
+// With the same tank, fill and breathing rate, every figure is the one for her tank alone.
+pub proof fn a_matching_buddy_changes_nothing(planned: Plan) {
+  require planned.gear.other_tank() == planned.gear.tank()
+  require planned.gear.buddy_breathing == planned.gear.breathing
+
+  spec found = outlook.of(planned)
+  spec hers = found.dive
+  claim hers.seen_by(:buddy) == hers
+  claim found.shortfall?.reading == hers.first_shortfall().map(at => hers.reading(at))
+  claim found.tightest.reading == hers.reading(hers.tightest_from(0).0)
+  claim every index, visit in found.visits {
+    stay = 2 * index + 1
+    visit.available == available.minutes(hers, stay)
+      and visit.available_if_last == available.minutes(hers.straight_up_from(stay), stay)
+      and visit.limited_by is none
+  }
 }
 
 // A swim is marked if it rises faster than the limit that she entered, and only then.
@@ -40,18 +85,18 @@ pub proof fn every_fast_ascent_is_marked(planned: Plan, swim: Int) {
     == ((from - to) * 60 > planned.gear.ascent_limit * seconds)
 }
 
-// "N min available": with the rest of the plan unchanged, any stay up to N minutes keeps the
-// reserve for the whole dive, and none that's a minute longer does.
+// "N min available": with the rest of the plan unchanged, any stay up to N minutes keeps both
+// reserves for the whole dive, and none that's a minute longer does.
 pub proof fn the_available_minutes_are_safe(planned: Plan, stop: Int, changed: Dive) {
   require 0 <= stop < planned.stops.size
   require differs_only_at(outlook.of(planned).dive, changed, 2 * stop + 1)
 
   spec most = outlook.of(planned).visits[stop].available
   spec seconds = changed.legs[2 * stop + 1].seconds
-  claim if most >= 1 and seconds <= most * 60 { changed.keeps_reserve(changed.legs.size) }
-  claim if seconds >= (most + 1) * 60 { not changed.keeps_reserve(changed.legs.size) }
+  claim if most >= 1 and seconds <= most * 60 { keeps_both_reserves(changed) }
+  claim if seconds >= (most + 1) * 60 { not keeps_both_reserves(changed) }
 
-  available.covers_every_length(outlook.of(planned).dive, 2 * stop + 1, changed)
+  pair.covers_every_length(outlook.of(planned).dive, 2 * stop + 1, changed)
 }
 
 // "Or N min, if you go straight up from here": the same, for a dive that ends with that subject.
@@ -61,23 +106,23 @@ pub proof fn going_straight_up_is_safe(planned: Plan, stop: Int, changed: Dive) 
 
   spec most = outlook.of(planned).visits[stop].available_if_last
   spec seconds = changed.legs[2 * stop + 1].seconds
-  claim if most >= 1 and seconds <= most * 60 { changed.keeps_reserve(changed.legs.size) }
-  claim if seconds >= (most + 1) * 60 { not changed.keeps_reserve(changed.legs.size) }
+  claim if most >= 1 and seconds <= most * 60 { keeps_both_reserves(changed) }
+  claim if seconds >= (most + 1) * 60 { not keeps_both_reserves(changed) }
 
   shortened = outlook.of(planned).dive.straight_up_from(2 * stop + 1)
-  available.covers_every_length(shortened, 2 * stop + 1, changed)
+  pair.covers_every_length(shortened, 2 * stop + 1, changed)
 }
 
 // "Turn back by", for a plan that holds: leaving the last subject at any second up to that time
-// keeps the reserve all the way to the surface, and leaving a minute or more after it doesn't.
+// keeps both reserves all the way to the surface, and leaving a minute or more after it doesn't.
 pub proof fn turning_back_in_time_is_safe(planned: Plan, turn: Int, changed: Dive) {
   require outlook.of(planned).shortfall is none and outlook.of(planned).turn()?.time == turn
   require differs_only_at(outlook.of(planned).dive, changed, 2 * planned.stops.size - 1)
 
   spec stay = 2 * planned.stops.size - 1
   spec leaves = outlook.of(planned).dive.start_of(stay) + changed.legs[stay].seconds
-  claim if leaves <= turn { changed.keeps_reserve(changed.legs.size) }
-  claim if leaves >= turn + 60 { not changed.keeps_reserve(changed.legs.size) }
+  claim if leaves <= turn { keeps_both_reserves(changed) }
+  claim if leaves >= turn + 60 { not keeps_both_reserves(changed) }
 
   // The plan itself leaves in time.
   claim outlook.of(planned).dive.start_of(stay + 1) <= turn
@@ -86,15 +131,15 @@ pub proof fn turning_back_in_time_is_safe(planned: Plan, turn: Int, changed: Div
   last = found.visits[planned.stops.size - 1]
   prove last.is_stay(found.dive, stay)
   prove turn == found.dive.start_of(stay) + last.available * 60
-  available.covers_every_length(found.dive, stay, found.dive)
-  available.covers_every_length(found.dive, stay, changed)
+  pair.covers_every_length(found.dive, stay, found.dive)
+  pair.covers_every_length(found.dive, stay, changed)
 
   // With no minutes available she turns as she arrives, which is what the plan does already.
   prove if last.available == 0 and leaves <= turn { changed == found.dive }
 }
 
 // "Turn back by", for a plan that runs short: she's with that subject then, and going straight up
-// at any second of the stay until then keeps the reserve all the way to the surface.
+// at any second of the stay until then keeps both reserves all the way to the surface.
 pub proof fn turning_back_early_is_safe(planned: Plan, turn: Turn, changed: Dive) {
   require outlook.of(planned).shortfall is not none and outlook.of(planned).turn() == turn
 
@@ -104,14 +149,14 @@ pub proof fn turning_back_early_is_safe(planned: Plan, turn: Turn, changed: Dive
   claim visit.arrives <= turn.time <= visit.leaves
   claim if found.dive.goes_straight_up_as(changed, stay)
       and visit.arrives + changed.legs[stay].seconds <= turn.time {
-    changed.keeps_reserve(changed.legs.size)
+    keeps_both_reserves(changed)
   }
 
   // If that subject has minutes available, so does going on from there as planned.
   claim if visit.available > 0
       and differs_only_at(found.dive, changed, stay)
       and visit.arrives + changed.legs[stay].seconds <= turn.time {
-    changed.keeps_reserve(changed.legs.size)
+    keeps_both_reserves(changed)
   }
 
   // No later subject has a minute to give.
@@ -138,5 +183,47 @@ pub proof fn the_warnings_agree_with_the_mark(planned: Plan, stop: Int) {
   spec visit = found.visits[stop]
   claim visit.is_too_long() == (found.shortfall is not none or visit.available == 0)
 
-  available.covers_every_length(found.dive, 2 * stop + 1, found.dive)
+  pair.covers_every_length(found.dive, 2 * stop + 1, found.dive)
+}
+
+// There's a slate exactly when the plan has a subject, keeps both reserves and has no fast ascent.
+pub proof fn only_a_sound_plan_gets_a_slate(planned: Plan) {
+  spec found = outlook.of(planned)
+  spec is_hurried = any leg in found.dive.legs {
+    (leg.from - leg.to) * 60 > planned.gear.ascent_limit * leg.seconds
+  }
+
+  claim (slate.rows(found) is not none)
+    == (planned.stops.size > 0 and keeps_both_reserves(found.dive) and not is_hurried)
+
+  fast = found.dive.fast_ascents()
+  prove if fast.size > 0 { fast.has(fast[0]) and is_hurried }
+}
+
+// A diver who leaves a subject with the slate's pressure or more, and dives the rest as planned, is
+// never below the reserve from then on. One who leaves with a bar less, or less still, is.
+pub proof fn the_leaving_pressures_are_safe(
+  planned: Plan,
+  rows: List<slate.Row>,
+  stop: Int,
+  diver: Diver,
+  bar: Int,
+) {
+  require slate.rows(outlook.of(planned)) == rows and 0 <= stop < planned.stops.size
+
+  spec found = outlook.of(planned)
+  claim rows.size == planned.stops.size and rows[stop].visit == found.visits[stop]
+
+  spec own = found.dive.seen_by(diver)
+  spec shown = rows[stop].seen_by(diver)
+  claim slate.can_leave_with(own, 2 * stop + 2, bar) == (bar >= shown.leaving_bar)
+  claim shown.reserve_bar == reserve.bar(own.gear, planned.stops[stop].depth * 100)
+
+  // A gauge that's falling during the stay comes to the leaving pressure no later than the reserve.
+  claim shown.leaving_bar >= shown.reserve_bar
+
+  prove shown.leaving_bar == slate.leaving_bar(own, 2 * stop + 2)
+  prove slate.can_leave_with(own, 2 * stop + 2, shown.leaving_bar)
+  prove own.legs[2 * stop + 2].depth_at(0) == planned.stops[stop].depth * 100
+  prove physics.held(own.gear, shown.leaving_bar) >= own.legs[2 * stop + 2].demand(own.gear, 0)
 }

@@ -2,8 +2,11 @@
 import ./dive { Dive, Instant }
 import ./gear { Diver }
 import ./outlook { Outlook, Visit }
+import ./physics
 import ./plan
 import ./reserve
+
+part slate_proof
 
 // One diver's figures at one subject.
 pub data Pressures { leaving_bar: Int, reserve_bar: Int }
@@ -16,6 +19,9 @@ pub fn Row.seen_by(self, diver: Diver) -> Pressures {
 
 // A row for each subject, or none if the plan isn't fit to dive by.
 pub fn rows(found: Outlook) -> List<Row>? {
+  claim never panics
+  claim terminates
+
   if found.shortfall is not none or not found.fast_ascents.is_empty() or found.visits.is_empty() {
     return none
   }
@@ -36,12 +42,44 @@ fn pressures(dive: Dive, stay: Int) -> Pressures {
   }
 }
 
+// Whether a diver who starts leg `first` with this pressure has the reserve at every second from
+// then to the surface. What came before plays no part.
+pub spec fn can_leave_with(dive: Dive, first: Int, bar: Int) -> Bool {
+  every leg in first..dive.legs.size {
+    every second in 0..=dive.legs[leg].seconds {
+      physics.held(dive.gear, bar) - dive.legs[first..leg].sum(it => it.cost(dive.gear))
+        >= dive.legs[leg].demand(dive.gear, second)
+    }
+  }
+}
+
 // The fewest whole bar with which a diver can start leg `first`, dive the rest, and never be below
 // the reserve.
 pub fn leaving_bar(dive: Dive, first: Int) -> Int {
   require 0 <= first < dive.legs.size
+  claim every bar: Int { can_leave_with(dive, first, bar) == (bar >= result) }
 
   // Less gas now is that much less at every later moment, so the tightest of those decides.
   (_, spare) = dive.tightest_from(first)
-  (dive.gas_left(Instant { leg: first, second: 0 }) - spare).ceil_div(dive.gear.gas_per_bar())
+  needed = dive.gas_left(Instant { leg: first, second: 0 }) - spare
+  proof tightest_decides(dive, first, needed)
+  needed.ceil_div(dive.gear.gas_per_bar())
+}
+
+// The harm to rule out. At any second after leaving with the slate's pressure, what the diver
+// really has would get two of them to the surface.
+pub proof fn nobody_who_leaves_in_time_runs_out(dive: Dive, first: Int, at: Instant) {
+  require dive.has(at) and 0 <= first <= at.leg
+
+  spec left = physics.held(dive.gear, leaving_bar(dive, first))
+    - dive.legs[first..at.leg].sum(it => physics.breathed(dive.gear, it, it.seconds))
+    - physics.breathed(dive.gear, dive.legs[at.leg], at.second)
+  spec depth = dive.legs[at.leg].depth_at(at.second)
+  claim reserve.is_enough(dive.gear, depth, left / physics.held(dive.gear, 1))
+
+  prove can_leave_with(dive, first, leaving_bar(dive, first))
+  prove dive.legs[first..at.leg].sum(it => it.cost(dive.gear))
+    == dive.legs[first..at.leg].sum(it => physics.breathed(dive.gear, it, it.seconds))
+  prove left >= physics.held(dive.gear, reserve.bar(dive.gear, depth))
+  prove left / physics.held(dive.gear, 1) >= reserve.bar(dive.gear, depth)
 }
