@@ -40,6 +40,8 @@ pub proof fn the_closest_margin_is_the_smallest(planned: Plan, time: Int, diver:
 
   mark = found.mark_at(time)
   at = Instant { leg: mark.leg, second: mark.reading.time - found.dive.start_of(mark.leg) }
+
+  // Each tank has its own tightest second, and the closer of the two is the one that's shown.
   pair.tightest_spares_least(found.dive, at)
   pair.tightest_spares_least(found.dive.seen_by(:buddy), at)
 }

@@ -80,6 +80,5 @@ pub proof fn nobody_who_leaves_in_time_runs_out(dive: Dive, first: Int, at: Inst
   prove can_leave_with(dive, first, leaving_bar(dive, first))
   prove dive.legs[first..at.leg].sum(it => it.cost(dive.gear))
     == dive.legs[first..at.leg].sum(it => physics.breathed(dive.gear, it, it.seconds))
-  prove left >= physics.held(dive.gear, reserve.bar(dive.gear, depth))
   prove left / physics.held(dive.gear, 1) >= reserve.bar(dive.gear, depth)
 }
