@@ -1,7 +1,8 @@
 # Air for the Photo Dive
 
 Why do ten minutes with a deep seahorse cost so much air? Drag a dive's depth over time, and watch
-each subject drain the tank and move the moment to turn back.
+each subject drain your tank and your buddy's, and move the moment to turn back. Then print a slate
+to dive by.
 
 **It doesn't calculate decompression.** It counts gas only, and is no substitute for a dive
 computer or for training.
@@ -11,12 +12,16 @@ and this one has been tried only in Chromium.
 
 ## Using it
 
-1. Enter your tank, your and your buddy's breathing rates, and your ascent limit. **Reserve** has
-   the settings for the shared ascent. An entry counts once you press Enter or leave its field.
+1. Enter your tank, your and your buddy's breathing rates, and your ascent limit. Untick
+   **Buddy's tank is the same as mine** to enter another. **Reserve** has the settings for the shared
+   ascent. An entry counts once you press Enter or leave its field.
 2. Drag a subject up or down for its depth, and sideways for how long the swim to it takes. Drag
    the knob after it to linger. The arrow keys do the same, and Escape cancels a drag.
 3. Read each subject's available minutes. Its card can rename, reorder or remove it.
-4. Point at the chart or press play, to see the gauge and the reserve at any moment.
+4. Point at the chart or press play, to see both gauges and reserves at any moment. Your buddy's lines
+   are the dashed ones.
+5. Once the plan holds, **Print slate** prints the slate alone. The browser's own Print still has
+   the whole page.
 
 The plan is saved in the browser, and **Copy link** shares it. Every change can be undone until the
 tab is closed or reloaded, or another tab changes the plan. A plan of yours that a link or an example
@@ -69,38 +74,52 @@ site/src/rules, and promises.stet there has the main ones in the diver's terms.
   written as JSON, for a save or a link, reads back the same.
 - **The dive that's checked is the planned one,** with her gear, depths and times. It starts and ends
   at the surface, and has no jumps between its legs.
-- **An edit puts its value in the plan,** and changes nothing else. Adding, removing or moving a
-  subject may retime swims, but keeps the gear and the other subjects' depths and minutes. Moving a
-  handle changes its own depth, stay or swim by that much, up to its limit, and no other.
+- **Her buddy's dive** has the same profile and the same shared ascent, with the buddy's tank and
+  rate. What's said below of the gas, the reserve and the gauge holds for each tank.
+- **With the same tank, fill and rate,** both tanks' figures are equal. The mark, the closest margin
+  and both kinds of minutes are those of her tank alone, and no card is given a tank to name.
+- **An edit puts its value in the plan,** and changes nothing else, except that a buddy's tank that's
+  the same as hers follows it. Adding, removing or moving a subject may retime swims, but keeps the
+  gear and the other subjects' depths and minutes. Moving a handle changes its own depth, stay or
+  swim by that much, up to its limit, and no other.
 - **The gas that's counted is what the physics says,** as physics.stet adds it up second by second.
   That's exact during a stay and at the end of a swim. In the middle of a swim it may count up to
   0.05% more of that swim's gas, and never less.
 - **The reserve** is the smallest whole number of bar that covers the shared ascent, with the time to
   rise rounded up to a second.
-- **The shortfall is marked** if the gas is below the reserve at any whole second, and only then. The
-  mark has the time, the leg and the figures of the first such second.
+- **The shortfall is marked** if either tank is below its reserve at any whole second, and only then.
+  The mark has the time, the leg and both tanks' figures for the first such second.
+- **The closest margin** is that of a real second, and neither gauge ever has fewer bar to spare.
 - **The gauge** is rounded down, and reads less than the reserve exactly when the gas is short. At
   any other second, the gas that she really has would get both divers up.
 - **A swim is marked as too fast** exactly when it rises faster than the limit. It's marked once,
   from its start, and slowing it down brings it within the limit.
-- **Available minutes:** if there are any, a stay of up to that long keeps the reserve for the whole
-  dive. A stay that's a minute or more longer doesn't. A subject is flagged as too long exactly when
-  the plan runs short, or it has no minutes.
+- **Available minutes:** if there are any, a stay of up to that long keeps both reserves for the
+  whole dive. A stay that's a minute or more longer doesn't. A card is given a tank to name exactly
+  when that one allows fewer. A subject is flagged as too long exactly when the plan runs short, or
+  it has no minutes.
 - **"Or N min, if you go straight up from here":** the same holds for a dive that ends with that
   subject, and rises at the limit.
 - **"Turn back by", for a plan that holds:** leaving the last subject at any second up to then keeps
-  the reserve to the surface, and leaving a minute or more later doesn't.
+  both reserves to the surface, and leaving a minute or more later doesn't.
 - **"Turn back by", for a plan that runs short:** she's with the named subject then, and going
-  straight up at the limit at any second of the stay until then keeps the reserve. So does going on
+  straight up at the limit at any second of the stay until then keeps both reserves. So does going on
   as planned, if that subject has minutes available. No later subject has a minute to give. That
   the time is no earlier than it need be is only tested.
-- **No sum, index or division in the page's own code can fail,** and the chart's time axis has room
-  for the whole dive.
+- **There's a slate** exactly when the plan has a subject, keeps both reserves and has no fast
+  ascent. It has a row for each subject, in order, with its times and both reserves at its depth.
+- **A diver who leaves with the slate's pressure,** or more, and dives the rest as planned, is never
+  below the reserve from then on. One who leaves with a bar less is. The pressure is never under the
+  reserve beside it, and what's really left at each later second would get both divers up.
+- **No sum, index or division in the page's own code can fail,** and the chart has room for the
+  whole dive and both fills.
 
 ### Where the proofs stop
 
 - They end at the figures that the views are given. No claim says what's drawn or written.
 - They're about whole seconds, with the depth rounded to the deeper centimeter.
+- "Below the reserve" goes by the gas that's counted, and the reserve as it's rounded. So one bar less
+  than a leaving pressure would be marked, though it may be short only by that rounding.
 - The available minutes and "Turn back by" take the other swims as planned, even one that's marked
   as too fast. Slowing it down can lower them.
 - physics.stet and `is_enough` in reserve.stet are the model that the code is proved against. They
@@ -111,15 +130,17 @@ site/src/rules, and promises.stet there has the main ones in the diver's terms.
 
 - The numbers of a saved or linked plan are checked against their limits as it's read. A bad link
   leaves her plan alone, and a bad save gives way to the example. A name's length isn't checked, and
-  any gear that a link leaves out gets its usual value.
+  any gear that a link leaves out gets its usual value. A buddy's tank needs both its size and fill.
 - A field turns down a number that's outside its limits. That those are the plan's own limits is
   checked on every entry, and tested at both ends of each field.
 
 ## What's only tested
 
-- All that's drawn or put into words: the curves, the marks, the gauge, the cards and the
-  explanations. Page tests read them back and compare them with hand-worked figures. The marks, the
-  minutes and the curves are also compared with a plain model, on generated plans.
+- All that's drawn or put into words: the curves, the marks, the gauges, the cards, the slate and
+  the explanations. Page tests read them back and compare them with hand-worked figures. The marks,
+  the minutes, the curves and the slate are also compared with a plain model, on generated plans.
+- That the slate prints alone, and that eight subjects fit a sheet of A4 or Letter. That it's black
+  on white, and that lines which coincide both show, was only checked by eye.
 - That each field, button and handle makes the edit that it should, and that the page shows the
   figures of the current plan.
 - That a subject is added or moved to the right place, and the times of the swims that this makes.
@@ -130,15 +151,17 @@ Neither proofs nor tests say that the model fits a real diver. The page lists wh
 
 ## The code
 
-site/src/rules has the calculations, with no vars or views. planner.stet holds the plan, and
+site/src/rules has the calculations, with no vars or views. Most are about one tank: `seen_by` turns
+a dive into her buddy's, and pair.stet puts the two answers together. planner.stet holds the plan, and
 cursor.stet the moment that's shown. site/src/chart draws and drags the profile, and each other file
 in site/src is one part of the page or a helper for them. rules/physics.stet and model.tests repeat
 the calculations on purpose, so don't merge either with the code that it checks.
 
-It uses Stet's look, icons, menus, toasts, shortcuts, extra/sortable and extra/undo. It leaves out:
+It uses Stet's look, icons, menus, toasts, shortcuts, extra/sortable, extra/undo and, for the slate,
+extra/data_table. It leaves out:
 
-- extra/data_table, since the subjects are cards that are put in order by hand, and nothing is
-  sorted or filtered.
+- extra/data_table for the subjects, which are cards that are put in order by hand, and for the
+  parts of the reserve, which are a short sum beside the gauges.
 - extra/gestures and extra/sortable/dragging. The first pans and zooms, and the second makes a
   finger rest before it drags, where a handle on the chart should move at once.
 - The menus' Popover, since a click outside closes it before its field has sent what was typed.
