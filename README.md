@@ -57,9 +57,21 @@ subjects, down to 40 m.
   that's marked as too fast.
 - **A leaving pressure** on the slate is the smallest whole number of bar with which that diver can
   leave that subject, dive the rest as planned, and never be below the reserve from then on.
+- **Each diver's gauge** has a mark every 1 bar, 10 bar or 100 psi, and a bar is 14.504 psi. The two
+  choices are part of the gear, and the box for the buddy's tank doesn't affect them. Older saves,
+  links and plans set aside open with 1 bar. A link with any other gauge is a bad link.
+- **Every leaving pressure and reserve on the slate is a mark on that diver's gauge.** It's the lowest
+  mark that's at or above the figure in whole bar, so 41 bar is written as 50 bar, or as 600 psi.
+  Each is rounded by itself, and not worked out from the next subject's mark. For a psi gauge, the
+  fill is followed by the nearest whole psi.
+- **Choosing a gauge changes no figure except that diver's pressures on the slate.** The rest of the
+  page stays in bar, and with 1 bar so do they.
 - **There's no slate** for a plan that runs short, has an ascent that's too fast, or has no subjects.
 - **What a minute costs, and where the air goes,** are about her own tank.
-- **With the same tank, fill and breathing rate,** every figure is that of her tank alone.
+- **With the same tank, fill and breathing rate,** every figure is that of her tank alone, though the
+  slate still writes each diver's on that diver's gauge.
+- **No knob on the chart hides a caption.** A caption that a knob would touch moves aside, and the
+  knob stays where it is.
 
 Gas is compared with the reserve after that's rounded up, so the mark always agrees with the figures
 on the page. The rounded reserve falls in steps, so a stay that ends right on it can dip below in the
