@@ -34,6 +34,9 @@ test "a link that's cut short, or breaks a limit, leaves the plan alone" {
     `{"gear":{"tank_liters":0}}`,
     `{"gear":{"buddy_tank":{"liters":12,"fill_bar":301}}}`,
     `{"gear":{"buddy_tank":{"liters":12}}}`,
+    `{"gear":{"your_gauge":"five_bar"}}`,
+    `{"gear":{"buddy_gauge":100}}`,
+    `{"gear":{"buddy_gauge":null}}`,
     `{"stops":[` + "{stop},{stop}]\}",
   )
 

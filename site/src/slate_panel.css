@@ -2,6 +2,16 @@
 
 header { display: flex; align-items: center; justify-content: space-between; gap: 0.5rem }
 
+.choices {
+  display: grid;
+  grid-template-columns: repeat(2, minmax(0, 10.5rem));
+  gap: 0.75rem;
+
+  label { gap: 0.15rem; margin: 0 }
+  span { color: var(--faint); font-size: 0.8rem; font-weight: 400 }
+  select { background-color: var(--deep); font-weight: 600 }
+}
+
 .to-mend { margin: 0; color: var(--alarm-text) }
 
 .rule { font-weight: 600 }
@@ -32,7 +42,7 @@ header { display: flex; align-items: center; justify-content: space-between; gap
 }
 
 @media print {
-  button { display: none }
+  button, .choices { display: none }
 
   .prints-alone {
     padding: 0;

@@ -3,6 +3,7 @@ import fields
 import icons { Icon }
 import extra/data_table
 import ./planner
+import ./rules/dial { Dial }
 import ./rules/gear { Diver, Gear }
 import ./rules/outlook { Outlook }
 import ./rules/slate { Row }
@@ -33,6 +34,10 @@ pub view SlatePanel() {
         <button on.click={print_slate()}><Icon name={icons.printer}/> "Print slate"</button>
       }
     </header>
+    <div class="choices">
+      <GaugeChoice diver={:you} label="Your gauge"/>
+      <GaugeChoice diver={:buddy} label="Buddy's gauge"/>
+    </div>
     if @rows is some(rows) {
       <Slate rows={rows}/>
     } else {
@@ -42,6 +47,20 @@ pub view SlatePanel() {
       </ul>
     }
   </section>
+}
+
+view GaugeChoice(diver: Diver, label: Str) {
+  <label>
+    <span>{label}</span>
+    <select
+      value={planner.current.gear.gauge_of(diver)}
+      on.change={planner.change(:gear(planner.current.gear.with_gauge(diver, value)))}
+    >
+      for gauge in Dial.all {
+        <option value={gauge.name}>{words.on_dial(gauge, gauge.step)}</option>
+      }
+    </select>
+  </label>
 }
 
 fn to_mend(forecast: Outlook) -> List<Text> {

@@ -110,6 +110,7 @@ test "“Print slate” prints it alone, and eight subjects fit on one sheet" {
   expect tab.screen().starts_with("at /\nDive slate")
     and tab.screen().ends_with("and your training.")
   expect not tab.is_visible("Print slate") and slate_rows(tab).size == 8
+  expect not tab.is_visible("Your gauge") and not tab.is_visible("Buddy's gauge")
 
   // These are the pixels inside the margins of A4 or Letter, upright and on its side.
   for (width, height) in [(700, 960), (960, 700)] {

@@ -1,4 +1,5 @@
 // How figures are put into words.
+import ./rules/dial { Dial }
 import ./rules/gas
 import ./rules/gear { Diver, Gear, Tank }
 import ./rules/leg { Leg }
@@ -37,6 +38,9 @@ pub fn short_diver(short: Mark) -> Diver? {
 
 // What the gauge shows. A plan can ask for more than the tank holds, but a gauge stops at 0.
 pub fn gauge(bar: Int) -> Text { "{max(0, bar)} bar" }
+
+// A pressure in a gauge's own unit.
+pub fn on_dial(face: Dial, pressure: Int) -> Text { "{pressure} {face.unit}" }
 
 // What something takes from the tank, rounded up to a tenth of a bar.
 pub fn cost(gear: Gear, amount: gas.Amount) -> Text {

@@ -1,5 +1,6 @@
-// What the diver enters about both tanks, their breathing and the ascent that they plan for.
+// What the diver enters about both tanks and gauges, their breathing and the ascent they plan for.
 import json { Json }
+import ./dial { Dial }
 import ./gas { Tenths }
 import ./physics
 
@@ -29,6 +30,8 @@ pub data Gear {
   kept_bar: Kept = 10,
   // This is none while her buddy's tank is the same as hers.
   buddy_tank: Tank? = none,
+  your_gauge: Dial = :one_bar,
+  buddy_gauge: Dial = :one_bar,
 }
 
 pub Tank is Json
@@ -48,8 +51,23 @@ pub fn Gear.with_same_tanks(self, are_same: Bool) -> Gear {
   Gear { ..self, buddy_tank: if are_same { none } else { @other_tank() } }
 }
 
+pub fn Gear.gauge_of(self, diver: Diver) -> Dial {
+  if diver == :you { @your_gauge } else { @buddy_gauge }
+}
+
+pub fn Gear.with_gauge(self, diver: Diver, gauge: Dial) -> Gear {
+  claim every other: Diver {
+    result.gauge_of(other) == if other == diver { gauge } else { @gauge_of(other) }
+  }
+
+  claim Gear { ..result, your_gauge: @your_gauge, buddy_gauge: @buddy_gauge } == self
+
+  if diver == :you { Gear { ..self, your_gauge: gauge } } else { Gear { ..self, buddy_gauge: gauge } }
+}
+
 // The gear as that diver would have entered it. The rules for one tank are about `tank_liters`,
-// `fill_bar` and `breathing`, so this is how they're applied to her buddy's.
+// `fill_bar` and `breathing`, so this is how they're applied to her buddy's. None of those rules
+// reads the gauges, which aren't swapped.
 pub fn Gear.seen_by(self, diver: Diver) -> Gear {
   claim if diver == :you {
     result == self

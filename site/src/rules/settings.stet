@@ -43,6 +43,7 @@ pub fn Setting.written(self, gear: Gear, value: Tenths) -> Gear {
 
   // No other setting changes, except that a buddy's tank that's the same as hers stays the same.
   claim self is :buddy_tank | :buddy_fill or result.buddy_tank == gear.buddy_tank
+  claim (result.your_gauge, result.buddy_gauge) == (gear.your_gauge, gear.buddy_gauge)
   claim every other: Setting {
     follows =
       gear.buddy_tank is none and (self, other) is (:tank, :buddy_tank) | (:fill, :buddy_fill)
