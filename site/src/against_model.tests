@@ -121,9 +121,10 @@ fn check_slate(tab: BrowserTab, gear: Gear, profile: [Stretch]) {
   expect slate_rows(tab) == List.filled_by(profile.size / 2, stop => {
     stay = profile[2 * stop + 1]
     arrives = profile[..2 * stop + 1].sum(it => it.seconds)
-    pressures = tanks.map(
-      it => "{model.least_to_leave(it, profile, stop)} bar | {model.reserve_at(it, stay.to * 100)} bar"
-    )
+    pressures = tanks.flat_map(it => [
+      model.written(it.gauge, model.least_to_leave(it, profile, stop)),
+      model.written(it.gauge, model.reserve_at(it, stay.to * 100)),
+    ])
     "Ray {stop} | {stay.to} m | {clock(arrives)} | {clock(arrives + stay.seconds)} | {pressures.join(" | ")}"
   })
 }

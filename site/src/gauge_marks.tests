@@ -1,6 +1,7 @@
 // Choosing each diver's gauge, and the slate in its marks.
-import test_tabs { BrowserTab, css, open_tab }
-import ./helpers { enter, same_tanks, text_of }
+import test_tabs { BrowserTab, css, open_tab, wait }
+import ./helpers { available, enter, open_plan, plan_of, same_tanks, slate_rows, text_of }
+import ./rules/gear { Gear }
 
 with test_tabs
 
@@ -92,4 +93,98 @@ test "two tabs can each choose a gauge" {
   first.type(yours, "10 bar")
   second.type(buddys, "100 psi")
   expect gauges(first) == ("ten_bar", "hundred_psi") and gauges(second) == gauges(first)
+}
+
+fn supplies(tab: BrowserTab) -> List<Text> { tab.texts(css(".facts dd"))[..2] }
+
+test "with 1 bar, the slate is in whole bar" {
+  tab = open_tab("/?dive={old_wall}")
+  expect slate_rows(tab) == [
+    "Seahorse | 24 m | 2:00 | 10:00 | 97 bar | 79 bar | 89 bar | 66 bar",
+    "Wreck | 7 m | 13:00 | 28:00 | 48 bar | 47 bar | 41 bar | 40 bar",
+  ]
+
+  expect supplies(tab)
+    == ["12 L at 200 bar, breathing 18 L/min", "15 L at 200 bar, breathing 22 L/min"]
+}
+
+test "each diver's pressures are marks on that diver's gauge, on screen and on paper" {
+  tab = wall_with_marks()
+  expect available(tab) == "18 min available | 36 min available"
+  expect text_of(tab, ".turn-back").starts_with("Turn back by 49:00")
+  if each(false, true) {
+    tab.click("Print slate")
+    wait(100ms)
+    tab.set_printing(true)
+  }
+
+  expect slate_rows(tab) == [
+    "Seahorse | 24 m | 2:00 | 10:00 | 100 bar | 80 bar | 1300 psi | 1000 psi",
+    "Wreck | 7 m | 13:00 | 28:00 | 50 bar | 50 bar | 600 psi | 600 psi",
+  ]
+
+  expect supplies(tab)
+    == ["12 L at 200 bar, breathing 18 L/min", "15 L at 200 bar (2901 psi), breathing 22 L/min"]
+}
+
+test "the marks follow a shorter stay" {
+  tab = wall_with_marks()
+  enter(tab, "Stay with Wreck", "12")
+  expect slate_rows(tab) == [
+    "Seahorse | 24 m | 2:00 | 10:00 | 90 bar | 80 bar | 1200 psi | 1000 psi",
+    "Wreck | 7 m | 13:00 | 25:00 | 50 bar | 50 bar | 600 psi | 600 psi",
+  ]
+}
+
+// Her buddy would need 1900 psi at 24 m, to still have 800 at the end of the next stay.
+test "a leaving pressure is worked out from the reserves, and not from their marks" {
+  tab = wall_with_marks()
+  enter(tab, "Depth of Wreck", "10")
+  enter(tab, "Your buddy's", "20")
+  enter(tab, "Buddy's tank size", "11")
+  enter(tab, "Buddy's tank filled to", "207")
+  expect slate_rows(tab) == [
+    "Seahorse | 24 m | 2:00 | 10:00 | 110 bar | 80 bar | 1800 psi | 1200 psi",
+    "Wreck | 10 m | 13:00 | 28:00 | 50 bar | 50 bar | 800 psi | 800 psi",
+  ]
+
+  expect supplies(tab)[1] == "11 L at 207 bar (3002 psi), breathing 20 L/min"
+}
+
+test "divers with the same tank each have their own gauge" {
+  tab = open_plan(plan_of(Gear {}, [(120, 10, 17)], 240))
+  stay = "Seahorse | 17 m | 2:00 | 12:00"
+  tab.type(yours, "100 psi")
+  expect slate_rows(tab) == ["{stay} | 900 psi | 900 psi | 60 bar | 59 bar"]
+  expect supplies(tab)
+    == ["12 L at 200 bar (2901 psi), breathing 18 L/min", "12 L at 200 bar, breathing 18 L/min"]
+  tab.type(buddys, "10 bar")
+  expect slate_rows(tab) == ["{stay} | 900 psi | 900 psi | 60 bar | 60 bar"]
+  tab.click("Undo")
+  expect slate_rows(tab) == ["{stay} | 900 psi | 900 psi | 60 bar | 59 bar"]
+}
+
+// The owner's cases would all pass with the nearest mark, which here is too little.
+test "a pressure just above a mark goes up to the next, and a fill in bar isn't rounded" {
+  tab = wall_with_marks()
+  tab.type(yours, "100 psi")
+  tab.type(buddys, "10 bar")
+  enter(tab, "Buddy's tank filled to", "207")
+
+  // Her 97, 79, 48 and 47 bar are 1407, 1146, 696 and 682 psi.
+  expect slate_rows(tab) == [
+    "Seahorse | 24 m | 2:00 | 10:00 | 1500 psi | 1200 psi | 90 bar | 70 bar",
+    "Wreck | 7 m | 13:00 | 28:00 | 700 psi | 700 psi | 50 bar | 40 bar",
+  ]
+
+  expect supplies(tab)[1] == "15 L at 207 bar, breathing 22 L/min"
+}
+
+test "choosing a gauge changes nothing that's written outside the slate" {
+  tab = open_tab("/?dive={old_wall}")
+  rest = "main > :not(.slate)"
+  before = text_of(tab, rest)
+  expect before.contains("Turn back by 49:00") and before.contains("Where the air goes")
+  tab.type(each(yours, buddys), each("10 bar", "100 psi"))
+  expect text_of(tab, rest) == before
 }

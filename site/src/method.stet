@@ -17,7 +17,8 @@ pub view Method() {
       </li>
       <li>
         "A leaving pressure on the slate is the least, in whole bar, with which that diver can leave "
-        "the subject, dive the rest as planned and never be below the reserve."
+        "the subject, dive the rest as planned and never be below the reserve. The slate rounds "
+        "that and the reserve up to a mark on that diver's gauge, at 14.504 psi to the bar."
       </li>
       <li>
         "It assumes seawater at sea level, an ideal gas and steady breathing. Cold, current, effort "

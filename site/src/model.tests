@@ -1,11 +1,12 @@
 // A slow, plain dive for the page to be compared with. It follows the rules in README.md one second
 // at a time, and calls none of the page's functions.
+import ./rules/dial { Dial }
 import ./rules/gas { Tenths }
 import ./rules/gear { Gear, Tank }
 import ./rules/plan { Plan, Stop, StopDepth, StopId, Swim }
 
 // One diver's tank and breathing, both in tenths, with the gear that the two of them plan by.
-pub data Supply { liters: Int, fill: Int, rate: Int, gear: Gear }
+pub data Supply { liters: Int, fill: Int, rate: Int, gauge: Dial, gear: Gear }
 
 // Hers, and then her buddy's.
 pub fn supplies(gear: Gear) -> [Supply; 2] {
@@ -13,10 +14,11 @@ pub fn supplies(gear: Gear) -> [Supply; 2] {
     liters: gear.tank_liters.units,
     fill: gear.fill_bar,
     rate: gear.breathing.units,
+    gauge: gear.your_gauge,
     gear,
   }
 
-  var buddys = Supply { ..hers, rate: gear.buddy_breathing.units }
+  var buddys = Supply { ..hers, rate: gear.buddy_breathing.units, gauge: gear.buddy_gauge }
   if gear.buddy_tank is some(tank) {
     (buddys.liters, buddys.fill) = (tank.liters.units, tank.fill_bar)
   }
@@ -105,6 +107,19 @@ pub fn least_to_leave(supply: Supply, profile: [Stretch], stop: Int) -> Int {
   short + 1
 }
 
+// The first mark that isn't under this pressure, found by counting up the dial.
+pub fn written(gauge: Dial, bar: Int) -> Text {
+  (step, unit, wanted) = match gauge {
+    :one_bar => (1, "bar", F64(bar))
+    :ten_bar => (10, "bar", F64(bar))
+    :hundred_psi => (100, "psi", F64(bar) * 14.504)
+  }
+
+  var mark = 0
+  while F64(mark) < wanted { mark += step }
+  "{mark} {unit}"
+}
+
 pub fn straight_up(gear: Gear, profile: [Stretch], stop: Int) -> List<Stretch> {
   from = profile[2 * stop + 1].to
   up = Stretch { from, to: 0, seconds: (from * 60).ceil_div(gear.ascent_limit), place: "" }
@@ -119,7 +134,7 @@ type LikelySize = Tenths where 10 <= it <= 18
 type LikelyFill = Int where 180 <= it <= 232
 
 // What a test draws to make a plan from. Most drawn gear runs short within seconds, so half of the
-// plans take only its ascent limit, and have a buddy who's much like her.
+// plans take only its ascent limit and gauges, and have a buddy who's much like her.
 pub data Sketch {
   gear: Gear,
   has_usual_tank: Bool,
@@ -143,7 +158,12 @@ pub fn plan_from(sketch: Sketch) -> Plan {
     })
   }
 
-  var usual = Gear { ascent_limit: sketch.gear.ascent_limit }
+  var usual = Gear {
+    ascent_limit: sketch.gear.ascent_limit,
+    your_gauge: sketch.gear.your_gauge,
+    buddy_gauge: sketch.gear.buddy_gauge,
+  }
+
   if sketch.likely_buddy is some((rate, tank)) {
     usual.buddy_breathing = rate
     usual.buddy_tank = tank.map(((liters, fill_bar)) => Tank { liters, fill_bar })

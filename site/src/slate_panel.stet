@@ -105,10 +105,10 @@ fn line(row: Row) -> Line {
     depth: "{stop.depth} m",
     arrive: words.clock(row.visit.arrives),
     leave: words.clock(row.visit.leaves),
-    your_pressure: "{row.yours.leaving_bar} bar",
-    your_reserve: "{row.yours.reserve_bar} bar",
-    buddy_pressure: "{row.buddys.leaving_bar} bar",
-    buddy_reserve: "{row.buddys.reserve_bar} bar",
+    your_pressure: words.on_dial(row.yours.gauge, row.yours.leaving),
+    your_reserve: words.on_dial(row.yours.gauge, row.yours.reserve),
+    buddy_pressure: words.on_dial(row.buddys.gauge, row.buddys.leaving),
+    buddy_reserve: words.on_dial(row.buddys.gauge, row.buddys.reserve),
   }
 }
 
@@ -144,7 +144,7 @@ view Slate(rows: List<Row>) {
   </data_table.Table>
   <dl class="facts">
     for diver in Diver.all {
-      <div><dt>{words.title(diver)}</dt><dd>{supply(dive.gear.seen_by(diver))}</dd></div>
+      <div><dt>{words.title(diver)}</dt><dd>{supply(dive.gear, diver)}</dd></div>
     }
     <div><dt>"Ascent limit"</dt><dd>"{dive.gear.ascent_limit} m/min"</dd></div>
     <div><dt>"Surface at"</dt><dd>{words.clock(dive.duration())}</dd></div>
@@ -155,6 +155,13 @@ view Slate(rows: List<Row>) {
   </p>
 }
 
-fn supply(gear: Gear) -> Text {
-  "{words.tank(gear.tank())}, breathing {words.tenths(gear.breathing.units)} L/min"
+fn supply(gear: Gear, diver: Diver) -> Text {
+  own = gear.seen_by(diver)
+  psi = if gear.gauge_of(diver) == :hundred_psi {
+    " ({dial.nearest_psi(own.fill_bar)} psi)"
+  } else {
+    ""
+  }
+
+  "{words.tank(own.tank())}{psi}, breathing {words.tenths(own.breathing.units)} L/min"
 }

@@ -92,8 +92,9 @@ test "a plan with two faults is told of both, and one with no subjects to add on
 }
 
 // It has eight subjects, with names as long as a link might give them.
-fn longest_slate() -> Plan {
-  var planned = plan_of(Gear { tank_liters: 30 }, List.filled(8, (120, 12, 10)), 120)
+fn longest_slate(gauge: Dial) -> Plan {
+  gear = Gear { tank_liters: 30, your_gauge: gauge, buddy_gauge: gauge }
+  var planned = plan_of(gear, List.filled(8, (120, 12, 10)), 120)
   for id in 0..8 { planned.apply(:name(id, "W".repeat(300))) }
   planned
 }
@@ -105,7 +106,7 @@ fn start_printing(tab: BrowserTab) {
 }
 
 test "“Print slate” prints it alone, and eight subjects fit on one sheet" {
-  tab = open_plan(longest_slate())
+  tab = open_plan(longest_slate(each(Dial.one_bar, Dial.hundred_psi)))
   start_printing(tab)
   expect tab.screen().starts_with("at /\nDive slate")
     and tab.screen().ends_with("and your training.")
@@ -138,7 +139,7 @@ test "no slate gets onto paper if another tab makes the plan run short meanwhile
 }
 
 test "the slate fits a phone" {
-  tab = open_plan(longest_slate())
+  tab = open_plan(longest_slate(each(Dial.one_bar, Dial.hundred_psi)))
   tab.resize(each(340, 700), 800)
   expect not tab.overflows_horizontally(css("html"))
   expect not tab.overflows_horizontally(css(".slate .rows"))

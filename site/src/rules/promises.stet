@@ -202,14 +202,15 @@ pub proof fn only_a_sound_plan_gets_a_slate(planned: Plan) {
   prove if fast.size > 0 { fast.has(fast[0]) and is_hurried }
 }
 
-// A diver who leaves a subject with the slate's pressure or more, and dives the rest as planned, is
-// never below the reserve from then on. One who leaves with a bar less, or less still, is.
+// Both of a diver's pressures are marks on that diver's gauge. A diver who leaves a subject with the
+// needle at the slate's pressure or above, and dives the rest as planned, is never below the reserve
+// from then on. One who leaves with the whole bar of a lower mark is.
 pub proof fn the_leaving_pressures_are_safe(
   planned: Plan,
   rows: List<slate.Row>,
   stop: Int,
   diver: Diver,
-  bar: Int,
+  needle: Int,
 ) {
   require slate.rows(outlook.of(planned)) == rows and 0 <= stop < planned.stops.size
 
@@ -218,14 +219,24 @@ pub proof fn the_leaving_pressures_are_safe(
 
   spec own = found.dive.seen_by(diver)
   spec shown = rows[stop].seen_by(diver)
-  claim slate.can_leave_with(own, 2 * stop + 2, bar) == (bar >= shown.leaving_bar)
-  claim shown.reserve_bar == reserve.bar(own.gear, planned.stops[stop].depth * 100)
+  spec gauge = if diver == :you { planned.gear.your_gauge } else { planned.gear.buddy_gauge }
+  claim shown.gauge == gauge and gauge.has_mark(shown.leaving) and gauge.has_mark(shown.reserve)
+
+  spec bar = gauge.whole_bar(needle)
+  claim if needle >= shown.leaving or gauge.has_mark(needle) {
+    slate.can_leave_with(own, 2 * stop + 2, bar) == (needle >= shown.leaving)
+  }
+
+  // The reserve is the lowest mark that covers it. On a gauge of 1 bar, that's the reserve itself.
+  spec reserve_bar = reserve.bar(own.gear, planned.stops[stop].depth * 100)
+  claim if gauge.has_mark(needle) { (bar >= reserve_bar) == (needle >= shown.reserve) }
 
   // A gauge that's falling during the stay comes to the leaving pressure no later than the reserve.
-  claim shown.leaving_bar >= shown.reserve_bar
+  claim shown.leaving >= shown.reserve
 
-  prove shown.leaving_bar == slate.leaving_bar(own, 2 * stop + 2)
-  prove slate.can_leave_with(own, 2 * stop + 2, shown.leaving_bar)
+  spec least = slate.leaving_bar(own, 2 * stop + 2)
+  prove shown.leaving == gauge.mark_for(least)
+  prove slate.can_leave_with(own, 2 * stop + 2, least)
   prove own.legs[2 * stop + 2].depth_at(0) == planned.stops[stop].depth * 100
-  prove physics.held(own.gear, shown.leaving_bar) >= own.legs[2 * stop + 2].demand(own.gear, 0)
+  prove physics.held(own.gear, least) >= own.legs[2 * stop + 2].demand(own.gear, 0)
 }

@@ -1,4 +1,5 @@
 // The slate is the plan as the divers take it under water, where they go by their gauges.
+import ./dial { Dial }
 import ./dive { Dive, Instant }
 import ./gear { Diver }
 import ./outlook { Outlook, Visit }
@@ -8,8 +9,8 @@ import ./reserve
 
 part slate_proof
 
-// One diver's figures at one subject.
-pub data Pressures { leaving_bar: Int, reserve_bar: Int }
+// One diver's figures at one subject, as marks on that diver's gauge and in its unit.
+pub data Pressures { gauge: Dial, leaving: Int, reserve: Int }
 
 pub data Row { visit: Visit, yours: Pressures, buddys: Pressures }
 
@@ -28,17 +29,19 @@ pub fn rows(found: Outlook) -> List<Row>? {
 
   List.filled_by(found.visits.size, index => Row {
     visit: found.visits[index],
-    yours: pressures(found.dive, plan.stay_leg(index)),
-    buddys: pressures(found.dive.seen_by(:buddy), plan.stay_leg(index)),
+    yours: pressures(found.dive, :you, plan.stay_leg(index)),
+    buddys: pressures(found.dive, :buddy, plan.stay_leg(index)),
   })
 }
 
-fn pressures(dive: Dive, stay: Int) -> Pressures {
+fn pressures(dive: Dive, diver: Diver, stay: Int) -> Pressures {
   require 0 <= stay < dive.legs.size - 1
 
+  (own, gauge) = (dive.seen_by(diver), dive.gear.gauge_of(diver))
   Pressures {
-    leaving_bar: leaving_bar(dive, stay + 1),
-    reserve_bar: reserve.bar(dive.gear, dive.legs[stay].to * 100),
+    gauge,
+    leaving: gauge.mark_for(leaving_bar(own, stay + 1)),
+    reserve: gauge.mark_for(reserve.bar(own.gear, own.legs[stay].to * 100)),
   }
 }
 
@@ -66,18 +69,19 @@ pub fn leaving_bar(dive: Dive, first: Int) -> Int {
   needed.ceil_div(dive.gear.gas_per_bar())
 }
 
-// The harm to rule out. At any second after leaving with the slate's pressure, what the diver
-// really has would get two of them to the surface.
-pub proof fn nobody_who_leaves_in_time_runs_out(dive: Dive, first: Int, at: Instant) {
+// The harm to rule out. At any second after leaving with the slate's pressure, on any gauge, what the
+// diver really has would get two of them to the surface.
+pub proof fn nobody_who_leaves_in_time_runs_out(dive: Dive, gauge: Dial, first: Int, at: Instant) {
   require dive.has(at) and 0 <= first <= at.leg
 
-  spec left = physics.held(dive.gear, leaving_bar(dive, first))
+  spec bar = gauge.whole_bar(gauge.mark_for(leaving_bar(dive, first)))
+  spec left = physics.held(dive.gear, bar)
     - dive.legs[first..at.leg].sum(it => physics.breathed(dive.gear, it, it.seconds))
     - physics.breathed(dive.gear, dive.legs[at.leg], at.second)
   spec depth = dive.legs[at.leg].depth_at(at.second)
   claim reserve.is_enough(dive.gear, depth, left / physics.held(dive.gear, 1))
 
-  prove can_leave_with(dive, first, leaving_bar(dive, first))
+  prove can_leave_with(dive, first, bar)
   prove dive.legs[first..at.leg].sum(it => it.cost(dive.gear))
     == dive.legs[first..at.leg].sum(it => physics.breathed(dive.gear, it, it.seconds))
   prove left / physics.held(dive.gear, 1) >= reserve.bar(dive.gear, depth)
