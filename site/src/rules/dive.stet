@@ -157,6 +157,12 @@ pub fn Dive.tightest_from(self, first: Int) -> (Instant, Int) {
     every second in 0..=@legs[leg].seconds { @margin(leg, second) >= result.1 }
   }
 
+  // A tie goes to the earlier instant.
+  claim result.0.second == @legs[result.0.leg].tightest_second(@gear)
+  claim every leg in first..result.0.leg {
+    every second in 0..=@legs[leg].seconds { @margin(leg, second) > result.1 }
+  }
+
   var tightest = @tightest_on(first)
   for index in first + 1..@legs.size {
     // The tightest so far is a real instant.
@@ -166,6 +172,12 @@ pub fn Dive.tightest_from(self, first: Int) -> (Instant, Int) {
     invariant tightest.1 == @margin(tightest.0.leg, tightest.0.second)
     invariant every leg in first..index {
       every second in 0..=@legs[leg].seconds { @margin(leg, second) >= tightest.1 }
+    }
+
+    invariant tightest.0.leg < index
+    invariant tightest.0.second == @legs[tightest.0.leg].tightest_second(@gear)
+    invariant every leg in first..tightest.0.leg {
+      every second in 0..=@legs[leg].seconds { @margin(leg, second) > tightest.1 }
     }
 
     here = @tightest_on(index)

@@ -62,7 +62,11 @@ pub fn Gear.with_gauge(self, diver: Diver, gauge: Dial) -> Gear {
 
   claim Gear { ..result, your_gauge: @your_gauge, buddy_gauge: @buddy_gauge } == self
 
-  if diver == :you { Gear { ..self, your_gauge: gauge } } else { Gear { ..self, buddy_gauge: gauge } }
+  if diver == :you {
+    Gear { ..self, your_gauge: gauge }
+  } else {
+    Gear { ..self, buddy_gauge: gauge }
+  }
 }
 
 // The gear as that diver would have entered it. The rules for one tank are about `tank_liters`,

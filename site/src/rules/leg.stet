@@ -66,12 +66,16 @@ pub fn Leg.tightest_second(self, gear: Gear) -> Int {
   claim 0 <= result <= @seconds
   claim every second in 0..=@seconds { @demand(gear, second) <= @demand(gear, result) }
 
+  // A tie goes to the earlier second.
+  claim every second in 0..result { @demand(gear, second) < @demand(gear, result) }
+
   if @is_level() { return @seconds }
 
   var tightest = 0, most = @demand(gear, 0)
   for second in 1..=@seconds {
     invariant 0 <= tightest <= @seconds and most == @demand(gear, tightest)
     invariant every earlier in 0..second { @demand(gear, earlier) <= most }
+    invariant every earlier in 0..tightest { @demand(gear, earlier) < most }
 
     demand = @demand(gear, second)
     if demand > most { (tightest, most) = (second, demand) }

@@ -3,10 +3,11 @@ import ./available { differs_only_at }
 import ./dive { Dive, Instant }
 import ./gas { Centimeters }
 import ./gear { Diver, Gear }
-import ./outlook { Turn }
+import ./outlook { Turn, Visit }
 import ./pair { keeps_both_reserves }
 import ./physics
 import ./plan { Plan }
+import ./regauged
 import ./reserve
 import ./slate
 
@@ -202,9 +203,9 @@ pub proof fn only_a_sound_plan_gets_a_slate(planned: Plan) {
   prove if fast.size > 0 { fast.has(fast[0]) and is_hurried }
 }
 
-// Both of a diver's pressures are marks on that diver's gauge. A diver who leaves a subject with the
-// needle at the slate's pressure or above, and dives the rest as planned, is never below the reserve
-// from then on. One who leaves with the whole bar of a lower mark is.
+// Both of a diver's pressures are marks on that diver's gauge. A diver who leaves a subject with
+// the needle at the slate's pressure or above, and dives the rest as planned, is never below the
+// reserve from then on. One who leaves with the whole bar of a lower mark is.
 pub proof fn the_leaving_pressures_are_safe(
   planned: Plan,
   rows: List<slate.Row>,
@@ -239,4 +240,60 @@ pub proof fn the_leaving_pressures_are_safe(
   prove slate.can_leave_with(own, 2 * stop + 2, least)
   prove own.legs[2 * stop + 2].depth_at(0) == planned.stops[stop].depth * 100
   prove physics.held(own.gear, least) >= own.legs[2 * stop + 2].demand(own.gear, 0)
+  prove least >= reserve_bar and gauge.whole_bar(shown.leaving) >= least
+}
+
+// Choosing a gauge changes none of the figures that the page is given, at any second of the dive.
+pub proof fn a_gauge_changes_no_figure(before: Plan, after: Plan, diver: Diver, at: Instant) {
+  require has_only_another_gauge(before, after, diver)
+
+  spec was = outlook.of(before)
+  spec now = outlook.of(after)
+  claim now.dive.legs == was.dive.legs and now.fast_ascents == was.fast_ascents
+  claim now.visits == was.visits
+  claim now.shortfall == was.shortfall and now.tightest == was.tightest
+  claim if was.dive.has(at) {
+    every whose: Diver {
+      now.dive.seen_by(whose).reading(at) == was.dive.seen_by(whose).reading(at)
+    }
+  }
+
+  prove regauged.are_alike(was.dive, now.dive)
+  prove every index, visit in now.visits { visit == was.visits[index] } by {
+    same_visit(was.dive, now.dive, 2 * index + 1, was.visits[index], visit)
+  }
+
+  regauged.same_marks(was.dive, now.dive)
+  if pair.first_shortfall(was.dive) is some(short) { same_readings(was.dive, now.dive, short) }
+  same_readings(was.dive, now.dive, pair.tightest(was.dive))
+  if was.dive.has(at) { same_readings(was.dive, now.dive, at) }
+}
+
+// Nor does it make or take away a slate, or change its times or the other diver's pressures.
+pub proof fn a_gauge_changes_only_its_own_pressures(
+  before: Plan,
+  after: Plan,
+  diver: Diver,
+  stop: Int,
+) {
+  require has_only_another_gauge(before, after, diver) and 0 <= stop < before.stops.size
+
+  spec other = if diver == :you { Diver.buddy } else { Diver.you }
+  spec was = slate.rows(outlook.of(before))
+  spec now = slate.rows(outlook.of(after))
+  claim (now is none) == (was is none)
+  claim if (was, now) is (some(old_rows), some(rows)) {
+    rows[stop].visit == old_rows[stop].visit
+      and rows[stop].seen_by(other) == old_rows[stop].seen_by(other)
+  }
+
+  a_gauge_changes_no_figure(before, after, diver, Instant { leg: 0, second: 0 })
+  (a, b) = (outlook.of(before).dive.seen_by(other), outlook.of(after).dive.seen_by(other))
+  regauged.same_leaving_bar(a, b, 2 * stop + 2)
+}
+
+spec fn has_only_another_gauge(before: Plan, after: Plan, diver: Diver) -> Bool {
+  after.gear == before.gear.with_gauge(diver, after.gear.gauge_of(diver))
+    and after.stops == before.stops
+    and after.last_swim == before.last_swim
 }

@@ -1,7 +1,9 @@
 // The slate is the plan as the divers take it under water, where they go by their gauges.
 import ./dial { Dial }
 import ./dive { Dive, Instant }
+import ./gas
 import ./gear { Diver }
+import ./leg
 import ./outlook { Outlook, Visit }
 import ./physics
 import ./plan
@@ -58,7 +60,7 @@ pub spec fn can_leave_with(dive: Dive, first: Int, bar: Int) -> Bool {
 
 // The fewest whole bar with which a diver can start leg `first`, dive the rest, and never be below
 // the reserve.
-pub fn leaving_bar(dive: Dive, first: Int) -> Int {
+pub fn leaving_bar(dive: Dive, first: Int) -> gas.Bar {
   require 0 <= first < dive.legs.size
   claim every bar: Int { can_leave_with(dive, first, bar) == (bar >= result) }
 
@@ -69,8 +71,8 @@ pub fn leaving_bar(dive: Dive, first: Int) -> Int {
   needed.ceil_div(dive.gear.gas_per_bar())
 }
 
-// The harm to rule out. At any second after leaving with the slate's pressure, on any gauge, what the
-// diver really has would get two of them to the surface.
+// The harm to rule out. At any second after leaving with the slate's pressure, on any gauge, what
+// the diver really has would get two of them to the surface.
 pub proof fn nobody_who_leaves_in_time_runs_out(dive: Dive, gauge: Dial, first: Int, at: Instant) {
   require dive.has(at) and 0 <= first <= at.leg
 
