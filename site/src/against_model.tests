@@ -1,11 +1,12 @@
 // What the page says and draws for generated plans, against a plain model.
 import test_tabs { BrowserTab, css }
-import ./helpers { open_plan, slate_rows, text_of }
+import ./chart/ruler { Ruler }
+import ./helpers { NoRuler, open_plan, slate_rows, text_of }
 import ./model { Second, Sketch, Stretch, clock }
 import ./rules/gear { Gear }
 import ./rules/plan { Plan, Stop }
 
-with test_tabs
+with test_tabs, Ruler = NoRuler {}
 
 // The heading of a plan that runs short.
 fn check_early_turn(tab: BrowserTab, gear: Gear, profile: [Stretch]) {

@@ -7,6 +7,7 @@ import widgets/shortcuts
 import widgets/toasts
 import ./air_budget { AirBudget }
 import ./chart/chart { Chart }
+import ./chart/ruler { BrowserRuler, Ruler }
 import ./depth_lesson { DepthLesson }
 import ./fast_ascents { FastAscents }
 import ./gear_form { GearForm }
@@ -17,6 +18,8 @@ import ./slate_panel { SlatePanel }
 import ./subjects { Subjects }
 import ./toolbar { Toolbar }
 import ./verdict { Verdict }
+
+with Ruler = BrowserRuler {}
 
 type Shortcut = undo | redo | cancel
 

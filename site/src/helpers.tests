@@ -1,5 +1,7 @@
+import browser
 import json
 import test_tabs { BrowserTab, css, open_blank_tab }
+import ./chart/ruler { Ruler }
 import ./rules/dive { round_gear }
 import ./rules/gear { Gear, Tank }
 import ./rules/plan { Plan, Stay, Stop, StopDepth, StopId, Subject, Swim }
@@ -65,4 +67,11 @@ pub fn slate_rows(tab: BrowserTab) -> List<Text> {
     tab.count(css(".slate tbody tr")),
     index => text_of(tab, ".slate tbody tr:nth-child({index + 1}) td"),
   )
+}
+
+// With this, no caption moves, and a test that runs many times can use the simulated browser.
+pub data NoRuler {}
+
+pub NoRuler is Ruler {
+  fn watch(self, _plot: HTMLElement) {}
 }

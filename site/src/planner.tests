@@ -1,9 +1,10 @@
 import json
 import test_tabs { BrowserTab, css, open_tab }
-import ./helpers { available, enter, open_plan, round_plan, text_of }
+import ./chart/ruler { Ruler }
+import ./helpers { NoRuler, available, enter, open_plan, round_plan, text_of }
 import ./rules/gear
 
-with test_tabs
+with test_tabs, Ruler = NoRuler {}
 
 test "changes can be undone and redone, by the buttons or the keys" {
   tab = open_plan(round_plan(10, 15))

@@ -32,6 +32,9 @@ pub fn Scale.stretched_for(self, dive: Dive) -> Scale {
 // Places are percentages of a drawing's width or height.
 pub fn Scale.across(self, time: Int) -> F64 { 100.0 * F64(time) / F64(@seconds) }
 
+// Whether a label has too little room on the left of this time.
+pub fn Scale.is_early(self, time: Int) -> Bool { @across(time) < 25.0 }
+
 pub fn Scale.up(self, bar: Int) -> F64 { 100.0 * F64(max(0, bar)) / F64(@bar) }
 
 pub fn down(centimeters: Int) -> F64 { F64(centimeters) / F64(gas.max_meters) }

@@ -1,3 +1,5 @@
+/* captions.stet has the sizes and places of the knobs, pictures, captions and speed tags too. */
+
 .sea {
   --sky: 2.6rem;
   position: relative;
@@ -114,6 +116,9 @@ svg { overflow: visible }
 /* This one floats, to keep clear of the knob of a shallow stop. */
 .surfacing .knob { translate: -15% -80% }
 
+/* The captions keep clear of the knobs at the screen's size, which isn't the paper's. */
+@media print { .knob { display: none } }
+
 .hint {
   position: absolute;
   right: var(--right);
@@ -134,6 +139,9 @@ svg { overflow: visible }
   line-height: 1.25;
   text-align: center;
   white-space: nowrap;
+
+  /* One that has made way for a knob has its subject's color. */
+  &.moved { box-shadow: inset 0 0 0 1px var(--subject) }
 
   b { color: #fff; font-weight: 600 }
   .over { color: var(--alarm-text) }

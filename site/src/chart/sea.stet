@@ -1,4 +1,5 @@
 // The upper half of the chart: the depth profile, and the subjects along it.
+import browser
 import icons { Icon }
 import ../art { Portrait }
 import ../cursor
@@ -6,19 +7,31 @@ import ../planner
 import ../rules/gas
 import ../rules/outlook { FastAscent, Visit }
 import ../words
+import ./captions { Plot, Shift }
 import ./curves
 import ./dragging { Grip }
+import ./ruler { Ruler }
 import ./scale { Scale }
 
 pub view Sea(room: Scale) {
   live profile = curves.profile(planner.forecast.dive)
+  live shifts = if ruler.plot_size is some((width, height)) {
+    captions.shifts(planner.forecast, Plot { width, height, room })
+  } else {
+    []
+  }
 
   <div class="sea">
     <p id="how-to-drag" class="hint">
       "Drag a subject to move it, or its knob to linger."
       <span class="sr-only">" The arrow keys move them too."</span>
     </p>
-    <div class="plot" id="sea" class.crowded={planner.current.stops.size > 3}>
+    <div
+      class="plot"
+      id="sea"
+      class.crowded={planner.current.stops.size > captions.uncrowded}
+      on.mount={Ruler.watch(element)}
+    >
       for meters in scale.meter_ticks() {
         <div class="grid-line" style.top="{scale.down(meters * 100)}%" aria-hidden="true">
           <span>"{meters} m"</span>
@@ -52,7 +65,9 @@ pub view Sea(room: Scale) {
       </svg>
       <Diver room={room}/>
       <Surfacing room={room}/>
-      for visit in planner.forecast.visits key visit.stop.id { <Stay visit={visit} room={room}/> }
+      for index, visit in planner.forecast.visits key visit.stop.id {
+        <Stay visit={visit} room={room} shift={@shifts.get(index) else Shift {}}/>
+      }
       for ascent in planner.forecast.fast_ascents key ascent.swim {
         <SpeedTag ascent={ascent} room={room}/>
       }
@@ -60,7 +75,7 @@ pub view Sea(room: Scale) {
   </div>
 }
 
-view Stay(visit: Visit, room: Scale) {
+view Stay(visit: Visit, room: Scale, shift: Shift) {
   stop = visit.stop
   excess = max(0, stop.minutes - visit.available)
 
@@ -79,7 +94,11 @@ view Stay(visit: Visit, room: Scale) {
       aria-label="{stop.title()} at {stop.depth} m, reached at {words.clock(visit.arrives)}"
     >
       <Portrait subject={stop.subject}/>
-      <span class="caption">
+      <span
+        class="caption"
+        class.moved={shift != Shift {}}
+        style.translate="{shift.right / captions.per_rem}rem {shift.down / captions.per_rem}rem"
+      >
         <b>"{stop.minutes} min at {stop.depth} m"</b>
         <span class.over={visit.is_too_long()}>"{visit.available} min available"</span>
       </span>
@@ -123,7 +142,7 @@ view SpeedTag(ascent: FastAscent, room: Scale) {
 
   <span
     class="speed-tag"
-    class.early={place < 25.0}
+    class.early={room.is_early(ascent.starts + leg.seconds)}
     style.left="{place}%"
     style.top="{scale.down(leg.to * 100)}%"
   >

@@ -1,0 +1,90 @@
+import test_tabs { BoundingBox, BrowserTab, css, wait }
+import ../helpers { available, open_plan, plan_of, reef_with_a_big_tank, text_of }
+import ../rules/examples { Example }
+import ../rules/gear { Gear }
+import ../rules/plan { Plan, Stay, Stop, StopDepth, StopId, Swim }
+
+with test_tabs
+
+fn resize(tab: BrowserTab, width: Int) {
+  tab.resize(width, 1400)
+  wait(20ms)
+}
+
+fn shown_captions(tab: BrowserTab) -> List<BoundingBox> {
+  if tab.is_visible(css(".caption")) { tab.bounding_boxes(css(".caption")) } else { [] }
+}
+
+fn hidden_by(tab: BrowserTab, selector: Str) -> List<BoundingBox> {
+  covers = tab.bounding_boxes(css(selector))
+  shown_captions(tab).filter(caption => covers.any(it => it != caption and it.overlaps(caption)))
+}
+
+test "on a phone, nothing hides a digit of the reef's captions" {
+  tab = open_plan(reef_with_a_big_tank())
+  resize(tab, each(375, 390))
+  expect available(tab) == "10 min available | 13 min available | 14 min available"
+  expect shown_captions(tab).size == 3
+  expect hidden_by(tab, ".knob, .caption, .subject img") == []
+}
+
+test "a caption moves only while it has to" {
+  tab = open_plan(reef_with_a_big_tank())
+  resize(tab, 375)
+  expect text_of(tab, ".moved b") == "10 min at 16 m | 8 min at 5 m"
+  resize(tab, 1280)
+  expect tab.count(css(".moved")) == 0
+}
+
+test "a finger can drag each knob, and the captions keep clear meanwhile" {
+  (knob, minutes) = each((0, "8 | 10 | 8"), (1, "6 | 10 | 8"), (2, "8 | 8 | 8"), (3, "8 | 10 | 6"))
+  tab = open_plan(reef_with_a_big_tank(), has_touch: true)
+  resize(tab, 375)
+
+  // The chart shows 45 minutes, and the first knob is the dive's end.
+  (plot, box) = (tab.bounding_box(css("#sea")), tab.bounding_boxes(css(".knob"))[knob])
+  (x, y) = (box.x + box.width / 2.0 - plot.x, box.y + box.height / 2.0 - plot.y)
+  tab.finger_down(css("#sea"), x, y)
+  tab.finger_move(css("#sea"), x - plot.width * 2.0 / 45.0, y)
+  expect hidden_by(tab, ".knob") == []
+  tab.finger_up()
+  expect tab.texts(css(".caption b")).map(it => "{it.cut(' ').0}").join(" | ") == minutes
+  expect tab.count(css(".too-fast")) == if knob == 0 { 1 } else { 0 }
+}
+
+// Among many subjects, a short stay's caption shows only when it has the focus.
+fn check_with_focus_on(tab: BrowserTab, stop: Stop) {
+  subject = ".subject-{stop.subject.name} .subject"
+  tab.press_in(css(subject), "shift")
+  expect tab.is_visible(css("{subject} .caption")) and hidden_by(tab, ".knob") == []
+}
+
+fn check_every_caption(planned: Plan, width: Int) {
+  tab = open_plan(planned)
+  resize(tab, width)
+  for stop in planned.stops { check_with_focus_on(tab, stop) }
+}
+
+type Width = Int where 320 <= it <= 1400
+type ShortStay = Int where 0 <= it <= 20
+data Profile { rows: List<(Swim, ShortStay, StopDepth)>, focus: StopId } where rows.size <= 8
+
+test "no knob touches a caption, for any plan in any window" (profile: Profile, width: Width) {
+  set_time_limit(120s)
+  rows = profile.rows.map(((swim, minutes, depth)) => (swim, Stay(minutes), depth))
+  planned = plan_of(Gear {}, rows, 60)
+  tab = open_plan(planned)
+  resize(tab, width)
+  if planned.stops.get(profile.focus) is some(stop) { check_with_focus_on(tab, stop) }
+  expect hidden_by(tab, ".knob") == []
+}
+
+test "nor when eight knobs make a wall, or the minutes have four digits" {
+  set_time_limit(120s)
+  wall = plan_of(Gear {}, List.filled_by(8, index => (15, 0, StopDepth(5 + 5 * index))), 300)
+  sipping = Gear { tank_liters: 40, fill_bar: 300, breathing: 5, buddy_breathing: 5 }
+  long = plan_of(sipping, [(60, 4, 12), (60, 2, 1), (60, 1, 13)], 120)
+  check_every_caption(each(wall, long), each(340, 700, 1280))
+}
+
+test "nor in the examples, on a phone" { check_every_caption(each(Example.all).plan(Gear {}), 375) }
