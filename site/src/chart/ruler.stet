@@ -5,7 +5,9 @@ import ./captions
 // The plot's width and height in sixteenths of a rem, once it has been drawn.
 pub var plot_size: (F64, F64)? = none
 
-pub port Ruler { watch(plot: HTMLElement) }
+pub port Ruler {
+  watch(plot: HTMLElement)
+}
 
 pub data BrowserRuler {}
 
