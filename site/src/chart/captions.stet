@@ -31,8 +31,6 @@ pub fn shifts(found: Outlook, plot: Plot) -> List<Shift> {
   homes = found.visits.map(it => plot.caption(it))
   var places = copy homes
   for index, home in homes {
-    invariant places.size == homes.size
-
     var neighbors = copy scenery
     for other, visit in found.visits {
       is_shown = found.visits.size <= uncrowded or plot.length(visit) >= 88.0

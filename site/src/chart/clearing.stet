@@ -20,8 +20,6 @@ pub fn clear_of(knobs: [Rect], home: Rect, neighbors: [Rect], bounds: Rect) -> R
     invariant is_clear(best, knobs) and identical(best, Rect { ..home, x: best.x, y: best.y })
 
     for y in tops {
-      invariant is_clear(best, knobs) and identical(best, Rect { ..home, x: best.x, y: best.y })
-
       tried = Rect { ..home, x, y }
       if distance(tried, home) >= least or not is_inside(tried, bounds) { continue }
       if not is_clear(tried, knobs) { continue }

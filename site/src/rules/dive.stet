@@ -176,9 +176,6 @@ pub fn Dive.tightest_from(self, first: Int) -> (Instant, Int) {
 
     invariant tightest.0.leg < index
     invariant tightest.0.second == @legs[tightest.0.leg].tightest_second(@gear)
-    invariant every leg in first..tightest.0.leg {
-      every second in 0..=@legs[leg].seconds { @margin(leg, second) > tightest.1 }
-    }
 
     here = @tightest_on(index)
     if here.1 < tightest.1 { tightest = here }

@@ -74,6 +74,8 @@ pub fn Leg.tightest_second(self, gear: Gear) -> Int {
   var tightest = 0, most = @demand(gear, 0)
   for second in 1..=@seconds {
     invariant 0 <= tightest <= @seconds and most == @demand(gear, tightest)
+
+    // No second so far asks for more, and none before the tightest asks for as much.
     invariant every earlier in 0..second { @demand(gear, earlier) <= most }
     invariant every earlier in 0..tightest { @demand(gear, earlier) < most }
 

@@ -265,8 +265,6 @@ pub proof fn a_gauge_changes_no_figure(before: Plan, after: Plan, diver: Diver, 
 
   regauged.same_marks(was.dive, now.dive)
   if pair.first_shortfall(was.dive) is some(short) { same_readings(was.dive, now.dive, short) }
-  same_readings(was.dive, now.dive, pair.tightest(was.dive))
-  if was.dive.has(at) { same_readings(was.dive, now.dive, at) }
 }
 
 // Nor does it make or take away a slate, or change its times or the other diver's pressures.

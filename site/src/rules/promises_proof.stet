@@ -13,9 +13,6 @@ proof fn same_readings(a: Dive, b: Dive, at: Instant) {
   require regauged.are_alike(a, b) and a.has(at)
   claim a.reading(at) == b.reading(at)
   claim a.seen_by(:buddy).reading(at) == b.seen_by(:buddy).reading(at)
-
-  regauged.same_reading(a, b, at)
-  regauged.same_reading(a.seen_by(:buddy), b.seen_by(:buddy), at)
 }
 
 proof fn same_visit(a: Dive, b: Dive, stay: Int, in_a: Visit, in_b: Visit) {
@@ -23,8 +20,5 @@ proof fn same_visit(a: Dive, b: Dive, stay: Int, in_a: Visit, in_b: Visit) {
   require in_a.is_stay(a, stay) and in_b.is_stay(b, stay) and in_a.stop == in_b.stop
   claim in_a == in_b
 
-  prove outlook.gas_per_minute(a, a.legs[stay].from) == outlook.gas_per_minute(b, a.legs[stay].from)
-
-  regauged.same_minutes(a, b, stay)
   regauged.same_minutes(a.straight_up_from(stay), b.straight_up_from(stay), stay)
 }

@@ -11,13 +11,9 @@ proof fn tightest_decides(dive: Dive, first: Int, needed: Int) {
     can_leave_with(dive, first, bar) == (physics.held(dive.gear, bar) >= needed)
   }
 
-  // No dive needs more than the costliest legs and the largest reserve.
+  // No dive needs more than 17 of the costliest legs before its tightest, and two for that one.
   claim 0 <= needed <= 19 * leg.max_cost
 
   spec at = dive.tightest_from(first).0
-  spec between = dive.legs[first..at.leg].sum(it => it.cost(dive.gear))
-  prove needed == between + dive.legs[at.leg].demand(dive.gear, at.second)
-  prove 0 <= between <= 17 * leg.max_cost
-  prove reserve.bar(dive.gear, dive.legs[at.leg].depth_at(at.second)) <= 20_000
   prove dive.legs[at.leg].demand(dive.gear, at.second) <= 2 * leg.max_cost
 }
