@@ -91,9 +91,16 @@ test "a plan with two faults is told of both, and one with no subjects to add on
   expect advice(open_plan(plan_of(Gear {}, [], 60))) == "Add a subject."
 }
 
-// It has eight subjects, with names as long as a link might give them.
+// It has eight subjects, with names as long as a link might give them, and gear with decimals.
 fn longest_slate(gauge: Dial) -> Plan {
-  gear = Gear { tank_liters: 30, your_gauge: gauge, buddy_gauge: gauge }
+  gear = Gear {
+    tank_liters: 30.5,
+    breathing: 18.5,
+    buddy_breathing: 18.5,
+    your_gauge: gauge,
+    buddy_gauge: gauge,
+  }
+
   var planned = plan_of(gear, List.filled(8, (120, 12, 10)), 120)
   for id in 0..8 { planned.apply(:name(id, "W".repeat(300))) }
   planned

@@ -88,3 +88,10 @@ test "nor when eight knobs make a wall, or the minutes have four digits" {
 }
 
 test "nor in the examples, on a phone" { check_every_caption(each(Example.all).plan(Gear {}), 375) }
+
+test "a printout has the captions, and no knobs to hide them" {
+  tab = open_plan(reef_with_a_big_tank())
+  expect tab.is_visible(css(".knob"))
+  tab.set_printing(true)
+  expect not tab.is_visible(css(".knob")) and shown_captions(tab).size == 3
+}
