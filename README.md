@@ -20,13 +20,14 @@ and this one has been tried only in Chromium.
 3. Read each subject's available minutes. Its card can rename, reorder or remove it.
 4. Point at the chart or press play, to see both gauges and reserves at any moment. Your buddy's lines
    are the dashed ones.
-5. Once the plan holds, **Print slate** prints the slate alone. The browser's own Print still has
-   the whole page.
+5. Beside the slate, choose the marks on **Your gauge** and **Buddy's gauge**.
+6. Once the plan holds, **Print slate** prints the slate alone. The browser's own Print still has
+   the whole page, without the two choices or the chart's knobs.
 
 The plan is saved in the browser, and **Copy link** shares it. Every change can be undone until the
 tab is closed or reloaded, or another tab changes the plan. A plan of yours that a link or an example
-replaces is kept, with its gear, under **Set aside**. Units are metric. A plan has up to eight
-subjects, down to 40 m.
+replaces is kept, with its gear, under **Set aside**. Units are metric, apart from a psi gauge on
+the slate. A plan has up to eight subjects, down to 40 m.
 
     stet run --watch    # serves it at http://127.0.0.1:8080, with Node 22.15 or later
     stet test           # runs the tests, some of them in Chromium
@@ -55,7 +56,7 @@ subjects, down to 40 m.
   of the plan unchanged, and neither tank ever below its reserve. They're 0 if even one wouldn't do.
   A card names the tank that allows fewer than the other. Every swim counts as she drew it, even one
   that's marked as too fast.
-- **A leaving pressure** on the slate is the smallest whole number of bar with which that diver can
+- **A leaving pressure** is the smallest whole number of bar with which that diver can
   leave that subject, dive the rest as planned, and never be below the reserve from then on.
 - **Each diver's gauge** has a mark every 1 bar, 10 bar or 100 psi, and a bar is 14.504 psi. The two
   choices are part of the gear, and the box for the buddy's tank doesn't affect them. Older saves,
@@ -70,12 +71,15 @@ subjects, down to 40 m.
 - **What a minute costs, and where the air goes,** are about her own tank.
 - **With the same tank, fill and breathing rate,** every figure is that of her tank alone, though the
   slate still writes each diver's on that diver's gauge.
-- **No knob on the chart hides a caption.** A caption that a knob would touch moves aside, and the
-  knob stays where it is.
+- **No knob on the chart hides a caption.** A caption that a knob would touch moves aside, and is
+  outlined in its subject's color. The knob stays where it is.
 
 Gas is compared with the reserve after that's rounded up, so the mark always agrees with the figures
 on the page. The rounded reserve falls in steps, so a stay that ends right on it can dip below in the
 first seconds of the ascent. That minute doesn't count as available.
+
+A mark can be more than the plan leaves in the tank at that subject, or even more than the fill. The
+gauge then says to move on before the clock does, so a coarse gauge can shorten a stay.
 
 ## What's proved
 
@@ -120,9 +124,18 @@ site/src/rules, and promises.stet there has the main ones in the diver's terms.
   the time is no earlier than it need be is only tested.
 - **There's a slate** exactly when the plan has a subject, keeps both reserves and has no fast
   ascent. It has a row for each subject, in order, with its times and both reserves at its depth.
+- **Each leaving pressure and reserve on the slate is a mark** on that diver's gauge. A reserve is the
+  lowest mark that covers it, which with 1 bar is the reserve itself. A fill's psi are the nearest.
 - **A diver who leaves with the slate's pressure,** or more, and dives the rest as planned, is never
-  below the reserve from then on. One who leaves with a bar less is. The pressure is never under the
-  reserve beside it, and what's really left at each later second would get both divers up.
+  below the reserve from then on. One who leaves a mark lower, counted in whole bar, is. The pressure
+  is never under the reserve beside it, and what's really left at each later second would get both
+  divers up.
+- **Choosing a gauge** changes no other gear, and neither the tanks' fields nor their box changes a
+  gauge. The marks, both kinds of minutes, each second's readings, whether there's a slate, its times
+  and the other diver's pressures all stay as they were. That nothing else on the page changes is
+  only tested.
+- **A caption's box is put clear of the knobs' boxes,** and isn't moved if it's clear already. That
+  those are all the knobs, and the boxes that the browser draws, is only tested.
 - **No sum, index or division in the page's own code can fail,** and the chart has room for the
   whole dive and both fills.
 
@@ -131,11 +144,13 @@ site/src/rules, and promises.stet there has the main ones in the diver's terms.
 - They end at the figures that the views are given. No claim says what's drawn or written.
 - They're about whole seconds, with the depth rounded to the deeper centimeter.
 - "Below the reserve" goes by the gas that's counted, and the reserve as it's rounded. So one bar less
-  than a leaving pressure would be marked, though it may be short only by that rounding.
+  than a leaving pressure would be marked, though it may be short only by that rounding. It doesn't go
+  by the reserve's mark on the slate, which may be higher.
 - The available minutes and "Turn back by" take the other swims as planned, even one that's marked
   as too fast. Slowing it down can lower them.
-- physics.stet and `is_enough` in reserve.stet are the model that the code is proved against. They
-  were written from the rules above, and a mistake in those would be in both.
+- physics.stet, `is_enough` in reserve.stet, and `has_mark` and `whole_bar` in dial.stet are the model
+  that the code is proved against. They were written from the rules above, and a mistake in those
+  would be in both.
 - They take Stet's libraries and the browser as given, and suppose that memory doesn't run out.
 
 ## What's checked as it runs
@@ -153,6 +168,8 @@ site/src/rules, and promises.stet there has the main ones in the diver's terms.
   the minutes, the curves and the slate are also compared with a plain model, on generated plans.
 - That the slate prints alone, and that eight subjects fit a sheet of A4 or Letter. That it's black
   on white, and that lines which coincide both show, was only checked by eye.
+- That no knob touches a caption in Chromium, on generated plans in windows from 320 to 1400 px wide.
+  The captions of subjects that are close together can still overlap each other.
 - That each field, button and handle makes the edit that it should, and that the page shows the
   figures of the current plan.
 - That a subject is added or moved to the right place, and the times of the swims that this makes.
@@ -169,6 +186,9 @@ cursor.stet the moment that's shown. site/src/chart draws and drags the profile,
 in site/src is one part of the page or a helper for them. rules/physics.stet and model.tests repeat
 the calculations on purpose, so don't merge either with the code that it checks.
 
+chart/captions.stet repeats some sizes from sea.css, so change the two together. It needs the plot
+measured, which sends a page test to Chromium unless the test has `Ruler = NoRuler {}`.
+
 It uses Stet's look, icons, menus, toasts, shortcuts, extra/sortable, extra/undo and, for the slate,
 extra/data_table. It leaves out:
 
@@ -177,4 +197,5 @@ extra/data_table. It leaves out:
 - extra/gestures and extra/sortable/dragging. The first pans and zooms, and the second makes a
   finger rest before it drags, where a handle on the chart should move at once.
 - The menus' Popover, since a click outside closes it before its field has sent what was typed.
+- The combobox, since a gauge has three fixed choices and nothing to type.
 - Dialogs and tooltips, since a change is undone and not confirmed, and the hints are always shown.
