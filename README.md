@@ -92,12 +92,12 @@ site/src/rules, and promises.stet there has the main ones in the diver's terms.
   at the surface, and has no jumps between its legs.
 - **Her buddy's dive** has the same profile and the same shared ascent, with the buddy's tank and
   rate. What's said below of the gas, the reserve and the gauge holds for each tank.
-- **With the same tank, fill and rate,** both tanks' figures are equal. The mark, the closest margin
-  and both kinds of minutes are those of her tank alone, and no card is given a tank to name.
-- **An edit puts its value in the plan,** and changes nothing else, except that a buddy's tank that's
-  the same as hers follows it. Adding, removing or moving a subject may retime swims, but keeps the
-  gear and the other subjects' depths and minutes. Moving a handle changes its own depth, stay or
-  swim by that much, up to its limit, and no other.
+- **With the same tank, fill and rate,** both tanks' figures in bar are equal. The shortfall, the
+  closest margin and the minutes are those of her tank alone, and no card names a tank.
+- **An edit that reaches the plan changes only what it should.** A buddy's tank that's the same as
+  hers follows it. Adding, removing or moving a subject may retime swims, but keeps the gear and the
+  other subjects' depths and minutes. A knob or a subject that's moved changes its own stay, or its
+  own depth and swim, by that much and up to its limit.
 - **The gas that's counted is what the physics says,** as physics.stet adds it up second by second.
   That's exact during a stay and at the end of a swim. In the middle of a swim it may count up to
   0.05% more of that swim's gas, and never less.
@@ -106,14 +106,14 @@ site/src/rules, and promises.stet there has the main ones in the diver's terms.
 - **The shortfall is marked** if either tank is below its reserve at any whole second, and only then.
   The mark has the time, the leg and both tanks' figures for the first such second.
 - **The closest margin** is that of a real second, and neither gauge ever has fewer bar to spare.
-- **The gauge** is rounded down, and reads less than the reserve exactly when the gas is short. At
-  any other second, the gas that she really has would get both divers up.
+- **The pressure at each moment** is rounded down, and is less than the reserve exactly when the gas
+  is short. Whenever it isn't short, the gas that she really has would get both divers up.
 - **A swim is marked as too fast** exactly when it rises faster than the limit. It's marked once,
   from its start, and slowing it down brings it within the limit.
 - **Available minutes:** if there are any, a stay of up to that long keeps both reserves for the
-  whole dive. A stay that's a minute or more longer doesn't. A card is given a tank to name exactly
-  when that one allows fewer. A subject is flagged as too long exactly when the plan runs short, or
-  it has no minutes.
+  whole dive. A stay that's a minute or more longer doesn't. A card names a tank exactly when that
+  one allows fewer. A subject is flagged as too long exactly when the plan runs short, or it has no
+  minutes.
 - **"Or N min, if you go straight up from here":** the same holds for a dive that ends with that
   subject, and rises at the limit.
 - **"Turn back by", for a plan that holds:** leaving the last subject at any second up to then keeps
@@ -125,27 +125,32 @@ site/src/rules, and promises.stet there has the main ones in the diver's terms.
 - **There's a slate** exactly when the plan has a subject, keeps both reserves and has no fast
   ascent. It has a row for each subject, in order, with its times and both reserves at its depth.
 - **Each leaving pressure and reserve on the slate is a mark** on that diver's gauge. A reserve is the
-  lowest mark that covers it, which with 1 bar is the reserve itself. A fill's psi are the nearest.
+  lowest mark that covers it, which with 1 bar is the reserve itself. A fill in psi is rounded to the
+  nearest whole psi.
 - **A diver who leaves with the slate's pressure,** or more, and dives the rest as planned, is never
-  below the reserve from then on. One who leaves a mark lower, counted in whole bar, is. The pressure
-  is never under the reserve beside it, and what's really left at each later second would get both
-  divers up.
+  below the reserve from then on, and always has enough to get both divers up. The next mark down,
+  rounded down to a whole bar, wouldn't keep the reserve. A leaving pressure is never under the
+  reserve beside it, but it may be more than the plan leaves in the tank.
 - **Choosing a gauge** changes no other gear, and neither the tanks' fields nor their box changes a
-  gauge. The marks, both kinds of minutes, each second's readings, whether there's a slate, its times
-  and the other diver's pressures all stay as they were. That nothing else on the page changes is
-  only tested.
-- **A caption's box is put clear of the knobs' boxes,** and isn't moved if it's clear already. That
-  those are all the knobs, and the boxes that the browser draws, is only tested.
+  gauge. The shortfall, the fast ascents, the minutes, each second's readings, whether there's a
+  slate, its times and the other diver's pressures all stay as they were. That nothing else on the
+  page changes is only tested.
+- **A caption is put clear of the knobs,** and isn't moved if it's clear already. That's proved for
+  the sizes and places that the code expects, and that the browser draws them there is only tested.
+  A speed tag, a picture or another caption can still hide its figures.
 - **No sum, index or division in the page's own code can fail,** and the chart has room for the
   whole dive and both fills.
 
 ### Where the proofs stop
 
+- They begin at an edit that has reached the plan. No claim says that what she types gets there, or
+  that a drag takes hold of the knob or subject that she aimed at. On a phone both can go wrong, as
+  REVIEWS.md shows, and the figures are then those of another plan than she meant.
 - They end at the figures that the views are given. No claim says what's drawn or written.
 - They're about whole seconds, with the depth rounded to the deeper centimeter.
-- "Below the reserve" goes by the gas that's counted, and the reserve as it's rounded. So one bar less
-  than a leaving pressure would be marked, though it may be short only by that rounding. It doesn't go
-  by the reserve's mark on the slate, which may be higher.
+- "Below the reserve" means that the gas that's counted is under the reserve in whole bar, so a
+  shortfall may be no more than that rounding. The slate's reserve for a coarse gauge may be higher,
+  and the needle can go under it on a plan that holds.
 - The available minutes and "Turn back by" take the other swims as planned, even one that's marked
   as too fast. Slowing it down can lower them.
 - physics.stet, `is_enough` in reserve.stet, and `has_mark` and `whole_bar` in dial.stet are the model
