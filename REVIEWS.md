@@ -39,8 +39,8 @@ The cases below have the usual gear and a window 375 px wide, unless they say ot
   the middle of the Clownfish's knob, which is in plain view, and drag it 24 px left.
 - Right: the Clownfish's 14 min get shorter, and the Jellyfish keeps its 3. README.md says that a
   handle changes its own stay and no other, and the ticket that every knob must be easy to drag.
-- Seen: the Clownfish stays at 14 min, and the Jellyfish goes from 3 min to 0. No caption is showing
-  to tell her. Only the left 9 px of the knob move the Clownfish.
+- Seen: the Clownfish stays at 14 min, and the Jellyfish goes from 3 min to 0. Only the left 9 px of
+  the knob move the Clownfish.
 - Of the 24 ways to add one subject to an example, 6 leave the middle of a knob belonging to
   another knob. It happens with a mouse at 1280 px too, once the Jellyfish's stay is 0.
 
