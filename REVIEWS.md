@@ -73,3 +73,70 @@ The cases below have the usual gear and a window 375 px wide, unless they say ot
 
 README.md's gap about minutes that count on a fast ascent is as it was (39 min, or 31 once it's
 slowed). The owner has already settled that one.
+
+## 2027-01-09, a second review, of 33cb9d0
+
+One new bug, on paper, and two more ways into bug 1 above. None was found in the sums. The code is
+the same as in the first review, so its three bugs are still open.
+
+**What was tried,** on the built site in Chromium, with a mouse and with emulated touch. Printouts
+were PDFs with the default margins. No real phone or printer was used.
+
+- 200 generated plans against a separate model in exact fractions, for figures that the first review
+  didn't compare: the verdict's shortfall, margin and surfacing pressures, "Or N min", that going
+  straight up at "Turn back by" is safe, and both gauges and reserves at 800 moments. All agreed.
+- The browser's own Print, on A4 and Letter, with one to eight subjects. "Print slate" from a
+  phone's window and in landscape, which kept to one page.
+- Back and Forward, with and without the browser's page cache, and after another tab's changes.
+  Links with `+`, `%`, quotes, emoji and Hebrew in a name. A full store, and a damaged "Set aside".
+- An unfinished entry followed by an example, the box, "Copy link", "Print slate", the slider or a
+  reorder. Ctrl+Z in and out of fields, two fingers at once, and a drag that leaves the window.
+- Windows from 320 to 1280 px, and text at 150%. Only 320 px with the large text cut off a figure,
+  the time on the chart's mark, which the verdict also gives.
+
+The cases below have the usual gear.
+
+### Bugs, worst first
+
+**1. The browser's own Print writes the tanks' details over the slate's last row.**
+
+- Input: the ticket's wall, which is a swim of 120 s, 8 min at 24 m, a swim of 180 s, 15 min at 7 m,
+  and 120 s to the surface. Use the browser's Print, and not "Print slate", on A4.
+- Right: a row that can be read, with 7 m, leave at 28:00, leaving pressures of 44 bar and reserves
+  of 43 bar. README.md says that the browser's Print has the whole page, and the ticket that the
+  slate gives these figures on paper.
+- Seen: the table breaks after its first row. On page 3, "Your tank", "Buddy's tank" and "Ascent
+  limit" are printed on top of the second row's name, leaving time and buddy's leaving pressure.
+  That's the row that tells them when to start up.
+- It happened in every printout where the table ran over two pages. It's worse with eight stays of
+  2 min, at 20, 18 and so on up to 6 m, with every swim 60 s, on Letter, where most of the last row
+  can't be read. "Print slate" wasn't affected.
+
+**2. The first review's bug 1 isn't only on the chart.** In a window 375 px wide, by touch:
+
+- Input: 8 min at 28 m, 10 min at 16 m and 8 min at 5 m, with swims of 180 s to each and 60 s up.
+  Type 150 in "Filled to", without Enter, and tap the slider for the time in the dive.
+- Right: "Turn back by 16:00" and minutes of 3, 2 and 0, as the same steps give with a mouse.
+- Seen: the field reads 150, and the page says "The reserve holds all the way", with minutes of 11,
+  15 and 17. Those are for 200 bar.
+- Dragging a card by its handle does the same. On a first visit, type 3 in the Seahorse's "Stay" and
+  drag its card to the end. The field reads 3 and the plan has 10, until she taps elsewhere.
+
+### For the owner to decide
+
+- **Adding or moving a subject shortens swims that she entered, and can turn a short plan into one
+  that holds.** Take 8 min at 28 m and 6 min at 16 m, with swims of 600 s to each and 120 s up. It
+  runs short. Add an Octopus, and the 600 s between the two become 60 s and 30 s, so with one more
+  subject "The reserve holds all the way". On a first visit, move the Seahorse one place later and
+  back again: the swims go from 180 s each to 105, 90 and 75 s, and that plan holds too. README.md
+  allows the retiming, and the fields show it, but no message does. The reef is as far away as it
+  was. Should a swim keep at least the time that she gave it, or should the page say what it changed?
+- **Ctrl+Z in a field puts back the number, but not the plan.** On a first visit, type 232 in "Filled
+  to", press Enter and then Ctrl+Z. The field reads 200, which runs short, while the page still says
+  that the reserve holds and gives the slate for 232 bar. It catches up when she leaves the field, as
+  README.md says of any entry, but she may take the change as undone.
+- **With the browser's store full, a link can replace her plan for good.** Enter a fill of 232, fill
+  the site's storage, and open a link to a plan with two subjects. The link's plan is saved over hers,
+  and hers isn't saved under "Set aside", so a reload loses it. The page says both "Your changes
+  couldn't be saved on this device" and that "Set aside" brings back her own. The store was filled by
+  hand, and the page alone is unlikely to fill it.
