@@ -1,8 +1,9 @@
 import browser
 import json
-import test_tabs { BrowserTab, css, open_blank_tab }
+import test_tabs { BoundingBox, BrowserTab, css, open_blank_tab, wait }
 import ./chart/ruler { Ruler }
 import ./rules/dive { round_gear }
+import ./rules/examples { Example }
 import ./rules/gear { Gear, Tank }
 import ./rules/plan { Plan, Stay, Stop, StopDepth, StopId, Subject, Swim }
 
@@ -47,6 +48,45 @@ pub fn open_plan(planned: Plan, has_touch: Bool = false) -> BrowserTab {
   tab.store(:local, "plan", json.encode(planned))
   tab.visit("/")
   tab
+}
+
+pub fn first_plan() -> Plan { Example.deep_seahorse.plan(Gear {}) }
+
+pub fn saved_plan(tab: BrowserTab) -> Plan {
+  json.decode<Plan>(tab.stored(:local, "plan") else "") catch _ { panic("a plan is saved") }
+}
+
+// The window is tall enough for the whole page, so nothing scrolls.
+pub fn open_on_phone(planned: Plan, width: Int = 375) -> BrowserTab {
+  tab = open_plan(planned, has_touch: true)
+  tab.resize(width, 6000)
+  wait(20ms)
+  tab
+}
+
+pub type Pointer = finger | mouse
+
+pub fn middle(box: BoundingBox) -> (F64, F64) {
+  (box.x + box.width / 2.0, box.y + box.height / 2.0)
+}
+
+pub fn middle_of(tab: BrowserTab, selector: Str) -> (F64, F64) {
+  middle(tab.bounding_box(css(selector)))
+}
+
+// Drags from a spot on the page, whatever is there, by so many pixels.
+pub fn drag_from(tab: BrowserTab, spot: (F64, F64), right: F64, down: F64, by: Pointer = :finger) {
+  (x, y) = spot
+  if by == :finger {
+    tab.finger_down(css("html"), x, y)
+    tab.finger_move(css("html"), x + right, y + down)
+    tab.finger_up()
+  } else {
+    tab.point_at(css("html"), x, y)
+    tab.pointer_down()
+    tab.point_at(css("html"), x + right, y + down)
+    tab.pointer_up()
+  }
 }
 
 pub fn text_of(tab: BrowserTab, selector: Str) -> Text { tab.texts(css(selector)).join(" | ") }

@@ -1,7 +1,7 @@
 import json
 import test_tabs { BrowserTab, css, open_tab }
 import ./chart/ruler { Ruler }
-import ./helpers { NoRuler, available, enter, open_plan, round_plan, text_of }
+import ./helpers { NoRuler, available, enter, open_plan, round_plan, saved_plan, text_of }
 import ./rules/gear
 
 with test_tabs, Ruler = NoRuler {}
@@ -60,10 +60,6 @@ test "a saved plan that breaks a limit gives way to the example" {
 
 type Step = stay(plan.Stay) | fill(gear.Fill) | example(Example) | link(plan.Stay) | reload
 data Session { steps: List<Step> } where steps.size <= 8
-
-fn saved_plan(tab: BrowserTab) -> Plan {
-  json.decode<Plan>(tab.stored(:local, "plan") else "") catch _ { panic("a plan is saved") }
-}
 
 test "no plan of hers is lost when another takes its place" (session: Session) {
   set_time_limit(120s)

@@ -1,0 +1,52 @@
+// What she has typed counts once she goes on to something else, by finger as by mouse.
+import test_tabs { BrowserTab, css, wait }
+import ./helpers {
+  Pointer, drag_from, first_plan, middle_of, open_on_phone, plan_of, saved_plan, text_of,
+}
+import ./rules/gear { Gear }
+
+with test_tabs
+
+fn minutes(tab: BrowserTab) -> Text { text_of(tab, ".visit .minutes b") }
+
+// A first visit's chart shows 55 minutes and 40 meters.
+fn drag_on_chart(tab: BrowserTab, grip: Str, later: F64, deeper: F64, by: Pointer = :finger) {
+  plot = tab.bounding_box(css("#sea"))
+  drag_from(tab, middle_of(tab, grip), later * plot.width / 55.0, deeper * plot.height / 40.0, by)
+}
+
+test "a fill that she has typed counts when she drags a knob" {
+  tab = open_on_phone(first_plan())
+  tab.type("Filled to", "150")
+  drag_on_chart(tab, ".subject-clownfish .knob", -7.0, 0.0, each(Pointer.all))
+  expect text_of(tab, ".verdict h2") == "Turn back by 18:00"
+  expect text_of(tab, ".turn-back") == "Both below reserve at 18:47"
+  expect minutes(tab) == "2 | 0 | 0" and tab.is_visible("There's no slate for this plan yet.")
+  tab.reload()
+  expect (tab.value("Filled to"), tab.value("Stay with Clownfish")) == ("150", "7")
+}
+
+test "a subject is dragged from the depth that she has typed" {
+  tab = open_on_phone(first_plan())
+  tab.type("Depth of Seahorse", "35")
+  drag_on_chart(tab, ".subject-seahorse .subject img", 0.0, 2.0, each(Pointer.all))
+  expect tab.value("Depth of Seahorse") == "37" and minutes(tab) == "5 | 4 | 0"
+}
+
+test "a fill that she has typed counts when she taps the slider, which shows the moment she chose" {
+  tab = open_on_phone(plan_of(Gear {}, [(180, 8, 28), (180, 10, 16), (180, 8, 5)], 60))
+  tab.type("Filled to", "150")
+  tab.tap("Time in the dive")
+  expect text_of(tab, ".verdict h2") == "Turn back by 16:00" and minutes(tab) == "3 | 2 | 0"
+  expect text_of(tab, ".moment h2") == "18:00 at 16 m"
+}
+
+test "a stay that she has typed counts when she drags its card" {
+  tab = open_on_phone(first_plan())
+  tab.type("Stay with Seahorse", "3")
+  from = middle_of(tab, "li:has(.subject-seahorse) > button")
+  drag_from(tab, from, 0.0, middle_of(tab, "li:has(.subject-turtle)").1 - from.1 - 40.0)
+  wait(1s)
+  expect saved_plan(tab).stops.map(it => "{it.title()} {it.minutes}")
+    == ["Turtle 12", "Seahorse 3", "Clownfish 14"]
+}
