@@ -1,9 +1,12 @@
 // What she has typed counts once she goes on to something else, by finger as by mouse.
+import json
 import test_tabs { BrowserTab, css, wait }
 import ./helpers {
-  Pointer, drag_from, first_plan, middle_of, open_on_phone, plan_of, saved_plan, text_of,
+  Pointer, drag_from, enter, first_plan, middle, middle_of, open_on_phone, plan_of, saved_plan,
+  text_of,
 }
 import ./rules/gear { Gear }
+import ./rules/plan { Plan }
 
 with test_tabs
 
@@ -49,4 +52,71 @@ test "a stay that she has typed counts when she drags its card" {
   wait(1s)
   expect saved_plan(tab).stops.map(it => "{it.title()} {it.minutes}")
     == ["Turtle 12", "Seahorse 3", "Clownfish 14"]
+}
+
+// It runs short and rises too fast, so it has the buttons that mend those.
+fn hurried() -> Plan { plan_of(Gear {}, [(120, 30, 20)], 15) }
+
+// This leaves out the field itself, and Undo, which would take the entry back.
+const targets =
+  ":is(button, input, select, h1, .tank):not([aria-label^=Depth], .toolbar > :first-child)"
+
+test "whatever a finger taps or drags next, the plan has the number that the field shows" {
+  set_time_limit(120s)
+  distance = each(0.0, 30.0)
+  tab = open_on_phone(hurried())
+  field = css(".visit input[aria-label^=Depth]")
+  var ignored = List<(F64, F64)>()
+  for box in tab.bounding_boxes(css(targets)) {
+    tab.store(:local, "plan", json.encode(hurried()))
+    tab.reload()
+    tab.type(field, "21")
+    drag_from(tab, middle(box), distance, 0.0)
+    if not saved_plan(tab).stops.all(it => it.depth == 21) { ignored.push(middle(box)) }
+  }
+
+  expect ignored == []
+}
+
+type Entry = turned_down | put_back_by_ctrl_z | name
+
+test "that goes for a number that's turned down, one that Ctrl+Z puts back, and a name" {
+  entry = each(Entry.all)
+  tab = open_on_phone(first_plan())
+  match entry {
+    :turned_down => tab.type("Filled to", "15")
+    :put_back_by_ctrl_z => {
+      enter(tab, "Filled to", "232")
+      tab.press("ctrl+z")
+    }
+    :name => tab.type("Name of Turtle", "Tom")
+  }
+
+  tab.tap("Time in the dive")
+  expect tab.value("Filled to") == "200" and saved_plan(tab).gear.fill_bar == 200
+  expect saved_plan(tab).stops[1].name == if entry == :name { "Tom" } else { "" }
+}
+
+test "Undo takes back an entry that she hadn't finished" {
+  tab = open_on_phone(first_plan())
+  enter(tab, "Filled to", "232")
+  tab.type("Filled to", "150")
+  tab.tap("Undo")
+  expect tab.value("Filled to") == "232" and saved_plan(tab).gear.fill_bar == 232
+}
+
+test "a finger in the field itself leaves her typing" {
+  tab = open_on_phone(first_plan())
+  tab.type("Filled to", "15")
+  drag_from(tab, middle(tab.bounding_box("Filled to")), each(0.0, -30.0), 0.0)
+  expect tab.value("Filled to") == "15" and tab.is_focused("Filled to")
+}
+
+test "a tap reaches the field that she aimed at, though her entry moves it down the page" {
+  tab = open_on_phone(first_plan())
+  before = tab.bounding_box("Stay with Turtle")
+  tab.type("Swim there, to Turtle", "15")
+  tab.tap("Stay with Turtle")
+  expect tab.bounding_box("Stay with Turtle").y > before.y + before.height
+  expect tab.is_focused("Stay with Turtle")
 }
