@@ -14,7 +14,8 @@ and this one has been tried only in Chromium.
 
 1. Enter your tank, your and your buddy's breathing rates, and your ascent limit. Untick
    **Buddy's tank is the same as mine** to enter another. **Reserve** has the settings for the shared
-   ascent. An entry counts once you press Enter or leave its field.
+   ascent. An entry counts once you press Enter or leave its field. A finger leaves it by tapping,
+   dragging or scrolling anywhere else.
 2. Drag a subject up or down for its depth, and sideways for how long the swim to it takes. Drag
    the knob after it to linger. The arrow keys do the same, and Escape cancels a drag.
 3. Read each subject's available minutes. Its card can rename, reorder or remove it.

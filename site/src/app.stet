@@ -9,6 +9,7 @@ import ./air_budget { AirBudget }
 import ./chart/chart { Chart }
 import ./chart/ruler { BrowserRuler, Ruler }
 import ./depth_lesson { DepthLesson }
+import ./entry
 import ./fast_ascents { FastAscents }
 import ./gear_form { GearForm }
 import ./method { Method }
@@ -41,7 +42,7 @@ view Page() {
     }
   }
 
-  <div class="page dark" on.keydown={press(event)}>
+  <div class="page dark" on.keydown={press(event)} on.mount={entry.finish_on_leaving()}>
     <header>
       <hgroup>
         <h1>"Air for the Photo Dive"</h1>

@@ -38,8 +38,6 @@ pub fn press(handle: Handle, pointer: PointerEvent) {
   }
 }
 
-// The preview starts here and not at the press. That takes the focus from any field that she was
-// typing in, and the field's change would end it.
 pub fn move(handle: Handle, pointer: PointerEvent) {
   from = grab_of(pointer) else return
   if from.handle != handle { return }
