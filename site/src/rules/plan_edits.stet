@@ -45,6 +45,9 @@ pub fn Plan.apply(edit self, change: Edit) {
     :move(_, _) => @stops.size == before.stops.size and before.stops.all(it => @has_stay(it))
   }
 
+  // The reef is no nearer for having been rearranged.
+  claim if change is :add(_) | :remove(_) | :move(_, _) { @swims_as_long_as(before) }
+
   match change {
     :gear(gear) => @gear = gear
     :name(id, name) => if @position_of(id) is some(at) { @stops[at].name = name }
@@ -70,6 +73,13 @@ pub spec fn Plan.is_retimed(self, before: Plan, swim: Int) -> Bool {
 // Whether the plan has this stop, whatever the swim to it takes.
 pub spec fn Plan.has_stay(self, stop: Stop) -> Bool {
   any other in @stops { Stop { ..other, swim: stop.swim } == stop }
+}
+
+// Whether the swim to the surface, and to each stop that's in both plans, takes at least as long.
+spec fn Plan.swims_as_long_as(self, before: Plan) -> Bool {
+  @last_swim >= before.last_swim and every was in before.stops {
+    every stop in @stops { stop.id != was.id or stop.swim >= was.swim }
+  }
 }
 
 fn Plan.set_swim(edit self, index: Int, seconds: Swim) {
