@@ -52,6 +52,12 @@ the slate. A plan has up to eight subjects, down to 40 m.
   short, they go straight up from the last subject that they can spend a minute with. The time is
   then the end of its available minutes, or of its planned stay if it has none, and never later than
   going straight up allows.
+- **The swim to a subject stays with that subject,** and goes when it's removed. Adding, moving or
+  removing a subject never shortens another swim, or the one to the surface. A swim that gets a new
+  end takes the longer of its old time and a gentle one, which rises at the limit or descends at
+  18 m/min, rounded up to 15 s. A new subject's own swim is the gentle one. A swim whose two ends
+  haven't changed keeps its time, even if it's too fast. **The page can't know the distances,** so
+  check the swims after you rearrange a dive.
 - **Every ascent that's faster than the limit is marked.** One that's exactly at the limit isn't.
 - **Available minutes** are the most whole minutes that they can spend with a subject, with the rest
   of the plan unchanged, and neither tank ever below its reserve. They're 0 if even one wouldn't do.
@@ -96,9 +102,11 @@ site/src/rules, and promises.stet there has the main ones in the diver's terms.
 - **With the same tank, fill and rate,** both tanks' figures in bar are equal. The shortfall, the
   closest margin and the minutes are those of her tank alone, and no card names a tank.
 - **An edit that reaches the plan changes only what it should.** A buddy's tank that's the same as
-  hers follows it. Adding, removing or moving a subject may retime swims, but keeps the gear and the
-  other subjects' depths and minutes. A knob or a subject that's moved changes its own stay, or its
-  own depth and swim, by that much and up to its limit.
+  hers follows it. Adding, removing or moving a subject keeps the gear and the other subjects'
+  depths and minutes. A knob or a subject that's moved changes its own stay, or its own depth and
+  swim, by that much and up to its limit.
+- **Adding, moving or removing a subject never shortens a swim** to a subject that's still in the
+  plan, or to the surface. Which swims get longer, and by how much, is only tested.
 - **The gas that's counted is what the physics says,** as physics.stet adds it up second by second.
   That's exact during a stay and at the end of a swim. In the middle of a swim it may count up to
   0.05% more of that swim's gas, and never less.

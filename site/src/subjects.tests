@@ -78,9 +78,9 @@ test "visiting the deep subject last leaves less time for it" {
   for key in ["space", "right", "space"] { tab.press(key) }
   expect text_of(tab, ".caption b") == "15 min at 10 m | 10 min at 30 m"
 
-  // The swims take 2.25 and 7.5 bar, so she arrives with 130.25, and 3 minutes would leave
-  // 106.25. That's under 106 two seconds into the ascent, before the reserve has stepped down.
-  expect text_of(tab, ".subject-seahorse .minutes") == "2 min available"
+  // The swims take 6 and 12 bar, so she arrives with 122, and 2 minutes would leave 106. That's
+  // under 106 a second into the ascent, before the reserve has stepped down.
+  expect text_of(tab, ".subject-seahorse .minutes") == "1 min available"
 }
 
 fn swims(tab: BrowserTab) -> List<Int> {

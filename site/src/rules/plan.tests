@@ -30,14 +30,19 @@ test "a new subject goes in by its depth, with gentle swims on both sides" {
   added = after([:add(:nudibranch)])
   expect added.stops.map(it => it.title()) == ["Seahorse", "Nudibranch", "Turtle"]
   expect swims(added) == [200, 75, 60, 100]
-  expect swims(after([:add(:jellyfish)])) == [200, 60, 45, 45]
+  expect swims(after([:add(:jellyfish)])) == [200, 60, 45, 100]
 }
 
-test "removing or moving a stop times only the swims that are new" {
+test "removing or moving a stop lengthens only the swims with a new end, and only if they need it" {
   expect swims(after([:remove(1)])) == [200, 195]
-  expect swims(after([:remove(0)])) == [45, 100]
-  expect swims(after([:move(0, 1)])) == [45, 60, 195]
+  expect swims(after([:remove(0)])) == [60, 100]
+  expect swims(after([:move(0, 1)])) == [60, 200, 195]
   expect after([:move(0, 0)]) == hurried()
+  expect swims(after([:remove(0), :remove(1)])) == [100]
+}
+
+test "a subject's swim goes with it, and isn't handed to the next one that's added" {
+  expect swims(after([:remove(0), :add(:seahorse)])) == [105, 120, 100]
 }
 
 test "a plan fills up at eight stops, and takes another once one has gone" {

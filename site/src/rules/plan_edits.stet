@@ -38,7 +38,7 @@ pub fn Plan.apply(edit self, change: Edit) {
       and if 0 <= index <= @stops.size { @swim(index).seconds == seconds }
     :slow_down(index) => @is_retimed(before, index)
       and if 0 <= index <= @stops.size { not @swim(index).is_too_fast(@gear) }
-    // These three retime swims, but leave each other subject's depth and minutes.
+    // These three may lengthen swims, but leave each other subject's depth and minutes.
     :add(_) => before.stops.all(it => @has_stay(it))
     :remove(id) =>
       @stops.all(it => it.id != id) and before.stops.all(it => it.id == id or @has_stay(it))
@@ -150,17 +150,20 @@ fn Plan.move(edit self, id: StopId, to: Int) {
   @time_new_swims(before)
 }
 
-// Adding, removing or moving a stop makes swims that the diver never chose, and those get a gentle
+// Adding, removing or moving a stop gives some swims a new end, and those take at least a gentle
 // time. A swim between the same two stops as before keeps its time, even if that's too fast.
 fn Plan.time_new_swims(edit self, before: Plan) {
   claim @gear == old @gear and @stops.size == (old @stops).size
   claim every index, stop in old @stops { Stop { ..@stops[index], swim: stop.swim } == stop }
+  claim every index, stop in old @stops { @stops[index].swim >= stop.swim }
+  claim @last_swim >= old @last_swim
 
   chosen = List.filled_by(before.stops.size + 1, index => before.ends_of(index))
   for index in 0..=@stops.size {
     if chosen.has(@ends_of(index)) { continue }
     swim = @swim(index)
-    @set_swim(index, gentle_seconds(@gear, swim.from, swim.to))
+    gentle = gentle_seconds(@gear, swim.from, swim.to)
+    if gentle > swim.seconds { @set_swim(index, gentle) }
   }
 }
 
