@@ -1,8 +1,12 @@
 // A drag takes hold of what she sees at the spot that she presses.
-import test_tabs { BrowserTab, css }
-import ../helpers { Pointer, drag_from, first_plan, middle_of, open_on_phone, plan_of, saved_plan }
+import random
+import test_tabs { BoundingBox, BrowserTab, css }
+import ../helpers {
+  Pointer, drag_from, first_plan, middle, middle_of, open_on_phone, plan_of, saved_plan,
+}
 import ../rules/gear { Gear }
-import ../rules/plan { Subject }
+import ../rules/handles { Handle }
+import ../rules/plan { Plan, Stay, Stop, StopDepth, Subject, Swim }
 
 with test_tabs
 
@@ -35,4 +39,125 @@ test "so does a manta ray that's added to the first plan" {
   drag_from(tab, middle_of(tab, ".subject-manta .subject img"), 0.0, 20.0, each(Pointer.all))
   expect saved_plan(tab).stops.map(it => Int(it.depth)) == [28, 16, 18, 5]
   expect stays(tab) == [10, 12, 3, 14]
+}
+
+test "a picture can be dragged where it shows through the clear part of another" {
+  // The seahorse is narrow, and its picture's square covers the middle of the wreck.
+  stops: List<Stop> = [
+    Stop { id: 0, subject: :wreck, depth: 20, swim: 900, minutes: 0 },
+    Stop { id: 1, subject: :seahorse, depth: 20, swim: 45, minutes: 0 },
+  ]
+
+  planned = Plan(Gear {}, stops, 300)
+  tab = open_on_phone(planned, width: 440)
+  (subject, handle) = each(("wreck", Handle.subject(0)), ("seahorse", Handle.subject(1)))
+  spot = middle_of(tab, ".subject-{subject} .subject img")
+  expect holds(tab.bounding_box(css(".subject-seahorse .subject img")), spot)
+  expect dragged(tab, spot, each(Pointer.all)) == [handle]
+}
+
+test "a finger that just misses a knob still takes it" {
+  (right, down) = each((15.0, 0.0), (-15.0, 0.0), (0.0, 15.0), (0.0, -15.0))
+  tab = open_on_phone(first_plan())
+  (x, y) = middle_of(tab, ".subject-clownfish .knob")
+  expect dragged(tab, (x + right, y + down), :finger) == [Handle.departure(2)]
+}
+
+// The handles whose part of the plan is changed by a drag from this spot.
+fn dragged(tab: BrowserTab, spot: (F64, F64), by: Pointer) -> List<Handle> {
+  before = saved_plan(tab)
+  drag_from(tab, spot, 24.0, 14.0, by)
+  after = saved_plan(tab)
+  var moved = List<Handle>()
+  for index, was in before.stops {
+    now = after.stops[index]
+    if (now.depth, now.swim) != (was.depth, was.swim) { moved.push(:subject(was.id)) }
+    if now.minutes != was.minutes { moved.push(:departure(was.id)) }
+  }
+
+  if after.last_swim != before.last_swim { moved.push(:surfacing) }
+  moved
+}
+
+type Shape = knob | caption | picture
+data Drawn { shape: Shape, box: BoundingBox, handle: Handle }
+
+// All that can be dragged, from the top down, in the order that README.md gives.
+fn drawn(tab: BrowserTab, planned: Plan) -> List<Drawn> {
+  var found = List<Drawn>()
+  for (shape, part) in [(Shape.knob, ".knob"), (:caption, ".caption"), (:picture, "img")] {
+    for stop in planned.stops.reversed() {
+      target = css(".stay.subject-{stop.subject.name} {part}")
+      handle = if shape == :knob { Handle.departure(stop.id) } else { :subject(stop.id) }
+      if tab.is_visible(target) {
+        found.push(Drawn { shape, box: tab.bounding_box(target), handle })
+      }
+    }
+
+    if shape == :knob {
+      found.push(Drawn {
+        shape,
+        box: tab.bounding_box(css(".surfacing .knob")),
+        handle: :surfacing,
+      })
+    }
+  }
+
+  found
+}
+
+fn holds(box: BoundingBox, spot: (F64, F64)) -> Bool { depth_in(box, spot) > 0.0 }
+
+// How far a spot is inside a box, in pixels. Outside it, that's negative.
+fn depth_in(box: BoundingBox, spot: (F64, F64)) -> F64 {
+  (x, y) = middle(box)
+  min(box.width / 2.0 - (spot.0 - x).abs(), box.height / 2.0 - (spot.1 - y).abs())
+}
+
+fn Drawn.depth(self, spot: (F64, F64)) -> F64 {
+  (x, y) = middle(@box)
+  if @shape == :knob {
+    @box.width / 2.0 - (spot.0 - x).hypot(spot.1 - y)
+  } else {
+    depth_in(@box, spot)
+  }
+}
+
+// The handle that shows at a spot on `aim`. It's none on an edge, and where another's picture is
+// on top, which may be clear there.
+fn seen_at(all: [Drawn], aim: Drawn, spot: (F64, F64)) -> Handle? {
+  top = try all.first_where(it => it.depth(spot) > -1.5)
+  if top.depth(spot) < 1.5 or (top.shape == :picture and top != aim) { none } else { top.handle }
+}
+
+test "among subjects that are close together, a drag changes only the one that shows there" {
+  set_time_limit(120s)
+  (seed, by) = (each(0..4), each(Pointer.all))
+  var dice = random.new(u64(seed))
+  rows = List.filled_by(
+    2 + seed,
+    _ => (Swim(15 + dice.below(90)), Stay(dice.below(5)), StopDepth(1 + 5 * seed + dice.below(8))),
+  )
+
+  // A long stay leaves the others little room.
+  planned = plan_of(Gear {}, [(Swim(300), Stay(25), StopDepth(30))] + rows, 15)
+  tab = open_on_phone(planned)
+  all = drawn(tab, planned)
+  var tried = 0
+  for aim in all {
+    // Every picture is painted in its middle.
+    reach = if aim.shape == :picture { 0.0 } else { 0.6 }
+    (x, y) = middle(aim.box)
+    spot = (
+      x + (dice.float() - 0.5) * reach * aim.box.width,
+      y + (dice.float() - 0.5) * reach * aim.box.height,
+    )
+
+    seen = seen_at(all, aim, spot) else continue
+    expect (spot, dragged(tab, spot, by)) == (spot, [seen])
+    tab.click("Undo")
+    tried += 1
+  }
+
+  expect tried > rows.size
 }
