@@ -78,6 +78,11 @@ the slate. A plan has up to eight subjects, down to 40 m.
 - **What a minute costs, and where the air goes,** are about her own tank.
 - **With the same tank, fill and breathing rate,** every figure is that of her tank alone, though the
   slate still writes each diver's on that diver's gauge.
+- **A drag takes hold of the knob, picture or caption that shows at the spot that's pressed.** Where
+  two overlap, that's the one on top. Knobs are on top of captions, and captions of pictures. Between
+  two of a kind, the later subject's is on top, except that a picture comes forward while it's
+  pointed at. A press that's on none of these but close to one takes that one, and a stay's bar
+  takes its subject.
 - **No knob on the chart hides a caption.** A caption that a knob would touch moves aside, and is
   outlined in its subject's color. The knob stays where it is.
 

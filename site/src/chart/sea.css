@@ -1,6 +1,16 @@
 /* captions.stet has the sizes and places of the knobs, pictures, captions and speed tags too. */
 
 .sea {
+  /* A press goes to the highest layer at its spot, so all that's seen is above the unseen room that
+     makes it easy to grab. A grip's parts are on several layers, and a z-index or a transform on
+     the grip itself would flatten them. */
+  --around-knobs: 1;
+  --around-pictures: 2;
+  --pictures: 3;
+  --pointed-picture: 4;
+  --labels: 5;
+  --knobs: 6;
+
   --sky: 2.6rem;
   position: relative;
   padding: var(--sky) 0 5.4rem;
@@ -30,7 +40,7 @@ svg { overflow: visible }
 
 .speed-tag {
   position: absolute;
-  z-index: 3;
+  z-index: var(--labels);
   translate: calc(-100% - 0.5rem) -75%;
   padding: 0 0.4rem;
   border-radius: 6px;
@@ -63,58 +73,78 @@ svg { overflow: visible }
 
 .subject, .knob { position: absolute; background: none; touch-action: none }
 
-/* The subject's grip takes in the bar above it, which people reach for too. */
 .subject {
   top: -0.5rem;
-  left: 50%;
-  z-index: 1;
-  display: grid;
-  justify-items: center;
-  justify-content: center;
-  width: max(100%, 2rem);
+  left: min(0%, 50% - 1.05rem);
+  display: block;
+  width: max(100%, 2.1rem);
   container-type: inline-size;
-  gap: 0;
   padding: 1.15rem 0 0;
-  translate: -50%;
   font-size: inherit;
   cursor: grab;
 
-  :global(img) {
-    width: clamp(2.1rem, 90cqw, 2.9rem);
-    max-width: none;
-    filter: drop-shadow(0 2px 5px #021019aa);
+  /* The grip takes in the stay's bar, which people reach for too, as far as the room around its knob. */
+  &::before { content: ""; position: absolute; inset: 0.5rem 1.1rem auto 0; z-index: var(--around-pictures); height: 8px }
+
+  &:is(:hover, :focus-visible, :global(.held)) .picture > :global(*) { z-index: var(--pointed-picture) }
+  &:is(:hover, :global(.held)) .picture > :global(*) { scale: 1.15 }
+  &:global(.held) { cursor: grabbing }
+}
+
+.picture {
+  position: relative;
+  display: block;
+  width: clamp(2.1rem, 90%, 2.9rem);
+  aspect-ratio: 1;
+  margin: auto;
+
+  &::before { content: ""; position: absolute; inset: 0; z-index: var(--around-pictures) }
+
+  > :global(*) {
+    position: absolute;
+    inset: 0;
+    z-index: var(--pictures);
+    width: 100%;
+    height: 100%;
     transition: scale 120ms;
   }
 
-  &:is(:hover, :focus-visible, :global(.held)) { z-index: 2 }
-  &:is(:hover, :global(.held)) :global(img) { scale: 1.15 }
-  &:global(.held) { cursor: grabbing }
+  :global(img) { filter: drop-shadow(0 2px 5px #021019aa); pointer-events: none }
 }
 
 .knob {
   top: 50%;
   left: 100%;
-  z-index: 3;
   display: grid;
   place-items: center;
   width: 1.4rem;
   height: 1.4rem;
   min-height: 0;
+  margin: -0.7rem;
   padding: 0;
   border-radius: 50%;
-  translate: -50% -50%;
-  background: #fff;
-  box-shadow: 0 1px 5px #021019aa;
   color: var(--deep);
   cursor: ew-resize;
 
-  &::after { content: ""; position: absolute; inset: -0.4rem }
-  &:is(:hover, :global(.held)) { background: #fff; box-shadow: 0 0 0 5px #ffffff50 }
-  :global(svg) { width: 0.95rem; height: 0.95rem }
+  &::before {
+    content: "";
+    position: absolute;
+    inset: 0;
+    z-index: var(--knobs);
+    border-radius: inherit;
+    outline: inherit;
+    outline-offset: inherit;
+    background: #fff;
+    box-shadow: 0 1px 5px #021019aa;
+  }
+
+  &::after { content: ""; position: absolute; inset: -0.4rem; z-index: var(--around-knobs) }
+  &:is(:hover, :global(.held))::before { box-shadow: 0 0 0 5px #ffffff50 }
+  :global(svg) { z-index: var(--knobs); width: 0.95rem; height: 0.95rem; pointer-events: none }
 }
 
 /* This one floats, to keep clear of the knob of a shallow stop. */
-.surfacing .knob { translate: -15% -80% }
+.surfacing .knob { margin: -1.12rem -0.21rem }
 
 /* The captions keep clear of the knobs at the screen's size, which isn't the paper's. */
 @media print { .knob { display: none } }
@@ -131,7 +161,12 @@ svg { overflow: visible }
 }
 
 .caption {
+  position: absolute;
+  top: 100%;
+  left: 50%;
+  z-index: var(--labels);
   display: grid;
+  transform: translateX(-50%);
   padding: 0.1rem 0.4rem;
   border-radius: 6px;
   background: #04141fe0;

@@ -1,7 +1,7 @@
 // The upper half of the chart: the depth profile, and the subjects along it.
 import browser
 import icons { Icon }
-import ../art { Portrait }
+import ../art { Outline, Portrait }
 import ../cursor
 import ../planner
 import ../rules/gas
@@ -93,7 +93,10 @@ view Stay(visit: Visit, room: Scale, shift: Shift) {
       class="subject"
       aria-label="{stop.title()} at {stop.depth} m, reached at {words.clock(visit.arrives)}"
     >
-      <Portrait subject={stop.subject}/>
+      <span class="picture">
+        <Portrait subject={stop.subject}/>
+        <Outline subject={stop.subject}/>
+      </span>
       <span
         class="caption"
         class.moved={shift != Shift {}}
