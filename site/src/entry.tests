@@ -36,6 +36,14 @@ test "a subject is dragged from the depth that she has typed" {
   expect tab.value("Depth of Seahorse") == "37" and minutes(tab) == "5 | 4 | 0"
 }
 
+test "she drags what she pressed on, though her entry puts another subject there" {
+  tab = open_on_phone(first_plan())
+  enter(tab, "Depth of Turtle", "28")
+  tab.type("Stay with Seahorse", "1")
+  drag_on_chart(tab, ".subject-seahorse .subject img", 0.0, 2.0, each(Pointer.all))
+  expect saved_plan(tab).stops.map(it => Int(it.depth)) == [30, 28, 5]
+}
+
 test "a fill that she has typed counts when she taps the slider, which shows the moment she chose" {
   tab = open_on_phone(plan_of(Gear {}, [(180, 8, 28), (180, 10, 16), (180, 8, 5)], 60))
   tab.type("Filled to", "150")

@@ -1,5 +1,7 @@
 // A drag shows its plan as a preview, and saves it as one step when the pointer is lifted.
+import browser
 import page
+import ../entry
 import ../planner
 import ../rules/gas
 import ../rules/handles { Handle, Steps, max_steps }
@@ -9,6 +11,8 @@ import ./scale
 // to fit a longer dive, each move would cause another.
 data Grab {
   handle: Handle,
+  // The grip that the browser gave the press to, which goes on hearing of the pointer.
+  pressed: Handle,
   pointer: Int,
   x: F64,
   y: F64,
@@ -24,23 +28,44 @@ pub live held = if planner.is_previewing { @grab?.handle } else { none }
 // The axes keep still during a drag for as long as they can, so the handle stays under the pointer.
 pub live room = scale.fitting(planner.settled.dive).stretched_for(planner.forecast.dive)
 
-pub fn press(handle: Handle, pointer: PointerEvent) {
+pub fn press(pressed: Handle, pointer: PointerEvent) {
   // Ctrl and a click opens a menu on a Mac, and no lift follows.
   if pointer.button != 0 or pointer.ctrl or @held is not none { return }
   sea = page.rect("#sea") else return
   @grab = Grab {
-    handle,
+    handle: shown_at(pointer) else pressed,
+    pressed,
     pointer: pointer.id,
     x: pointer.client_x,
     y: pointer.client_y,
     seconds_per_pixel: F64(@room.seconds) / sea.width,
     meters_per_pixel: F64(gas.max_meters) / sea.height,
   }
+
+  // This comes last, since her entry may redraw the chart that she pressed on.
+  entry.finish()
 }
 
-pub fn move(handle: Handle, pointer: PointerEvent) {
+// A browser may give a finger's press to any grip under the fingertip, so this looks at its middle.
+fn shown_at(pointer: PointerEvent) -> Handle? {
+  grip = try document.element_from_point(pointer.client_x, pointer.client_y)?.closest(".grip")
+  of_stops = planner.settled_plan.stops.flat_map(it => [Handle.subject(it.id), :departure(it.id)])
+  (of_stops + [Handle.surfacing]).first_where(it => grip_id(it) == grip.id)
+}
+
+fn grip_id(handle: Handle) -> HtmlName {
+  match handle {
+    :subject(id) => "grip-subject-{id}"
+    :departure(id) => "grip-departure-{id}"
+    :surfacing => "grip-surfacing"
+  }
+}
+
+// The preview starts here and not at the press. That takes the focus from any field that she was
+// typing in, and the field's change would end it.
+pub fn move(pressed: Handle, pointer: PointerEvent) {
   from = grab_of(pointer) else return
-  if from.handle != handle { return }
+  if from.pressed != pressed { return }
   @grab = Grab { ..from, has_moved: true }
   seconds = (pointer.client_x - from.x) * from.seconds_per_pixel
   steps = nearest(seconds / F64(from.handle.step_seconds()))
@@ -98,6 +123,7 @@ task cancel_on_leaving {
 pub view Grip(handle: Handle, children: view(), ...button) {
   <button
     type="button"
+    id={grip_id(handle)}
     class="plain grip"
     class.held={@held == handle}
     aria-describedby="how-to-drag"
