@@ -1,0 +1,55 @@
+#!/usr/bin/env node
+// The browser's own Print has every row of the slate whole, with nothing written over it.
+import assert from "node:assert/strict";
+import { planOf, withTab } from "./lib/chromium.mjs";
+import { pagesOf } from "./lib/pdf.mjs";
+
+// Paper is in inches.
+const a4 = [8.27, 11.69], letter = [8.5, 11];
+
+const wall = planOf([[120, 8, 24], [180, 15, 7]], 120);
+const stairs = planOf([20, 18, 16, 14, 12, 10, 8, 6].map((depth) => [60, 2, depth]), 60);
+
+const overlap = (a, b) => a.left + 1 < b.right && b.left + 1 < a.right && a.bottom < b.top && b.bottom < a.top;
+const squeezed = (text) => text.replaceAll(/\s/g, "");
+
+// The pages' text, from the slate's heading on.
+async function print(tab, [paperWidth, paperHeight]) {
+  const { data } = await tab.send("Page.printToPDF", { paperWidth, paperHeight });
+  const pages = pagesOf(Buffer.from(data, "base64"));
+  const isHeading = (piece) => piece.text === "Dive slate";
+  const [first, ...rest] = pages.slice(pages.findIndex((page) => page.some(isHeading)));
+  const heading = first.find(isHeading);
+  return [first.filter((it) => it.bottom <= heading.bottom), ...rest];
+}
+
+const cells = (tab, selector) => tab.run(
+  (rows) => [...document.querySelectorAll(rows)].map((row) => [...row.cells].map((it) => it.innerText)),
+  `.slate ${selector} tr`,
+);
+
+async function check(tab, paper) {
+  const pages = await print(tab, paper);
+  const overprinted = pages.flatMap((page) => page.flatMap(
+    (piece, index) => page.slice(0, index).filter((it) => overlap(it, piece)).map((it) => `${piece.text} / ${it.text}`),
+  ));
+
+  assert.deepEqual({ paper, overprinted }, { paper, overprinted: [] });
+
+  // On narrow paper a row is a card, with the headings among its figures.
+  const [headings] = await cells(tab, "thead");
+  const heading = RegExp(headings.map(squeezed).join("|"), "g");
+  const texts = pages.map((page) => squeezed(page.map((it) => it.text).join("")).replaceAll(heading, ""));
+  const broken = (await cells(tab, "tbody")).filter((row) => texts.filter((it) => it.includes(squeezed(row.join("")))).length !== 1);
+  assert.deepEqual({ paper, broken }, { paper, broken: [] });
+}
+
+await withTab(async (tab) => {
+  await tab.show(wall, 1280);
+  assert.deepEqual((await cells(tab, "tbody")).at(-1), ["Wreck", "7 m", "13:00", "28:00", "44 bar", "43 bar", "44 bar", "43 bar"]);
+  await check(tab, a4);
+
+  await tab.show(stairs, 1280);
+  assert.deepEqual((await cells(tab, "tbody")).at(-1), ["Jellyfish", "6 m", "22:00", "24:00", "43 bar", "42 bar", "43 bar", "42 bar"]);
+  await check(tab, letter);
+});
