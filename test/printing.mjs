@@ -52,4 +52,10 @@ await withTab(async (tab) => {
   await tab.show(stairs, 1280);
   assert.deepEqual((await cells(tab, "tbody")).at(-1), ["Jellyfish", "6 m", "22:00", "24:00", "43 bar", "42 bar", "43 bar", "42 bar"]);
   await check(tab, letter);
+
+  // Sheets of many heights put the break in each row, and above and below the table. They're as
+  // wide as A5, as A4, and as A4 on its side, each of which lays the page out differently.
+  for (const width of [5.83, 8.27, 11.69]) {
+    for (let height = 6; height <= 12; height += 0.25) await check(tab, [width, height]);
+  }
 });
