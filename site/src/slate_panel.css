@@ -44,6 +44,11 @@ header { display: flex; align-items: center; justify-content: space-between; gap
 @media print {
   button, .choices { display: none }
 
+  /* A grid leaves no room for the headings that a table repeats on its second page. */
+  .slate { display: block }
+  .slate > :not(header), .rows { margin-top: 0.8rem }
+  .rows :global(tr) { break-inside: avoid }
+
   .prints-alone {
     padding: 0;
     border: 0;
