@@ -28,6 +28,23 @@ test "on a phone, nothing hides a digit of the reef's captions" {
   expect hidden_by(tab, ".knob, .caption, .subject img") == []
 }
 
+test "nor of two subjects at the same depth" {
+  tab = open_plan(plan_of(Gear {}, [(180, 6, 24), (120, 4, 24), (120, 7, 9)], 120))
+  resize(tab, each(375, 390))
+  expect available(tab) == "16 min available | 14 min available | 26 min available"
+  expect hidden_by(tab, ".knob, .caption, .picture") == []
+}
+
+test "nor beside a fast ascent, whose tag can be read too" {
+  tab = open_plan(plan_of(Gear {}, [(120, 4, 28), (30, 3, 18), (180, 10, 5)], 60))
+  resize(tab, each(375, 390))
+  expect available(tab) == "18 min available | 22 min available | 46 min available"
+  expect hidden_by(tab, ".knob, .caption, .picture, .speed-tag") == []
+
+  tag = tab.bounding_box(css(".speed-tag", text: "↑ 20 m/min"))
+  expect not tab.bounding_boxes(css(".knob, .picture")).any(it => it.overlaps(tag))
+}
+
 test "a caption moves only while it has to" {
   tab = open_plan(reef_with_a_big_tank())
   resize(tab, 375)
