@@ -11,13 +11,32 @@ fn resize(tab: BrowserTab, width: Int) {
   wait(20ms)
 }
 
-fn shown_captions(tab: BrowserTab) -> List<BoundingBox> {
-  if tab.is_visible(css(".caption")) { tab.bounding_boxes(css(".caption")) } else { [] }
+fn boxes(tab: BrowserTab, selector: Str) -> List<BoundingBox> {
+  if tab.is_visible(css(selector)) { tab.bounding_boxes(css(selector)) } else { [] }
 }
 
-fn hidden_by(tab: BrowserTab, selector: Str) -> List<BoundingBox> {
-  covers = tab.bounding_boxes(css(selector))
-  shown_captions(tab).filter(caption => covers.any(it => it != caption and it.overlaps(caption)))
+fn shown_captions(tab: BrowserTab) -> List<BoundingBox> { boxes(tab, ".caption") }
+
+// The captions and speed tags that are cut off, or that touch each other, a knob, a picture, the
+// mark of a fast ascent or the label of the turn.
+fn in_the_way(tab: BrowserTab) -> List<BoundingBox> {
+  labels = boxes(tab, ".caption, .speed-tag")
+  others = boxes(tab, ".knob, .picture, .turn-back span")
+  marks = boxes(tab, ".too-fast")
+    .flat_map(it => [0.0, 0.25, 0.5, 0.75, 1.0].map(part => BoundingBox {
+      x: it.x + part * it.width,
+      y: it.y + (1.0 - part) * it.height,
+      width: 0.1,
+      height: 0.1,
+    }))
+
+  sea = tab.bounding_box(css(".sea"))
+  labels.filter(
+    label => (labels + others + marks).count(it => it.overlaps(label)) > 1
+      or label.x < sea.x
+      or label.x + label.width > sea.x + sea.width
+      or label.y + label.height > sea.y + sea.height
+  )
 }
 
 test "on a phone, nothing hides a digit of the reef's captions" {
@@ -25,24 +44,21 @@ test "on a phone, nothing hides a digit of the reef's captions" {
   resize(tab, each(375, 390))
   expect available(tab) == "10 min available | 13 min available | 14 min available"
   expect shown_captions(tab).size == 3
-  expect hidden_by(tab, ".knob, .caption, .subject img") == []
+  expect in_the_way(tab) == []
 }
 
 test "nor of two subjects at the same depth" {
   tab = open_plan(plan_of(Gear {}, [(180, 6, 24), (120, 4, 24), (120, 7, 9)], 120))
   resize(tab, each(375, 390))
   expect available(tab) == "16 min available | 14 min available | 26 min available"
-  expect hidden_by(tab, ".knob, .caption, .picture") == []
+  expect in_the_way(tab) == []
 }
 
 test "nor beside a fast ascent, whose tag can be read too" {
   tab = open_plan(plan_of(Gear {}, [(120, 4, 28), (30, 3, 18), (180, 10, 5)], 60))
   resize(tab, each(375, 390))
   expect available(tab) == "18 min available | 22 min available | 46 min available"
-  expect hidden_by(tab, ".knob, .caption, .picture, .speed-tag") == []
-
-  tag = tab.bounding_box(css(".speed-tag", text: "↑ 20 m/min"))
-  expect not tab.bounding_boxes(css(".knob, .picture")).any(it => it.overlaps(tag))
+  expect text_of(tab, ".speed-tag") == "↑ 20 m/min" and in_the_way(tab) == []
 }
 
 test "a caption moves only while it has to" {
@@ -63,7 +79,7 @@ test "a finger can drag each knob, and the captions keep clear meanwhile" {
   (x, y) = (box.x + box.width / 2.0 - plot.x, box.y + box.height / 2.0 - plot.y)
   tab.finger_down(css("#sea"), x, y)
   tab.finger_move(css("#sea"), x - plot.width * 2.0 / 45.0, y)
-  expect hidden_by(tab, ".knob") == []
+  expect in_the_way(tab) == []
   tab.finger_up()
   expect tab.texts(css(".caption b")).map(it => "{it.cut(' ').0}").join(" | ") == minutes
   expect tab.count(css(".too-fast")) == if knob == 0 { 1 } else { 0 }
@@ -73,7 +89,7 @@ test "a finger can drag each knob, and the captions keep clear meanwhile" {
 fn check_with_focus_on(tab: BrowserTab, stop: Stop) {
   subject = ".subject-{stop.subject.name} .subject"
   tab.press_in(css(subject), "shift")
-  expect tab.is_visible(css("{subject} .caption")) and hidden_by(tab, ".knob") == []
+  expect tab.is_visible(css("{subject} .caption")) and in_the_way(tab) == []
 }
 
 fn check_every_caption(planned: Plan, width: Int) {
@@ -86,14 +102,19 @@ type Width = Int where 320 <= it <= 1400
 type ShortStay = Int where 0 <= it <= 20
 data Profile { rows: List<(Swim, ShortStay, StopDepth)>, focus: StopId } where rows.size <= 8
 
-test "no knob touches a caption, for any plan in any window" (profile: Profile, width: Width) {
+test "nothing touches a caption or a tag, for any plan in any window" (
+  profile: Profile,
+  width: Width,
+) {
   set_time_limit(120s)
   rows = profile.rows.map(((swim, minutes, depth)) => (swim, Stay(minutes), depth))
   planned = plan_of(Gear {}, rows, 60)
   tab = open_plan(planned)
   resize(tab, width)
   if planned.stops.get(profile.focus) is some(stop) { check_with_focus_on(tab, stop) }
-  expect hidden_by(tab, ".knob") == []
+  expect in_the_way(tab) == []
+  expect boxes(tab, ".speed-tag").size == planned.dive().fast_ascents().size
+  expect rows.size > uncrowded or shown_captions(tab).size == rows.size
 }
 
 test "nor when eight knobs make a wall, or the minutes have four digits" {
@@ -102,6 +123,21 @@ test "nor when eight knobs make a wall, or the minutes have four digits" {
   sipping = Gear { tank_liters: 40, fill_bar: 300, breathing: 5, buddy_breathing: 5 }
   long = plan_of(sipping, [(60, 4, 12), (60, 2, 1), (60, 1, 13)], 120)
   check_every_caption(each(wall, long), each(340, 700, 1280))
+}
+
+test "nor when every ascent is too fast" {
+  set_time_limit(120s)
+  stairs = plan_of(Gear {}, List.filled_by(8, index => (15, 1, StopDepth(40 - 5 * index))), 15)
+  slow = plan_of(Gear { ascent_limit: 3 }, [(120, 0, 40), (690, 1, 2)], 15)
+  check_every_caption(each(stairs, slow), each(320, 1280))
+}
+
+test "nor when one subject has the focus and another is pointed at" {
+  tab = open_plan(plan_of(Gear {}, [(600, 9, 30), (120, 2, 10), (60, 2, 10), (600, 9, 3)], 60))
+  resize(tab, 375)
+  tab.press_in(css(".subject-wreck .subject"), "shift")
+  tab.hover(css(".subject-octopus {each(".knob", ".picture")}"))
+  expect tab.is_visible(css(".subject-octopus .caption")) and in_the_way(tab) == []
 }
 
 test "nor in the examples, on a phone" { check_every_caption(each(Example.all).plan(Gear {}), 375) }
