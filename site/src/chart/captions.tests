@@ -114,7 +114,7 @@ test "nothing touches a caption or a tag, for any plan in any window" (
   if planned.stops.get(profile.focus) is some(stop) { check_with_focus_on(tab, stop) }
   expect in_the_way(tab) == []
   expect boxes(tab, ".speed-tag").size == planned.dive().fast_ascents().size
-  expect rows.size > uncrowded or shown_captions(tab).size == rows.size
+  expect rows.size > 3 or shown_captions(tab).size == rows.size
 }
 
 test "nor when eight knobs make a wall, or the minutes have four digits" {

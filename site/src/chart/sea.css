@@ -1,4 +1,4 @@
-/* captions.stet has the sizes and places of the knobs, pictures, captions and speed tags too. */
+/* captions.stet has the sizes and places of the knobs, pictures, marks, captions and tags too. */
 
 .sea {
   /* A press goes to the highest layer at its spot, so all that's seen is above the unseen room that
@@ -41,7 +41,7 @@ svg { overflow: visible }
 .speed-tag {
   position: absolute;
   z-index: var(--labels);
-  translate: calc(-100% - 0.5rem) -75%;
+  transform: translate(calc(-100% - 0.5rem), -75%);
   padding: 0 0.4rem;
   border-radius: 6px;
   background: var(--alarm);
@@ -50,7 +50,7 @@ svg { overflow: visible }
   white-space: nowrap;
   pointer-events: none;
 
-  &.early { translate: 0.5rem -130% }
+  &.early { transform: translate(0.5rem, -130%) }
 }
 
 .stay {
@@ -78,7 +78,6 @@ svg { overflow: visible }
   left: min(0%, 50% - 1.05rem);
   display: block;
   width: max(100%, 2.1rem);
-  container-type: inline-size;
   padding: 1.15rem 0 0;
   font-size: inherit;
   cursor: grab;
@@ -162,7 +161,7 @@ svg { overflow: visible }
 
 .caption {
   position: absolute;
-  top: 100%;
+  top: calc(100% + 0.025rem);
   left: 50%;
   z-index: var(--labels);
   display: grid;
@@ -175,17 +174,21 @@ svg { overflow: visible }
   text-align: center;
   white-space: nowrap;
 
-  /* One that has made way for a knob has its subject's color. */
+  /* One that has made way for something else has its subject's color. */
   &.moved { box-shadow: inset 0 0 0 1px var(--subject) }
 
   b { color: #fff; font-weight: 600 }
   .over { color: var(--alarm-text) }
 }
 
-/* Among many subjects, a short stay keeps its caption until it's pointed at or has the focus. */
-@container (width < 5.5rem) {
-  .crowded .subject:not(:hover, :focus-visible, :global(.held)) .caption { display: none }
-  .crowded .stay:has(.knob:is(:hover, :focus-visible, :global(.held))) .subject .caption { display: grid }
+/* A caption that waits shows while its subject is held, or else pointed at, or else has the focus.
+   So no two of them show at once, and they can share a place. */
+.waits .caption { display: none }
+
+.waits:has(:global(.held)) .caption,
+.plot:not(:has(.waits :global(.held))) .waits:has(:global(.grip):hover) .caption,
+.plot:not(:has(.waits :global(.held), .waits :global(.grip):hover)) .waits:has(:focus-visible) .caption {
+  display: grid;
 }
 
 .diver {

@@ -7,7 +7,7 @@ import ../planner
 import ../rules/gas
 import ../rules/outlook { FastAscent, Visit }
 import ../words
-import ./captions { Plot, Shift }
+import ./captions { Layout, Placing, Plot }
 import ./curves
 import ./dragging { Grip }
 import ./ruler { Ruler }
@@ -15,10 +15,10 @@ import ./scale { Scale }
 
 pub view Sea(room: Scale) {
   live profile = curves.profile(planner.forecast.dive)
-  live shifts = if ruler.plot_size is some((width, height)) {
-    captions.shifts(planner.forecast, Plot { width, height, room })
+  live layout = if ruler.plot_size is some((width, height)) {
+    captions.layout(planner.forecast, Plot { width, height, room })
   } else {
-    []
+    Layout {}
   }
 
   <div class="sea">
@@ -26,12 +26,7 @@ pub view Sea(room: Scale) {
       "Drag a subject to move it, or its knob to linger."
       <span class="sr-only">" The arrow keys move them too."</span>
     </p>
-    <div
-      class="plot"
-      id="sea"
-      class.crowded={planner.current.stops.size > captions.uncrowded}
-      on.mount={Ruler.watch(element)}
-    >
+    <div class="plot" id="sea" on.mount={Ruler.watch(element)}>
       for meters in scale.meter_ticks() {
         <div class="grid-line" style.top="{scale.down(meters * 100)}%" aria-hidden="true">
           <span>"{meters} m"</span>
@@ -66,21 +61,22 @@ pub view Sea(room: Scale) {
       <Diver room={room}/>
       <Surfacing room={room}/>
       for index, visit in planner.forecast.visits key visit.stop.id {
-        <Stay visit={visit} room={room} shift={@shifts.get(index) else Shift {}}/>
+        <Stay visit={visit} room={room} placing={@layout.captions.get(index) else Placing {}}/>
       }
-      for ascent in planner.forecast.fast_ascents key ascent.swim {
-        <SpeedTag ascent={ascent} room={room}/>
+      for index, ascent in planner.forecast.fast_ascents key ascent.swim {
+        <SpeedTag ascent={ascent} room={room} placing={@layout.tags.get(index) else Placing {}}/>
       }
     </div>
   </div>
 }
 
-view Stay(visit: Visit, room: Scale, shift: Shift) {
+view Stay(visit: Visit, room: Scale, placing: Placing) {
   stop = visit.stop
   excess = max(0, stop.minutes - visit.available)
 
   <div
     class="stay subject-{stop.subject.name}"
+    class.waits={placing.waits}
     style.top="{scale.down(stop.depth * 100)}%"
     style.left="{room.across(visit.arrives)}%"
     style.width="{room.across(visit.leaves - visit.arrives)}%"
@@ -99,8 +95,8 @@ view Stay(visit: Visit, room: Scale, shift: Shift) {
       </span>
       <span
         class="caption"
-        class.moved={shift != Shift {}}
-        style.translate="{shift.right / captions.per_rem}rem {shift.down / captions.per_rem}rem"
+        class.moved={placing.right != 0.0 or placing.down != 0.0}
+        style.translate="{placing.right / captions.per_rem}rem {placing.down / captions.per_rem}rem"
       >
         <b>"{stop.minutes} min at {stop.depth} m"</b>
         <span class.over={visit.is_too_long()}>"{visit.available} min available"</span>
@@ -139,7 +135,7 @@ view Surfacing(room: Scale) {
   </div>
 }
 
-view SpeedTag(ascent: FastAscent, room: Scale) {
+view SpeedTag(ascent: FastAscent, room: Scale, placing: Placing) {
   leg = ascent.leg
   place = room.across(ascent.starts + leg.seconds)
 
@@ -148,6 +144,7 @@ view SpeedTag(ascent: FastAscent, room: Scale) {
     class.early={room.is_early(ascent.starts + leg.seconds)}
     style.left="{place}%"
     style.top="{scale.down(leg.to * 100)}%"
+    style.translate="{placing.right / captions.per_rem}rem {placing.down / captions.per_rem}rem"
   >
     "↑ {words.ascent_rate(leg)}"
   </span>
