@@ -21,17 +21,41 @@ pub fn arrange(labels: [Label], fixed: [Rect], bounds: Rect) -> List<Rect> {
 
   var places = labels.map(it => it.home), taken: List<Rect> = fixed
   for index, label in labels {
+    invariant every box in fixed { is_among(box, taken) }
+    invariant every placed in 0..index {
+      labels[placed].waits or (is_among(places[placed], taken) and is_clear(places[placed], fixed))
+    }
+
+    invariant every later in 0..index {
+      every earlier in 0..later {
+        labels[later].waits or labels[earlier].waits or not places[later].overlaps(places[earlier])
+      }
+    }
+
     if label.waits { continue }
     to_come = labels[index + 1..].filter(it => not it.waits).map(it => it.home)
     places[index] = clear_of(taken, label.home, to_come, bounds)
     taken.push(places[index])
   }
 
+  spec shown = places
   for index, label in labels {
+    invariant every other, it in labels {
+      if it.waits and other < index {
+        is_clear(places[other], taken)
+      } else {
+        identical(places[other], shown[other])
+      }
+    }
+
     if label.waits { places[index] = clear_of(taken, label.home, [], bounds) }
   }
 
   places
+}
+
+spec fn is_among(box: Rect, boxes: [Rect]) -> Bool {
+  any other in boxes { identical(other, box) }
 }
 
 // Where a label goes, if `home` is its usual place. It may not touch what's `taken`, and otherwise
