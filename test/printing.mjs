@@ -1,5 +1,5 @@
 #!/usr/bin/env node
-// The browser's own Print has every row of the slate whole, with nothing written over it.
+// The browser's own Print has each caption and each row of the slate whole, with nothing over it.
 import assert from "node:assert/strict";
 import { planOf, withTab } from "./lib/chromium.mjs";
 import { pagesOf } from "./lib/pdf.mjs";
@@ -13,10 +13,16 @@ const stairs = planOf([20, 18, 16, 14, 12, 10, 8, 6].map((depth) => [60, 2, dept
 const overlap = (a, b) => a.left + 1 < b.right && b.left + 1 < a.right && a.bottom < b.top && b.bottom < a.top;
 const squeezed = (text) => text.replaceAll(/\s/g, "");
 
-// The pages' text, from the slate's heading on.
+const overprints = (page) => page.flatMap(
+  (piece, index) => page.slice(0, index).filter((it) => overlap(it, piece)).map((it) => `${piece.text} / ${it.text}`),
+);
+
 async function print(tab, [paperWidth, paperHeight]) {
   const { data } = await tab.send("Page.printToPDF", { paperWidth, paperHeight });
-  const pages = pagesOf(Buffer.from(data, "base64"));
+  return pagesOf(Buffer.from(data, "base64"));
+}
+
+function fromTheSlateOn(pages) {
   const isHeading = (piece) => piece.text === "Dive slate";
   const [first, ...rest] = pages.slice(pages.findIndex((page) => page.some(isHeading)));
   const heading = first.find(isHeading);
@@ -29,12 +35,8 @@ const cells = (tab, selector) => tab.run(
 );
 
 async function check(tab, paper) {
-  const pages = await print(tab, paper);
-  const overprinted = pages.flatMap((page) => page.flatMap(
-    (piece, index) => page.slice(0, index).filter((it) => overlap(it, piece)).map((it) => `${piece.text} / ${it.text}`),
-  ));
-
-  assert.deepEqual({ paper, overprinted }, { paper, overprinted: [] });
+  const pages = fromTheSlateOn(await print(tab, paper));
+  assert.deepEqual({ paper, overprinted: pages.flatMap(overprints) }, { paper, overprinted: [] });
 
   // On narrow paper a row is a card, with the headings among its figures.
   const [headings] = await cells(tab, "thead");
@@ -45,6 +47,12 @@ async function check(tab, paper) {
 }
 
 await withTab(async (tab) => {
+  // These captions are apart in a wide window, and have to be placed again for the paper.
+  await tab.show(planOf([[180, 4, 24], [60, 3, 24], [120, 20, 9]], 120), 1400);
+  const [chart] = await print(tab, a4);
+  const captions = chart.filter((it) => / min (at|available)/.test(it.text));
+  assert.deepEqual([captions.length, overprints(captions)], [6, []]);
+
   await tab.show(wall, 1280);
   assert.deepEqual((await cells(tab, "tbody")).at(-1), ["Wreck", "7 m", "13:00", "28:00", "44 bar", "43 bar", "44 bar", "43 bar"]);
   await check(tab, a4);

@@ -12,7 +12,12 @@ pub port Ruler {
 pub data BrowserRuler {}
 
 pub BrowserRuler is Ruler {
-  fn watch(self, plot: HTMLElement) { ResizeObserver(_ => measure(plot)).observe(plot) }
+  fn watch(self, plot: HTMLElement) {
+    ResizeObserver(_ => measure(plot)).observe(plot)
+
+    // The observer isn't told of the size on paper.
+    window.match_media("print").on_change(_ => measure(plot))
+  }
 }
 
 fn measure(plot: HTMLElement) {

@@ -145,7 +145,7 @@ svg { overflow: visible }
 /* This one floats, to keep clear of the knob of a shallow stop. */
 .surfacing .knob { margin: -1.12rem -0.21rem }
 
-/* The captions keep clear of the knobs at the screen's size, which isn't the paper's. */
+/* A knob is no use on paper. */
 @media print { .knob { display: none } }
 
 .hint {
