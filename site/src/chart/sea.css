@@ -48,7 +48,6 @@ svg { overflow: visible }
   color: var(--deep);
   font-weight: 700;
   white-space: nowrap;
-  pointer-events: none;
 
   &.early { transform: translate(0.5rem, -130%) }
 }
