@@ -31,7 +31,7 @@ replaces is kept, with its gear, under **Set aside**. Units are metric, apart fr
 the slate. A plan has up to eight subjects, down to 40 m.
 
     stet run --watch    # serves it at http://127.0.0.1:8080, with Node 22.15 or later
-    stet test           # runs the tests, some of them in Chromium
+    stet test           # runs the tests, some in Chromium, and with --scripts those in test/ too
     stet prove          # proves the claims
     stet release        # writes the site to site/dist
 
@@ -83,8 +83,10 @@ the slate. A plan has up to eight subjects, down to 40 m.
   two of a kind, the later subject's is on top, except that a picture comes forward while it's
   pointed at. A press that's on none of these but close to one takes that one, and a stay's bar
   takes its subject.
-- **No knob on the chart hides a caption.** A caption that a knob would touch moves aside, and is
-  outlined in its subject's color. The knob stays where it is.
+- **Nothing on the chart hides a caption or a speed tag.** One that would touch a knob, a picture,
+  a fast ascent's mark or another of them moves aside, and a caption that has moved is outlined in
+  its subject's color. With more than three subjects, a short stay's caption waits until its subject
+  is dragged, pointed at or has the focus, and only one of those shows at a time.
 
 Gas is compared with the reserve after that's rounded up, so the mark always agrees with the figures
 on the page. The rounded reserve falls in steps, so a stay that ends right on it can dip below in the
@@ -149,17 +151,17 @@ site/src/rules, and promises.stet there has the main ones in the diver's terms.
   gauge. The shortfall, the fast ascents, the minutes, each second's readings, whether there's a
   slate, its times and the other diver's pressures all stay as they were. That nothing else on the
   page changes is only tested.
-- **A caption is put clear of the knobs,** and isn't moved if it's clear already. That's proved for
-  the sizes and places that the code expects, and that the browser draws them there is only tested.
-  A speed tag, a picture or another caption can still hide its figures.
+- **Each caption and speed tag is given a place that's clear** of the boxes that it's told to avoid,
+  and of every other that doesn't wait. It isn't moved if it's clear already. That those boxes are
+  the knobs, pictures and marks, that the browser draws everything there, that the place is on the
+  chart, and that only one waiting caption shows at a time are only tested.
 - **No sum, index or division in the page's own code can fail,** and the chart has room for the
   whole dive and both fills.
 
 ### Where the proofs stop
 
 - They begin at an edit that has reached the plan. No claim says that what she types gets there, or
-  that a drag takes hold of the knob or subject that she aimed at. On a phone both can go wrong, as
-  REVIEWS.md shows, and the figures are then those of another plan than she meant.
+  that a drag takes hold of the knob or subject that she aimed at. Both are only tested.
 - They end at the figures that the views are given. No claim says what's drawn or written.
 - They're about whole seconds, with the depth rounded to the deeper centimeter.
 - "Below the reserve" means that the gas that's counted is under the reserve in whole bar, so a
@@ -187,8 +189,12 @@ site/src/rules, and promises.stet there has the main ones in the diver's terms.
   the minutes, the curves and the slate are also compared with a plain model, on generated plans.
 - That the slate prints alone, and that eight subjects fit a sheet of A4 or Letter. That it's black
   on white, and that lines which coincide both show, was only checked by eye.
-- That no knob touches a caption in Chromium, on generated plans in windows from 320 to 1400 px wide.
-  The captions of subjects that are close together can still overlap each other.
+- That the browser's own Print has each row of the slate whole, with no words over it, in PDFs of
+  many sizes.
+- That nothing touches a caption or a speed tag in Chromium, on generated plans in windows from 320
+  to 1400 px wide.
+- That an entry counts whichever control a finger goes on to, and that a drag takes what shows at
+  its spot. The finger is Chromium's emulation, and no real phone has been tried.
 - That each field, button and handle makes the edit that it should, and that the page shows the
   figures of the current plan.
 - That a subject is added or moved to the right place, and the times of the swims that this makes.
@@ -206,7 +212,10 @@ in site/src is one part of the page or a helper for them. rules/physics.stet and
 the calculations on purpose, so don't merge either with the code that it checks.
 
 chart/captions.stet repeats some sizes from sea.css, so change the two together. It needs the plot
-measured, which sends a page test to Chromium unless the test has `Ruler = NoRuler {}`.
+measured, which sends a page test to Chromium unless the test has `Ruler = NoRuler {}`. art.css has
+the outline of each subject's picture, so trace it again if the picture changes. A new control that a
+finger can drag has to finish her entry, as entry.stet says. The scripts in test/ drive Chromium
+themselves, since a page test has no sheets of paper, and its finger has no width.
 
 It uses Stet's look, icons, menus, toasts, shortcuts, extra/sortable, extra/undo and, for the slate,
 extra/data_table. It leaves out:
