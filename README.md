@@ -152,9 +152,9 @@ site/src/rules, and promises.stet there has the main ones in the diver's terms.
   slate, its times and the other diver's pressures all stay as they were. That nothing else on the
   page changes is only tested.
 - **Each caption and speed tag is given a place that's clear** of the boxes that it's told to avoid,
-  and of every other that doesn't wait. It isn't moved if it's clear already. That those boxes are
-  the knobs, pictures and marks, that the browser draws everything there, that the place is on the
-  chart, and that only one waiting caption shows at a time are only tested.
+  and of every other that doesn't wait. The search for a place keeps the first one tried if that's
+  clear. That those boxes are the knobs, pictures and marks, that the browser draws everything there,
+  that the place is on the chart, and that one waiting caption shows at a time are only tested.
 - **No sum, index or division in the page's own code can fail,** and the chart has room for the
   whole dive and both fills.
 
