@@ -38,7 +38,7 @@ function connect(browser) {
   });
 }
 
-async function openTab(command) {
+async function openTab(command, url) {
   const { targetId } = await command("Target.createTarget", { url: "about:blank" });
   const { sessionId } = await command("Target.attachToTarget", { targetId, flatten: true });
   const send = (method, params) => command(method, params, sessionId);
@@ -54,7 +54,7 @@ async function openTab(command) {
   const drawn = () => run(() => new Promise((done) => requestAnimationFrame(() => requestAnimationFrame(done))));
 
   async function load() {
-    await send("Page.navigate", { url: process.env.URL });
+    await send("Page.navigate", { url });
     while (!(await run(() => document.readyState === "complete" && !!document.querySelector(".chart"))));
     await drawn();
   }
@@ -72,7 +72,9 @@ async function openTab(command) {
 }
 
 export async function withTab(steps) {
-  const server = http.createServer(serve).listen(process.env.PORT, "127.0.0.1");
+  const server = http.createServer(serve).listen(0, "127.0.0.1");
+  await once(server, "listening");
+  const url = `http://127.0.0.1:${server.address().port}/`;
   const profile = fs.mkdtempSync(path.join(os.tmpdir(), "photo-dive-"));
   const browser = spawn(
     process.env.CHROME ?? process.env.CHROME_PATH ?? "chromium",
@@ -84,7 +86,7 @@ export async function withTab(steps) {
   const closed = once(browser, "close");
   try {
     const cutShort = closed.then(() => Promise.reject(Error("Chromium ended before the test did")));
-    await Promise.race([openTab(command).then(steps), cutShort]);
+    await Promise.race([openTab(command, url).then(steps), cutShort]);
   } finally {
     server.close();
     command("Browser.close");
