@@ -8,7 +8,7 @@ import { planOf, withTab } from "./lib/chromium.mjs";
 function spots() {
   return [...document.querySelectorAll(".knob, .picture")].flatMap((part) => {
     const box = part.getBoundingClientRect();
-    return [[0, 0], [-6, -5], [6, -5], [0, 7]].map(([right, down]) => {
+    return [[0, 0], [-6, -6], [6, -6], [-6, 6], [6, 6]].map(([right, down]) => {
       const x = Math.round(box.x + box.width / 2 + right);
       const y = Math.round(box.y + box.height / 2 + down);
       return { x, y, seen: [...document.querySelectorAll(".grip")].indexOf(document.elementFromPoint(x, y).closest(".grip")) };
@@ -18,7 +18,7 @@ function spots() {
 
 await withTab(async (tab) => {
   const touch = (type, ...touchPoints) => tab.send("Input.dispatchTouchEvent", { type, touchPoints });
-  await tab.show(planOf([[300, 25, 30], [60, 2, 9], [30, 1, 8], [45, 3, 11], [15, 1, 7]], 15), 375);
+  await tab.show(planOf([[300, 25, 30], [68, 2, 10], [94, 1, 8], [52, 3, 9], [52, 4, 10]], 15), 375);
 
   const missed = [];
   for (const { x, y, seen } of await tab.run(spots)) {
@@ -29,6 +29,10 @@ await withTab(async (tab) => {
     if (held !== seen) missed.push({ x, y, seen, held });
     await touch("touchCancel");
     await tab.drawn();
+
+    // The picture that was held is larger for a moment, and may cover the next spot.
+    await tab.run(() => Promise.all(document.querySelector("#sea").getAnimations({ subtree: true })
+      .filter((it) => it instanceof CSSTransition).map((it) => it.finished)));
   }
 
   assert.deepEqual(missed, []);
