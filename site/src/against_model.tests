@@ -4,7 +4,8 @@ import ./chart/ruler { Ruler }
 import ./helpers { NoRuler, open_plan, slate_rows, text_of }
 import ./model { Second, Sketch, Stretch, clock }
 import ./rules/gear { Gear }
-import ./rules/plan { Plan, Stop }
+import ./rules/plan { Plan }
+import ./rules/samples { plan_of }
 
 with test_tabs, Ruler = NoRuler {}
 
@@ -173,36 +174,24 @@ fn check_page(planned: Plan) {
 
 test "the marks, the minutes and the curves agree with a plain model" (sketch: Sketch) {
   set_time_limit(120s)
-  check_page(model.plan_from(sketch))
+  check_page(sketch.plan())
 }
 
-// Each row is a stop's depth, swim and stay.
+// Each row is a stop's swim, stay and depth.
 test "so do those of plans that are seldom drawn" {
   set_time_limit(120s)
   (rows, last_swim, short_place) = each(
     // It runs short on the way down, and then rises too fast twice.
-    ([(10, 60, 28), (40, 300, 0), (20, 15, 0)], 15, "on the way to Ray 1"),
+    ([(60, 28, 10), (300, 0, 40), (15, 0, 20)], 15, "on the way to Ray 1"),
     // It runs short only during a slow last ascent.
-    ([(10, 60, 20), (3, 60, 20), (3, 15, 31)], 900, "on the way to the surface"),
+    ([(60, 20, 10), (60, 20, 3), (15, 31, 3)], 900, "on the way to the surface"),
     // It holds, with stays of no minutes at the top and the bottom of the range.
-    ([(1, 15, 0), (40, 15, 0), (1, 15, 0)], 15, "nowhere"),
+    ([(15, 0, 1), (15, 0, 40), (15, 0, 1)], 15, "nowhere"),
     // It gets a slate, and its slow last ascent sets the leaving pressures.
-    ([(1, 15, 0), (18, 60, 5), (4, 120, 10)], 900, "nowhere"),
+    ([(15, 0, 1), (60, 5, 18), (120, 10, 4)], 900, "nowhere"),
   )
 
-  var stops = List<Stop>()
-  for index, (depth, swim, minutes) in rows {
-    stops.push(Stop {
-      id: plan.StopId(index),
-      subject: :manta,
-      name: "Ray {index}",
-      depth,
-      swim,
-      minutes,
-    })
-  }
-
-  planned = Plan(Gear {}, stops, last_swim)
+  planned = model.as_rays(plan_of(Gear {}, rows, last_swim))
   hers = model.supplies(Gear {})[0]
   short = model.seconds(hers, model.stretches(planned)).first_where(it => it.gauge < it.reserve)
   expect (short?.place else "nowhere") == short_place

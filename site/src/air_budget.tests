@@ -1,5 +1,6 @@
 import test_tabs
-import ./helpers { open_plan, round_plan, style_of, text_of }
+import ./helpers { open_plan, style_of, text_of }
+import ./rules/samples { round_plan }
 
 with test_tabs
 

@@ -1,7 +1,8 @@
 import test_tabs { css, open_tab }
+import ./helpers { enter, open_plan, text_of }
 import ./rules/gear { Gear }
 import ./rules/plan { Plan, Stop, StopId }
-import ./helpers { enter, open_plan, round_plan, text_of }
+import ./rules/samples { round_plan }
 
 with test_tabs
 

@@ -1,10 +1,8 @@
 // The owner's cases for a buddy's tank, and the ties between two tanks.
 import test_tabs { BrowserTab, css, open_tab }
-import ./helpers {
-  deep_subject_last, enter, open_plan, plan_of, reef_with_a_big_tank, same_tanks, text_of,
-}
-import ./rules/dive { round_gear }
+import ./helpers { enter, open_plan, same_tanks, text_of }
 import ./rules/gear { Gear, Tank }
+import ./rules/samples { deep_subject_last, plan_of, reef_with_a_big_tank, round_gear }
 
 with test_tabs
 

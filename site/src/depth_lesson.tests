@@ -1,5 +1,6 @@
 import test_tabs { css }
-import ./helpers { enter, open_plan, round_plan, style_of, text_of }
+import ./helpers { enter, open_plan, style_of, text_of }
+import ./rules/samples { round_plan }
 
 with test_tabs
 

@@ -2,11 +2,11 @@
 import json
 import test_tabs { BrowserTab, css, wait }
 import ./helpers {
-  Pointer, drag_from, enter, first_plan, middle, middle_of, open_on_phone, plan_of, saved_plan,
-  text_of,
+  Pointer, drag_from, enter, middle, middle_of, open_on_phone, saved_plan, text_of,
 }
 import ./rules/gear { Gear }
 import ./rules/plan { Plan }
+import ./rules/samples { first_plan, plan_of }
 
 with test_tabs
 

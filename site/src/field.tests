@@ -1,5 +1,6 @@
 import test_tabs { BrowserTab, css, open_tab }
-import ./helpers { open_plan, round_plan, same_tanks }
+import ./helpers { open_plan, same_tanks }
+import ./rules/samples { round_plan }
 
 with test_tabs
 

@@ -1,7 +1,8 @@
 // Choosing each diver's gauge, and the slate in its marks.
 import test_tabs { BrowserTab, css, open_tab, wait }
-import ./helpers { available, enter, open_plan, plan_of, same_tanks, slate_rows, text_of }
+import ./helpers { available, enter, open_plan, same_tanks, slate_rows, text_of }
 import ./rules/gear { Gear }
+import ./rules/samples { plan_of }
 
 with test_tabs
 

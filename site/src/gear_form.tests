@@ -1,5 +1,6 @@
 import test_tabs { BrowserTab, css, open_tab, wait }
-import ./helpers { available, enter, open_plan, round_plan, same_tanks, text_of }
+import ./helpers { available, enter, open_plan, same_tanks, text_of }
+import ./rules/samples { round_plan }
 
 with test_tabs
 

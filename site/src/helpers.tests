@@ -1,44 +1,9 @@
+// The steps and questions that the page tests share. Their plans are in rules/samples.tests.
 import browser
 import json
 import test_tabs { BoundingBox, BrowserTab, css, open_blank_tab, wait }
 import ./chart/ruler { Ruler }
-import ./rules/dive { round_gear }
-import ./rules/examples { Example }
-import ./rules/gear { Gear, Tank }
-import ./rules/plan { Plan, Stay, Stop, StopDepth, StopId, Subject, Swim }
-
-// The tests' figures are worked out by hand from this plan. The tank holds 10 liters at 200 bar,
-// and each diver breathes 20 liters a minute. The swims take 10, 12 and 4 bar. A minute takes 8 bar
-// with the seahorse, where the reserve is 106, and 4 bar with the turtle, where it's 58.
-pub fn round_plan(seahorse: Stay, turtle: Stay, last_swim: Swim = 80) -> Plan {
-  stops: List<Stop> = [
-    Stop { id: 0, subject: :seahorse, depth: 30, swim: 120, minutes: seahorse },
-    Stop { id: 1, subject: :turtle, depth: 10, swim: 120, minutes: turtle },
-  ]
-
-  Plan(round_gear, stops, last_swim)
-}
-
-// Each row is a stop's swim, stay and depth.
-pub fn plan_of(gear: Gear, rows: [(Swim, Stay, StopDepth)], last_swim: Swim) -> Plan {
-  var stops = List<Stop>()
-  for id, (swim, minutes, depth) in rows {
-    stops.push(Stop { id: StopId(id), subject: Subject.all[id], depth, swim, minutes })
-  }
-
-  Plan(gear, stops, last_swim)
-}
-
-// These two are from the owner's cases for a buddy's tank.
-pub fn reef_with_a_big_tank() -> Plan {
-  gear = Gear { buddy_breathing: 24, buddy_tank: Tank { liters: 15, fill_bar: 200 } }
-  plan_of(gear, [(180, 8, 28), (180, 10, 16), (180, 8, 5)], 60)
-}
-
-pub fn deep_subject_last() -> Plan {
-  gear = Gear { buddy_breathing: 14, buddy_tank: Tank { liters: 10, fill_bar: 200 } }
-  plan_of(gear, [(60, 10, 10), (120, 5, 30)], 200)
-}
+import ./rules/plan { Plan }
 
 pub const same_tanks = "Buddy's tank is the same as mine"
 
@@ -49,8 +14,6 @@ pub fn open_plan(planned: Plan, has_touch: Bool = false) -> BrowserTab {
   tab.visit("/")
   tab
 }
-
-pub fn first_plan() -> Plan { Example.deep_seahorse.plan(Gear {}) }
 
 pub fn saved_plan(tab: BrowserTab) -> Plan {
   json.decode<Plan>(tab.stored(:local, "plan") else "") catch _ { panic("a plan is saved") }

@@ -3,7 +3,8 @@
 import ./rules/dial { Dial }
 import ./rules/gas { Tenths }
 import ./rules/gear { Gear, Tank }
-import ./rules/plan { Plan, Stop, StopDepth, StopId, Swim }
+import ./rules/plan { Plan, Stop, Swim }
+import ./rules/samples { ShortStop, ShortStop, plan_of }
 
 // One diver's tank and breathing, both in tenths, with the gear that the two of them plan by.
 pub data Supply { liters: Int, fill: Int, rate: Int, gauge: Dial, gear: Gear }
@@ -128,7 +129,6 @@ pub fn straight_up(gear: Gear, profile: [Stretch], stop: Int) -> List<Stretch> {
 
 pub fn clock(time: Int) -> Text { "{time / 60}:{(time % 60).zero_pad(2)}" }
 
-type ShortStay = Int where 0 <= it <= 20
 type LikelyRate = Tenths where 12 <= it <= 24
 type LikelySize = Tenths where 10 <= it <= 18
 type LikelyFill = Int where 180 <= it <= 232
@@ -139,35 +139,29 @@ pub data Sketch {
   gear: Gear,
   has_usual_tank: Bool,
   likely_buddy: (LikelyRate, (LikelySize, LikelyFill)?)?,
-  first: (StopDepth, Swim, ShortStay),
-  later: List<(StopDepth, Swim, ShortStay)>,
+  first: ShortStop,
+  later: List<ShortStop>,
   last_swim: Swim,
 } where later.size <= 3
 
-pub fn plan_from(sketch: Sketch) -> Plan {
-  rows = [sketch.first] + sketch.later
-  var stops = List<Stop>()
-  for index, (depth, swim, minutes) in rows {
-    stops.push(Stop {
-      id: StopId(index),
-      subject: :manta,
-      name: "Ray {index}",
-      depth,
-      swim,
-      minutes,
-    })
-  }
+// Every subject is a manta ray, named for its position, as the checks expect.
+pub fn as_rays(planned: Plan) -> Plan {
+  stops = planned.stops.map(it => Stop { ..it, subject: :manta, name: "Ray {it.id}" })
+  Plan(planned.gear, stops, planned.last_swim)
+}
 
+pub fn Sketch.plan(self) -> Plan {
   var usual = Gear {
-    ascent_limit: sketch.gear.ascent_limit,
-    your_gauge: sketch.gear.your_gauge,
-    buddy_gauge: sketch.gear.buddy_gauge,
+    ascent_limit: @gear.ascent_limit,
+    your_gauge: @gear.your_gauge,
+    buddy_gauge: @gear.buddy_gauge,
   }
 
-  if sketch.likely_buddy is some((rate, tank)) {
+  if @likely_buddy is some((rate, tank)) {
     usual.buddy_breathing = rate
     usual.buddy_tank = tank.map(((liters, fill_bar)) => Tank { liters, fill_bar })
   }
 
-  Plan(if sketch.has_usual_tank { usual } else { sketch.gear }, stops, sketch.last_swim)
+  gear = if @has_usual_tank { usual } else { @gear }
+  as_rays(plan_of(gear, [@first.row()] + @later.map(it => it.row()), @last_swim))
 }

@@ -1,5 +1,6 @@
 import test_tabs { BrowserTab, css, wait }
-import ./helpers { enter, open_plan, reef_with_a_big_tank, round_plan, style_of, text_of }
+import ./helpers { enter, open_plan, style_of, text_of }
+import ./rules/samples { reef_with_a_big_tank, round_plan }
 
 with test_tabs
 

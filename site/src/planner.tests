@@ -1,8 +1,9 @@
 import json
 import test_tabs { BrowserTab, css, open_tab }
 import ./chart/ruler { Ruler }
-import ./helpers { NoRuler, available, enter, open_plan, round_plan, saved_plan, text_of }
+import ./helpers { NoRuler, available, enter, open_plan, saved_plan, text_of }
 import ./rules/gear
+import ./rules/samples { round_plan }
 
 with test_tabs, Ruler = NoRuler {}
 

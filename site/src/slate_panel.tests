@@ -1,10 +1,8 @@
 import json
 import test_tabs { BrowserTab, css, open_tab, wait }
-import ./helpers {
-  deep_subject_last, enter, open_plan, plan_of, reef_with_a_big_tank, round_plan, same_tanks,
-  slate_rows, text_of,
-}
+import ./helpers { enter, open_plan, same_tanks, slate_rows, text_of }
 import ./rules/plan { Plan }
+import ./rules/samples { deep_subject_last, plan_of, reef_with_a_big_tank, round_plan }
 
 with test_tabs
 

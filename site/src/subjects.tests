@@ -1,6 +1,7 @@
 import test_tabs { BrowserTab, css }
-import ./helpers { enter, first_plan, open_plan, plan_of, round_plan, saved_plan, text_of }
+import ./helpers { enter, open_plan, saved_plan, text_of }
 import ./rules/gear { Gear }
+import ./rules/samples { first_plan, plan_of, round_plan, swims_of }
 
 with test_tabs
 
@@ -83,18 +84,13 @@ test "visiting the deep subject last leaves less time for it" {
   expect text_of(tab, ".subject-seahorse .minutes") == "1 min available"
 }
 
-fn swims(tab: BrowserTab) -> List<Int> {
-  planned = saved_plan(tab)
-  planned.stops.map(it => Int(it.swim)) + [Int(planned.last_swim)]
-}
-
 test "a plan that runs short still does with one more subject, since the reef is no nearer" {
   tab = open_plan(plan_of(Gear {}, [(600, 8, 28), (600, 6, 16)], 120))
   expect text_of(tab, ".verdict h2") == "Turn back by 31:00"
   tab.click("Add a subject")
   tab.click("Octopus")
   expect text_of(tab, ".caption b") == "8 min at 28 m | 3 min at 20 m | 6 min at 16 m"
-  expect swims(tab) == [600, 60, 600, 120]
+  expect swims_of(saved_plan(tab)) == [600, 60, 600, 120]
   expect text_of(tab, ".verdict h2") == "Turn back by 22:00"
   expect text_of(tab, ".turn-back") == "Both below reserve at 32:13"
   expect text_of(tab, ".visit .minutes b") == "4 | 0 | 0"
@@ -103,15 +99,16 @@ test "a plan that runs short still does with one more subject, since the reef is
 test "a subject keeps its swim when it or another is moved or removed" {
   tab = open_plan(first_plan())
   for key in ["space", "right", "space"] { tab.press_in("Move Seahorse", key) }
-  expect swims(tab) == [180, 180, 180, 60] and text_of(tab, ".verdict h2") == "Turn back by 26:00"
+  expect swims_of(saved_plan(tab)) == [180, 180, 180, 60]
+    and text_of(tab, ".verdict h2") == "Turn back by 26:00"
 
   for key in ["space", "left", "space"] { tab.press_in("Move Seahorse", key) }
   expect saved_plan(tab) == first_plan() and text_of(tab, ".verdict h2") == "Turn back by 40:00"
   expect text_of(tab, ".visit .minutes b") == "8 | 9 | 9"
 
   tab.click("Remove Seahorse")
-  expect swims(tab) == [180, 180, 60]
+  expect swims_of(saved_plan(tab)) == [180, 180, 60]
   tab.click("Undo")
   tab.click("Remove Clownfish")
-  expect swims(tab) == [180, 180, 120]
+  expect swims_of(saved_plan(tab)) == [180, 180, 120]
 }

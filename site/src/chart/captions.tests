@@ -1,8 +1,9 @@
 import test_tabs { BoundingBox, BrowserTab, css, wait }
-import ../helpers { available, open_plan, plan_of, reef_with_a_big_tank, text_of }
+import ../helpers { available, open_plan, text_of }
 import ../rules/examples { Example }
 import ../rules/gear { Gear }
-import ../rules/plan { Plan, Stay, Stop, StopDepth, StopId, Swim }
+import ../rules/plan { Plan, Stop, StopId }
+import ../rules/samples { ShortStop, ShortStop, plan_of, reef_with_a_big_tank }
 
 with test_tabs
 
@@ -99,15 +100,14 @@ fn check_every_caption(planned: Plan, width: Int) {
 }
 
 type Width = Int where 320 <= it <= 1400
-type ShortStay = Int where 0 <= it <= 20
-data Profile { rows: List<(Swim, ShortStay, StopDepth)>, focus: StopId } where rows.size <= 8
+data Profile { stops: List<ShortStop>, focus: StopId } where stops.size <= 8
 
 test "nothing touches a caption or a tag, for any plan in any window" (
   profile: Profile,
   width: Width,
 ) {
   set_time_limit(120s)
-  rows = profile.rows.map(((swim, minutes, depth)) => (swim, Stay(minutes), depth))
+  rows = profile.stops.map(it => it.row())
   planned = plan_of(Gear {}, rows, 60)
   tab = open_plan(planned)
   resize(tab, width)
@@ -119,7 +119,7 @@ test "nothing touches a caption or a tag, for any plan in any window" (
 
 test "nor when eight knobs make a wall, or the minutes have four digits" {
   set_time_limit(120s)
-  wall = plan_of(Gear {}, List.filled_by(8, index => (15, 0, StopDepth(5 + 5 * index))), 300)
+  wall = plan_of(Gear {}, List.filled_by(8, index => (15, 0, 5 + 5 * index)), 300)
   sipping = Gear { tank_liters: 40, fill_bar: 300, breathing: 5, buddy_breathing: 5 }
   long = plan_of(sipping, [(60, 4, 12), (60, 2, 1), (60, 1, 13)], 120)
   check_every_caption(each(wall, long), each(340, 700, 1280))
@@ -127,7 +127,7 @@ test "nor when eight knobs make a wall, or the minutes have four digits" {
 
 test "nor when every ascent is too fast" {
   set_time_limit(120s)
-  stairs = plan_of(Gear {}, List.filled_by(8, index => (15, 1, StopDepth(40 - 5 * index))), 15)
+  stairs = plan_of(Gear {}, List.filled_by(8, index => (15, 1, 40 - 5 * index)), 15)
   slow = plan_of(Gear { ascent_limit: 3 }, [(120, 0, 40), (690, 1, 2)], 15)
   check_every_caption(each(stairs, slow), each(320, 1280))
 }

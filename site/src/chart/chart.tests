@@ -1,9 +1,8 @@
 import json
 import test_tabs { BrowserTab, css }
-import ../helpers {
-  enter, open_plan, reef_with_a_big_tank, round_plan, same_tanks, style_of, text_of,
-}
+import ../helpers { enter, open_plan, same_tanks, style_of, text_of }
 import ../rules/plan
+import ../rules/samples { reef_with_a_big_tank, round_plan }
 
 with test_tabs
 

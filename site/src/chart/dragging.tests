@@ -1,5 +1,6 @@
 import test_tabs { BrowserTab, css, open_blank_tab, open_tab }
-import ../helpers { available, enter, open_plan, round_plan, text_of }
+import ../helpers { enter, open_plan, text_of }
+import ../rules/samples { round_plan }
 
 with test_tabs
 

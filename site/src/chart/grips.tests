@@ -1,12 +1,11 @@
 // A drag takes hold of what she sees at the spot that she presses.
 import random
 import test_tabs { BoundingBox, BrowserTab, css }
-import ../helpers {
-  Pointer, drag_from, first_plan, middle, middle_of, open_on_phone, plan_of, saved_plan,
-}
+import ../helpers { Pointer, drag_from, middle, middle_of, open_on_phone, saved_plan }
 import ../rules/gear { Gear }
 import ../rules/handles { Handle }
-import ../rules/plan { Plan, Stay, Stop, StopDepth, Subject, Swim }
+import ../rules/plan { Plan, Stop, Subject }
+import ../rules/samples { first_plan, plan_of }
 
 with test_tabs
 
@@ -136,11 +135,11 @@ test "among subjects that are close together, a drag changes only the one that s
   var dice = random.new(u64(seed))
   rows = List.filled_by(
     2 + seed,
-    _ => (Swim(15 + dice.below(90)), Stay(dice.below(5)), StopDepth(1 + 5 * seed + dice.below(8))),
+    _ => (15 + dice.below(90), dice.below(5), 1 + 5 * seed + dice.below(8)),
   )
 
   // A long stay leaves the others little room.
-  planned = plan_of(Gear {}, [(Swim(300), Stay(25), StopDepth(30))] + rows, 15)
+  planned = plan_of(Gear {}, [(300, 25, 30)] + rows, 15)
   tab = open_on_phone(planned)
   all = drawn(tab, planned)
   var tried = 0

@@ -1,4 +1,4 @@
-import ./dive { round_gear }
+import ./samples { round_gear }
 
 // The swims take 10, 12 and 4 bar. A minute takes 8 bar at 30 m, and 4 bar at 10 m.
 fn two_stays(deep_minutes: u8, shallow_minutes: u8) -> Dive {

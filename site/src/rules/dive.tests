@@ -1,10 +1,4 @@
-// With this gear, the reserve is 106 bar at 30 m, 58 bar at 10 m and 50 bar at 5 m.
-pub const round_gear = Gear {
-  tank_liters: 10,
-  breathing: 20,
-  buddy_breathing: 20,
-  ascent_limit: 10,
-}
+import ./samples { round_gear }
 
 // The descent takes 10 bar, and each minute at the bottom 8.
 fn square_dive(minutes: u8) -> Dive {

@@ -1,25 +1,15 @@
-import ./dive { round_gear }
 import ./gear { Gear }
-
-// The swims take 10, 12 and 4 bar. A minute takes 8 bar at 30 m, and 4 bar at 10 m.
-fn two_subjects() -> Plan {
-  stops: List<Stop> = [
-    Stop { id: 0, subject: :seahorse, depth: 30, swim: 120, minutes: 10 },
-    Stop { id: 1, subject: :turtle, depth: 10, swim: 120, minutes: 15 },
-  ]
-
-  Plan(round_gear, stops, 45)
-}
+import ./samples { plan_of, round_gear, round_plan }
 
 test "each visit has its times, and its minutes with and without the rest of the plan" {
-  visits = of(two_subjects()).visits
+  visits = of(round_plan(10, 15, last_swim: 45)).visits
   expect visits.map(it => (it.arrives, it.leaves)) == [(120, 720), (840, 1740)]
   expect visits.map(it => (it.available, it.available_if_last)) == [(7, 10), (9, 9)]
   expect visits.map(it => gas.liters_rounded_up(it.gas())) == [800, 600]
 }
 
 test "the shortfall and the fast ascent are placed in the dive's time" {
-  found = of(two_subjects())
+  found = of(round_plan(10, 15, last_swim: 45))
 
   // She reaches the turtle with 98 bar, which is 10 minutes above the reserve of 58.
   reading = Reading { time: 840 + 601, depth: 1000, gas_bar: 57, reserve_bar: 58 }
@@ -28,7 +18,7 @@ test "the shortfall and the fast ascent are placed in the dive's time" {
 }
 
 test "lingering deep brings the turn forward, until the plan runs into it" {
-  var planned = two_subjects()
+  var planned = round_plan(10, 15, last_swim: 45)
   planned.apply(:minutes(0, 5))
   expect of(planned).shortfall is none and of(planned).marked_time() == 540 + 19 * 60
   planned.apply(:minutes(0, 10))
@@ -49,28 +39,22 @@ test "a plan that holds with no minute for its last subject turns back as she ar
 }
 
 test "a time outside the dive gives its start or its end" {
-  found = of(two_subjects())
+  found = of(round_plan(10, 15, last_swim: 45))
   expect found.mark_at(-5).reading.time == 0 and found.mark_at(9999).reading.time == 1785
 }
 
 type BriefStay = Int where 0 <= it <= 25
 type BriefSwim = Int where 15 <= it <= 120
+data BriefStop { swim: BriefSwim, minutes: BriefStay, depth: plan.StopDepth }
 
-fn plan_of(gear: Gear, rows: [(plan.StopDepth, BriefSwim, BriefStay)], last: BriefSwim) -> Plan {
-  var stops = List<Stop>()
-  for id, (depth, swim, minutes) in rows {
-    stops.push(Stop { id: plan.StopId(id), subject: :manta, depth, swim, minutes })
-  }
-
-  Plan(gear, stops, last)
-}
+fn BriefStop.row(self) -> (Int, Int, Int) { (@swim, @minutes, @depth) }
 
 test "the shortfall is the first time that either reading shows less gas than reserve" (
   gear: Gear,
-  rows: [(plan.StopDepth, BriefSwim, BriefStay); 2],
+  stops: [BriefStop; 2],
   last: BriefSwim,
 ) {
-  found = of(plan_of(gear, rows, last))
+  found = of(plan_of(gear, stops.map(it => it.row()), last))
   var first: Int? = none
   for time in 0..=found.dive.duration() {
     shown = found.mark_at(time)
@@ -86,10 +70,10 @@ test "the shortfall is the first time that either reading shows less gas than re
 
 test "a visit's available minutes keep both reserves, and one more doesn't" (
   gear: Gear,
-  rows: [(plan.StopDepth, BriefSwim, BriefStay); 3],
+  stops: [BriefStop; 3],
   last: BriefSwim,
 ) {
-  planned = plan_of(gear, rows, last)
+  planned = plan_of(gear, stops.map(it => it.row()), last)
   for visit in of(planned).visits {
     for minutes in max(1, visit.available)..=min(visit.available + 1, plan.max_stay) {
       var changed = copy planned

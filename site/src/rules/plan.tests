@@ -1,3 +1,5 @@
+import ./samples { swims_of }
+
 // The swim from the seahorse to the turtle rises at 18 m a minute, which is twice the limit.
 fn hurried() -> Plan {
   Plan {
@@ -15,11 +17,9 @@ fn after(changes: [Edit]) -> Plan {
   draft
 }
 
-fn swims(draft: Plan) -> List<Int> { draft.stops.map(it => Int(it.swim)) + [Int(draft.last_swim)] }
-
 test "slowing down takes the fewest steps that keep to the limit" {
-  expect swims(after([:slow_down(1)])) == [200, 120, 100]
-  expect swims(after([:depth(0, 29), :slow_down(1)])) == [200, 135, 100]
+  expect swims_of(after([:slow_down(1)])) == [200, 120, 100]
+  expect swims_of(after([:depth(0, 29), :slow_down(1)])) == [200, 135, 100]
 }
 
 test "slowing down leaves alone a swim that isn't too fast" {
@@ -29,20 +29,20 @@ test "slowing down leaves alone a swim that isn't too fast" {
 test "a new subject goes in by its depth, with gentle swims on both sides" {
   added = after([:add(:nudibranch)])
   expect added.stops.map(it => it.title()) == ["Seahorse", "Nudibranch", "Turtle"]
-  expect swims(added) == [200, 75, 60, 100]
-  expect swims(after([:add(:jellyfish)])) == [200, 60, 45, 100]
+  expect swims_of(added) == [200, 75, 60, 100]
+  expect swims_of(after([:add(:jellyfish)])) == [200, 60, 45, 100]
 }
 
 test "removing or moving a stop lengthens only the swims with a new end, and only if they need it" {
-  expect swims(after([:remove(1)])) == [200, 195]
-  expect swims(after([:remove(0)])) == [60, 100]
-  expect swims(after([:move(0, 1)])) == [60, 200, 195]
+  expect swims_of(after([:remove(1)])) == [200, 195]
+  expect swims_of(after([:remove(0)])) == [60, 100]
+  expect swims_of(after([:move(0, 1)])) == [60, 200, 195]
   expect after([:move(0, 0)]) == hurried()
-  expect swims(after([:remove(0), :remove(1)])) == [100]
+  expect swims_of(after([:remove(0), :remove(1)])) == [100]
 }
 
 test "a subject's swim goes with it, and isn't handed to the next one that's added" {
-  expect swims(after([:remove(0), :add(:seahorse)])) == [105, 120, 100]
+  expect swims_of(after([:remove(0), :add(:seahorse)])) == [105, 120, 100]
 }
 
 test "a plan fills up at eight stops, and takes another once one has gone" {
