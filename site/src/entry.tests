@@ -2,7 +2,7 @@
 import json
 import test_tabs { BrowserTab, css, wait }
 import ./helpers {
-  Pointer, drag_from, enter, middle, middle_of, open_on_phone, saved_plan, text_of,
+  Pointer, drag, drag_from, enter, middle, middle_of, open_on_phone, saved_plan, text_of,
 }
 import ./rules/gear { Gear }
 import ./rules/plan { Plan }
@@ -12,16 +12,10 @@ with test_tabs
 
 fn minutes(tab: BrowserTab) -> Text { text_of(tab, ".visit .minutes b") }
 
-// A first visit's chart shows 55 minutes and 40 meters.
-fn drag_on_chart(tab: BrowserTab, grip: Str, later: F64, deeper: F64, by: Pointer = :finger) {
-  plot = tab.bounding_box(css("#sea"))
-  drag_from(tab, middle_of(tab, grip), later * plot.width / 55.0, deeper * plot.height / 40.0, by)
-}
-
 test "a fill that she has typed counts when she drags a knob" {
   tab = open_on_phone(first_plan())
   tab.type("Filled to", "150")
-  drag_on_chart(tab, ".subject-clownfish .knob", -7.0, 0.0, each(Pointer.all))
+  drag(tab, ".subject-clownfish .knob", -7.0, 0.0, each(Pointer.all))
   expect text_of(tab, ".verdict h2") == "Turn back by 18:00"
   expect text_of(tab, ".turn-back") == "Both below reserve at 18:47"
   expect minutes(tab) == "2 | 0 | 0" and tab.is_visible("There's no slate for this plan yet.")
@@ -32,7 +26,7 @@ test "a fill that she has typed counts when she drags a knob" {
 test "a subject is dragged from the depth that she has typed" {
   tab = open_on_phone(first_plan())
   tab.type("Depth of Seahorse", "35")
-  drag_on_chart(tab, ".subject-seahorse .subject img", 0.0, 2.0, each(Pointer.all))
+  drag(tab, ".subject-seahorse .subject img", 0.0, 2.0, each(Pointer.all))
   expect tab.value("Depth of Seahorse") == "37" and minutes(tab) == "5 | 4 | 0"
 }
 
@@ -40,7 +34,7 @@ test "she drags what she pressed on, though her entry puts another subject there
   tab = open_on_phone(first_plan())
   enter(tab, "Depth of Turtle", "28")
   tab.type("Stay with Seahorse", "1")
-  drag_on_chart(tab, ".subject-seahorse .subject img", 0.0, 2.0, each(Pointer.all))
+  drag(tab, ".subject-seahorse .subject img", 0.0, 2.0, each(Pointer.all))
   expect saved_plan(tab).stops.map(it => Int(it.depth)) == [30, 28, 5]
 }
 
@@ -56,7 +50,7 @@ test "a stay that she has typed counts when she drags its card" {
   tab = open_on_phone(first_plan())
   tab.type("Stay with Seahorse", "3")
   from = middle_of(tab, "li:has(.subject-seahorse) > button")
-  drag_from(tab, from, 0.0, middle_of(tab, "li:has(.subject-turtle)").1 - from.1 - 40.0)
+  drag_from(tab, from, 0.0, middle_of(tab, "li:has(.subject-turtle)").1 - from.1 - 40.0, :finger)
   wait(1s)
   expect saved_plan(tab).stops.map(it => "{it.title()} {it.minutes}")
     == ["Turtle 12", "Seahorse 3", "Clownfish 14"]
@@ -79,7 +73,7 @@ test "whatever a finger taps or drags next, the plan has the number that the fie
     tab.store(:local, "plan", json.encode(hurried()))
     tab.reload()
     tab.type(field, "21")
-    drag_from(tab, middle(box), distance, 0.0)
+    drag_from(tab, middle(box), distance, 0.0, :finger)
     if not saved_plan(tab).stops.all(it => it.depth == 21) { ignored.push(middle(box)) }
   }
 
@@ -116,7 +110,7 @@ test "Undo takes back an entry that she hadn't finished" {
 test "a finger in the field itself leaves her typing" {
   tab = open_on_phone(first_plan())
   tab.type("Filled to", "15")
-  drag_from(tab, middle(tab.bounding_box("Filled to")), each(0.0, -30.0), 0.0)
+  drag_from(tab, middle(tab.bounding_box("Filled to")), each(0.0, -30.0), 0.0, :finger)
   expect tab.value("Filled to") == "15" and tab.is_focused("Filled to")
 }
 

@@ -37,19 +37,51 @@ pub fn middle_of(tab: BrowserTab, selector: Str) -> (F64, F64) {
   middle(tab.bounding_box(css(selector)))
 }
 
-// Drags from a spot on the page, whatever is there, by so many pixels.
-pub fn drag_from(tab: BrowserTab, spot: (F64, F64), right: F64, down: F64, by: Pointer = :finger) {
-  (x, y) = spot
+// Presses a spot on the page, whatever is there, and moves by so many pixels without letting go.
+pub fn pull_from(tab: BrowserTab, spot: (F64, F64), right: F64, down: F64, by: Pointer) {
+  corner = tab.bounding_box(css("html"))
+  (x, y) = (spot.0 - corner.x, spot.1 - corner.y)
   if by == :finger {
     tab.finger_down(css("html"), x, y)
     tab.finger_move(css("html"), x + right, y + down)
-    tab.finger_up()
   } else {
     tab.point_at(css("html"), x, y)
     tab.pointer_down()
     tab.point_at(css("html"), x + right, y + down)
-    tab.pointer_up()
   }
+}
+
+// The same, from the middle of a grip, by so many of the chart's minutes and meters.
+pub fn pull(tab: BrowserTab, grip: Str, minutes: F64, meters: F64, by: Pointer = :mouse) {
+  (right, down) = in_pixels(tab, minutes, meters)
+  pull_from(tab, middle_of(tab, grip), right, down, by)
+}
+
+pub fn release(tab: BrowserTab, by: Pointer = :mouse) {
+  if by == :finger { tab.finger_up() } else { tab.pointer_up() }
+}
+
+// A drag is a pull that's let go.
+pub fn drag_from(tab: BrowserTab, spot: (F64, F64), right: F64, down: F64, by: Pointer) {
+  pull_from(tab, spot, right, down, by)
+  release(tab, by)
+}
+
+pub fn drag(tab: BrowserTab, grip: Str, minutes: F64, meters: F64, by: Pointer = :mouse) {
+  pull(tab, grip, minutes, meters, by)
+  release(tab, by)
+}
+
+// How far across and down the chart draws so many minutes and meters.
+pub fn in_pixels(tab: BrowserTab, minutes: F64, meters: F64) -> (F64, F64) {
+  plot = tab.bounding_box(css("#sea"))
+  (minutes * plot.width / minutes_on_chart(tab), meters * plot.height / 40.0)
+}
+
+pub fn minutes_on_chart(tab: BrowserTab) -> F64 {
+  view_box = tab.attribute(css("#sea > svg"), "viewBox") else panic("the chart is missing")
+  seconds = view_box.split(' ').list()[2].to_float() else panic("a viewBox has four numbers")
+  seconds / 60.0
 }
 
 pub fn text_of(tab: BrowserTab, selector: Str) -> Text { tab.texts(css(selector)).join(" | ") }

@@ -1,5 +1,5 @@
 import test_tabs { BoundingBox, BrowserTab, css, wait }
-import ../helpers { available, open_plan, text_of }
+import ../helpers { available, open_plan, pull, release, text_of }
 import ../rules/examples { Example }
 import ../rules/gear { Gear }
 import ../rules/plan { Plan, Stop, StopId }
@@ -71,19 +71,20 @@ test "a caption moves only while it has to" {
 }
 
 test "a finger can drag each knob, and the captions keep clear meanwhile" {
-  (knob, minutes) = each((0, "8 | 10 | 8"), (1, "6 | 10 | 8"), (2, "8 | 8 | 8"), (3, "8 | 10 | 6"))
+  (owner, minutes) = each(
+    (".surfacing", "8 | 10 | 8"),
+    (".subject-seahorse", "6 | 10 | 8"),
+    (".subject-wreck", "8 | 8 | 8"),
+    (".subject-octopus", "8 | 10 | 6"),
+  )
+
   tab = open_plan(reef_with_a_big_tank(), has_touch: true)
   resize(tab, 375)
-
-  // The chart shows 45 minutes, and the first knob is the dive's end.
-  (plot, box) = (tab.bounding_box(css("#sea")), tab.bounding_boxes(css(".knob"))[knob])
-  (x, y) = (box.x + box.width / 2.0 - plot.x, box.y + box.height / 2.0 - plot.y)
-  tab.finger_down(css("#sea"), x, y)
-  tab.finger_move(css("#sea"), x - plot.width * 2.0 / 45.0, y)
+  pull(tab, "{owner} .knob", -2.0, 0.0, :finger)
   expect in_the_way(tab) == []
-  tab.finger_up()
+  release(tab, :finger)
   expect tab.texts(css(".caption b")).map(it => "{it.cut(' ').0}").join(" | ") == minutes
-  expect tab.count(css(".too-fast")) == if knob == 0 { 1 } else { 0 }
+  expect tab.count(css(".too-fast")) == if owner == ".surfacing" { 1 } else { 0 }
 }
 
 // Among many subjects, a short stay's caption shows only when it has the focus.

@@ -1,8 +1,8 @@
 import json
 import test_tabs { BrowserTab, css }
-import ../helpers { enter, open_plan, same_tanks, style_of, text_of }
+import ../helpers { enter, minutes_on_chart, open_plan, same_tanks, style_of, text_of }
 import ../rules/plan
-import ../rules/samples { reef_with_a_big_tank, round_plan }
+import ../rules/samples { first_plan, reef_with_a_big_tank, round_plan }
 
 with test_tabs
 
@@ -96,6 +96,11 @@ test "the stays and the axes' labels stand where the lines are drawn" {
   ] {
     expect (tab.attribute(css(selector, text: label), "style") else "").contains(place)
   }
+}
+
+test "the time axis has room after the dive, in steps of five minutes" {
+  plans = [round_plan(10, 15), reef_with_a_big_tank(), first_plan()]
+  expect plans.map(it => minutes_on_chart(open_plan(it))) == [35.0, 45.0, 55.0]
 }
 
 test "the pressure axis makes room for a reserve that's above the fill" {

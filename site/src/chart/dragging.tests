@@ -1,5 +1,5 @@
-import test_tabs { BrowserTab, css, open_blank_tab, open_tab }
-import ../helpers { enter, open_plan, text_of }
+import test_tabs { BrowserTab, css, open_tab }
+import ../helpers { drag, enter, in_pixels, middle_of, open_plan, pull, release, text_of }
 import ../rules/samples { round_plan }
 
 with test_tabs
@@ -7,21 +7,6 @@ with test_tabs
 const sea = "#sea"
 const seahorse = ".subject-seahorse .subject"
 const leaving_seahorse = ".subject-seahorse .knob"
-
-// A place on the sea, in pixels. These tests' chart shows 35 minutes and 40 meters.
-fn beside(tab: BrowserTab, grip: Str, minutes: F64, meters: F64) -> (F64, F64) {
-  (plot, box) = (tab.bounding_box(css(sea)), tab.bounding_box(css(grip)))
-  x = box.x + box.width / 2.0 - plot.x + minutes * plot.width / 35.0
-  (x, box.y + box.height / 2.0 - plot.y + meters * plot.height / 40.0)
-}
-
-// Presses a grip and moves it, without letting go.
-fn pull(tab: BrowserTab, grip: Str, minutes: F64, meters: F64) {
-  (from, to) = (beside(tab, grip, 0.0, 0.0), beside(tab, grip, minutes, meters))
-  tab.point_at(css(sea), from.0, from.1)
-  tab.pointer_down()
-  tab.point_at(css(sea), to.0, to.1)
-}
 
 fn stays(tab: BrowserTab) -> Text { text_of(tab, ".caption b") }
 
@@ -34,7 +19,7 @@ test "dragging a stay shorter moves the turn as it goes, and is undone in one st
   // Two minutes less at 30 m are four more at 10 m.
   expect text_of(tab, ".turn-back") == "Both below reserve at 26:01"
   expect tab.count(css(".former-turn")) == 1
-  tab.pointer_up()
+  release(tab)
   expect stays(tab) == "8 min at 30 m | 15 min at 10 m" and tab.count(css(".former-turn")) == 0
   tab.click("Undo")
   expect stays(tab) == untouched and tab.is_disabled("Undo")
@@ -42,8 +27,7 @@ test "dragging a stay shorter moves the turn as it goes, and is undone in one st
 
 test "dragging a subject sets its depth and when she reaches it" {
   tab = open_plan(round_plan(10, 15))
-  pull(tab, seahorse, 1.0, 5.0)
-  tab.pointer_up()
+  drag(tab, seahorse, 1.0, 5.0)
   expect tab.name_of(css(seahorse)) == "Seahorse at 35 m, reached at 3:00"
   expect text_of(tab, ".speed-tag") == "↑ 12.5 m/min"
 }
@@ -56,10 +40,8 @@ test "dragging the end of the dive earlier makes a fast ascent" {
 
 test "a handle that's dragged too far stops at its limit" {
   tab = open_plan(round_plan(10, 15))
-  pull(tab, seahorse, 0.0, -38.0)
-  tab.pointer_up()
-  pull(tab, leaving_seahorse, -11.5, 0.0)
-  tab.pointer_up()
+  drag(tab, seahorse, 0.0, -38.0)
+  drag(tab, leaving_seahorse, -11.5, 0.0)
   expect stays(tab) == "0 min at 1 m | 15 min at 10 m"
 }
 
@@ -85,7 +67,7 @@ test "Escape or Undo ends a drag, and the pointer then moves nothing" {
   expect stays(tab) != untouched
   tab.press(each("escape", "ctrl+z"))
   tab.point_at(css(sea), 20.0, 20.0)
-  tab.pointer_up()
+  release(tab)
   expect stays(tab) == untouched and tab.is_disabled("Undo")
 }
 
@@ -94,18 +76,18 @@ test "a change in another tab ends a drag, and isn't overwritten by it" {
   other = open_tab("/")
   pull(tab, leaving_seahorse, 3.0, 0.0)
   enter(other, "Filled to", "210")
-  tab.pointer_up()
+  release(tab)
   expect stays(tab) == untouched and tab.value("Filled to") == "210"
 }
 
 test "a second finger doesn't disturb a drag, and a canceled touch puts the plan back" {
   tab = open_plan(round_plan(10, 15), has_touch: true)
-  (from, to) = (beside(tab, seahorse, 0.0, 0.0), beside(tab, seahorse, 0.0, -4.0))
-  turtle = beside(tab, ".subject-turtle .subject", 0.0, 0.0)
-  tab.finger_down(css(sea), from.0, from.1)
-  tab.finger_move(css(sea), to.0, to.1)
-  tab.finger_down(css(sea), turtle.0, turtle.1, finger: 2)
-  tab.finger_move(css(sea), turtle.0, turtle.1 + 40.0, finger: 2)
+  turtle = ".subject-turtle .subject"
+  pull(tab, seahorse, 0.0, -4.0, :finger)
+  box = tab.bounding_box(css(turtle))
+  (x, y) = (box.width / 2.0, box.height / 2.0)
+  tab.finger_down(css(turtle), x, y, finger: 2)
+  tab.finger_move(css(turtle), x, y + 40.0, finger: 2)
   tab.finger_up(finger: 2)
   expect stays(tab) == "10 min at 26 m | 15 min at 10 m"
   tab.cancel_touch()
@@ -123,16 +105,15 @@ test "the arrow keys move the handles" {
 test "a handle stays under the pointer while the dive shrinks, or grows within the chart" {
   minutes = each(-8.0, 3.0)
   tab = open_plan(round_plan(10, 15))
-  target = beside(tab, leaving_seahorse, minutes, 0.0)
+  target = middle_of(tab, leaving_seahorse).0 + in_pixels(tab, minutes, 0.0).0
   pull(tab, leaving_seahorse, minutes, 0.0)
-  expect (beside(tab, leaving_seahorse, 0.0, 0.0).0 - target.0).abs() < 1.0
+  expect (middle_of(tab, leaving_seahorse).0 - target).abs() < 1.0
 }
 
 test "a drag works straight after she has typed in a field" {
   tab = open_plan(round_plan(10, 15))
   tab.type("Filled to", "210")
-  pull(tab, leaving_seahorse, -2.0, 0.0)
-  tab.pointer_up()
+  drag(tab, leaving_seahorse, -2.0, 0.0)
   expect stays(tab) == "8 min at 30 m | 15 min at 10 m" and tab.value("Filled to") == "210"
 }
 
@@ -141,8 +122,7 @@ fn saved_after(field: Str, text: Str, grip: Str, presses_enter: Bool) -> Text? {
   tab.type(field, text)
   if presses_enter { tab.press("enter") }
   tab.hover(css(grip))
-  pull(tab, grip, -1.0, 3.0)
-  tab.pointer_up()
+  drag(tab, grip, -1.0, 3.0)
   saved = tab.stored(:local, "plan")
   tab.close()
   saved
