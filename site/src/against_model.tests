@@ -1,7 +1,7 @@
 // What the page says and draws for generated plans, against a plain model.
 import test_tabs { BrowserTab, css }
 import ./chart/ruler { Ruler }
-import ./helpers { NoRuler, open_plan, slate_rows, text_of }
+import ./helpers { NoRuler, corners_of, open_plan, slate_rows, text_of }
 import ./model { Second, Sketch, Stretch, clock }
 import ./rules/gear { Gear }
 import ./rules/plan { Plan }
@@ -131,26 +131,18 @@ fn check_slate(tab: BrowserTab, gear: Gear, profile: [Stretch]) {
   })
 }
 
-fn points_of(tab: BrowserTab, selector: Str) -> List<(Int, F64)> {
-  points = tab.attribute(css(selector), "points") else panic("the line is missing")
-  points.split(' ').list().map(point => {
-    (x, some(y)) = point.cut(',') else panic("a point has two numbers")
-    (x.to_int() else panic("a time is whole"), y.to_float() else panic("a height is a number"))
-  })
-}
-
 fn check_curves(tab: BrowserTab, supply: model.Supply, profile: [Stretch], prefix: Str) {
   seconds = model.seconds(supply, profile)
 
   // The gas is drawn to a tenth of a bar, with a corner wherever the profile has one.
-  gas = points_of(tab, ".{prefix}gas-line")
+  gas = corners_of(tab, ".{prefix}gas-line")
   expect gas.all(((time, bar)) => (bar - seconds[time].gas).abs() <= 0.050001)
   for count in 0..=profile.size {
     expect gas.any(((time, _)) => time == profile[..count].sum(it => it.seconds))
   }
 
   // The reserve is right at every second, so between two corners it's level or takes one step.
-  corners = points_of(tab, ".{prefix}reserve-line")
+  corners = corners_of(tab, ".{prefix}reserve-line")
   var drawn: List<F64> = [corners[0].1]
   for index in 1..corners.size {
     ((from, before), (to, after)) = (corners[index - 1], corners[index])
@@ -178,7 +170,7 @@ test "the marks, the minutes and the curves agree with a plain model" (sketch: S
 }
 
 // Each row is a stop's swim, stay and depth.
-test "so do those of plans that are seldom drawn" {
+test "the page agrees with the plain model on plans that are seldom generated" {
   set_time_limit(120s)
   (rows, last_swim, short_place) = each(
     // It runs short on the way down, and then rises too fast twice.

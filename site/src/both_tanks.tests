@@ -1,4 +1,4 @@
-// The owner's cases for a buddy's tank, and the ties between two tanks.
+// A buddy whose tank or breathing differs from hers, and the ties between two tanks.
 import test_tabs { BrowserTab, css, open_tab }
 import ./helpers { enter, open_plan, same_tanks, text_of }
 import ./rules/gear { Gear, Tank }
@@ -7,7 +7,7 @@ import ./rules/samples { deep_subject_last, plan_of, reef_with_a_big_tank, round
 with test_tabs
 
 // Each card's minutes, and whose tank it names.
-fn minutes(tab: BrowserTab) -> Text { text_of(tab, ".visit .minutes b, .visit .limit") }
+fn minutes_and_limits(tab: BrowserTab) -> Text { text_of(tab, ".visit .minutes b, .visit .limit") }
 
 const yours = "Limited by your tank."
 const buddys = "Limited by your buddy's tank."
@@ -16,7 +16,7 @@ test "on a first visit both tanks run short together, and no card names either" 
   tab = open_tab("/")
   expect text_of(tab, ".turn-back") == "Both below reserve at 40:15"
   expect text_of(tab, ".verdict p").contains("at 40:15 both tanks are below the 41 bar")
-  expect minutes(tab) == "8 | 9 | 9"
+  expect minutes_and_limits(tab) == "8 | 9 | 9"
 }
 
 // The page wrote this before it had a buddy's tank.
@@ -33,7 +33,7 @@ fn check_buddy_runs_short_on_the_reef(tab: BrowserTab) {
   expect text_of(tab, ".verdict h2") == "Turn back by 18:00"
   expect text_of(tab, ".verdict p")
     .contains("at 21:49 your buddy's tank is below the 65 bar that two divers need, at 16 m")
-  expect minutes(tab) == "4 | {buddys} | 4 | {buddys} | 0 | {buddys}"
+  expect minutes_and_limits(tab) == "4 | {buddys} | 4 | {buddys} | 0 | {buddys}"
   expect tab.texts(css(".remark"))[..2]
     == ["Or 12 min, if you go straight up from here.", "Or 7 min, if you go straight up from here."]
 }
@@ -44,7 +44,7 @@ test "a buddy who breathes more runs short on a plan that holds for her" {
   expect text_of(tab, ".verdict p").starts_with("Go straight up from Turtle.")
 }
 
-test "a bigger tank for her buddy mends it" {
+test "a bigger tank mends the plan for a buddy who breathes more" {
   tab = open_tab(old_link)
   tab.click(same_tanks)
   enter(tab, "Buddy's tank size", "15")
@@ -52,16 +52,16 @@ test "a bigger tank for her buddy mends it" {
   expect text_of(tab, ".verdict p").ends_with(
     "in your buddy's tank. You surface at 36:00 with 61 bar, and your buddy with 51 bar."
   )
-  expect minutes(tab) == "10 | 13 | {buddys} | 14 | {buddys}"
+  expect minutes_and_limits(tab) == "10 | 13 | {buddys} | 14 | {buddys}"
   expect text_of(tab, ".turn-back") == "Turn back by 41:00"
 }
 
 fn check_her_tank_limits_the_reef(tab: BrowserTab) {
   expect tab.value("Buddy's tank size") == "15" and tab.value("Buddy's tank filled to") == "220"
-  expect minutes(tab) == "10 | {yours} | 14 | {yours} | 15 | {yours}"
+  expect minutes_and_limits(tab) == "10 | {yours} | 14 | {yours} | 15 | {yours}"
 }
 
-test "a fuller one leaves her own as the limit, after a reload, in a link and after Undo" {
+test "a buddy's fuller tank leaves hers as the limit, after a reload, in a link and after Undo" {
   tab = open_plan(reef_with_a_big_tank())
   enter(tab, "Buddy's tank filled to", "220")
   check_her_tank_limits_the_reef(tab)
@@ -80,7 +80,7 @@ test "a fuller one leaves her own as the limit, after a reload, in a link and af
 
 test "one tank can limit the plan, and the other going straight up" {
   tab = open_plan(deep_subject_last())
-  expect minutes(tab) == "25 | {buddys} | 12 | {buddys}"
+  expect minutes_and_limits(tab) == "25 | {buddys} | 12 | {buddys}"
   expect tab.texts(css(".remark"))[0] == "Or 51 min, if you go straight up from here."
 }
 

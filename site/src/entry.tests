@@ -2,7 +2,8 @@
 import json
 import test_tabs { BrowserTab, css, wait }
 import ./helpers {
-  Pointer, drag, drag_from, enter, middle, middle_of, open_on_phone, saved_plan, text_of,
+  Pointer, card_minutes, drag, drag_from, enter, middle, middle_of, open_on_phone, saved_plan,
+  text_of,
 }
 import ./rules/gear { Gear }
 import ./rules/plan { Plan }
@@ -10,15 +11,13 @@ import ./rules/samples { first_plan, plan_of }
 
 with test_tabs
 
-fn minutes(tab: BrowserTab) -> Text { text_of(tab, ".visit .minutes b") }
-
 test "a fill that she has typed counts when she drags a knob" {
   tab = open_on_phone(first_plan())
   tab.type("Filled to", "150")
   drag(tab, ".subject-clownfish .knob", -7.0, 0.0, each(Pointer.all))
   expect text_of(tab, ".verdict h2") == "Turn back by 18:00"
   expect text_of(tab, ".turn-back") == "Both below reserve at 18:47"
-  expect minutes(tab) == "2 | 0 | 0" and tab.is_visible("There's no slate for this plan yet.")
+  expect card_minutes(tab) == "2 | 0 | 0" and tab.is_visible("There's no slate for this plan yet.")
   tab.reload()
   expect (tab.value("Filled to"), tab.value("Stay with Clownfish")) == ("150", "7")
 }
@@ -27,7 +26,7 @@ test "a subject is dragged from the depth that she has typed" {
   tab = open_on_phone(first_plan())
   tab.type("Depth of Seahorse", "35")
   drag(tab, ".subject-seahorse .subject img", 0.0, 2.0, each(Pointer.all))
-  expect tab.value("Depth of Seahorse") == "37" and minutes(tab) == "5 | 4 | 0"
+  expect tab.value("Depth of Seahorse") == "37" and card_minutes(tab) == "5 | 4 | 0"
 }
 
 test "she drags what she pressed on, though her entry puts another subject there" {
@@ -42,7 +41,7 @@ test "a fill that she has typed counts when she taps the slider, which shows the
   tab = open_on_phone(plan_of(Gear {}, [(180, 8, 28), (180, 10, 16), (180, 8, 5)], 60))
   tab.type("Filled to", "150")
   tab.tap("Time in the dive")
-  expect text_of(tab, ".verdict h2") == "Turn back by 16:00" and minutes(tab) == "3 | 2 | 0"
+  expect text_of(tab, ".verdict h2") == "Turn back by 16:00" and card_minutes(tab) == "3 | 2 | 0"
   expect text_of(tab, ".moment h2") == "18:00 at 16 m"
 }
 
@@ -57,7 +56,7 @@ test "a stay that she has typed counts when she drags its card" {
 }
 
 // It runs short and rises too fast, so it has the buttons that mend those.
-fn hurried() -> Plan { plan_of(Gear {}, [(120, 30, 20)], 15) }
+fn plan_to_mend() -> Plan { plan_of(Gear {}, [(120, 30, 20)], 15) }
 
 // This leaves out the field itself, and Undo, which would take the entry back.
 const targets =
@@ -66,11 +65,11 @@ const targets =
 test "whatever a finger taps or drags next, the plan has the number that the field shows" {
   set_time_limit(120s)
   distance = each(0.0, 30.0)
-  tab = open_on_phone(hurried())
+  tab = open_on_phone(plan_to_mend())
   field = css(".visit input[aria-label^=Depth]")
   var ignored = List<(F64, F64)>()
   for box in tab.bounding_boxes(css(targets)) {
-    tab.store(:local, "plan", json.encode(hurried()))
+    tab.store(:local, "plan", json.encode(plan_to_mend()))
     tab.reload()
     tab.type(field, "21")
     drag_from(tab, middle(box), distance, 0.0, :finger)
@@ -82,7 +81,7 @@ test "whatever a finger taps or drags next, the plan has the number that the fie
 
 type Entry = turned_down | put_back_by_ctrl_z | name
 
-test "that goes for a number that's turned down, one that Ctrl+Z puts back, and a name" {
+test "a tap on the slider finishes a number that's turned down, one that Ctrl+Z put back, or a name" {
   entry = each(Entry.all)
   tab = open_on_phone(first_plan())
   match entry {

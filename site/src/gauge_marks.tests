@@ -1,6 +1,6 @@
 // Choosing each diver's gauge, and the slate in its marks.
 import test_tabs { BrowserTab, css, open_tab, wait }
-import ./helpers { available, enter, open_plan, same_tanks, slate_rows, text_of }
+import ./helpers { caption_minutes, enter, open_plan, same_tanks, slate_rows, text_of }
 import ./rules/gear { Gear }
 import ./rules/samples { plan_of }
 
@@ -9,7 +9,7 @@ with test_tabs
 const yours = "Your gauge"
 const buddys = "Buddy's gauge"
 
-// The owner's wall dive, as a page with no gauges to choose wrote it.
+// A dive along a wall, as a page with no gauges to choose wrote it.
 const old_wall =
   `{"gear":{"tank_liters":12.0,"fill_bar":200,"breathing":18.0,"buddy_breathing":22.0,`
     + `"ascent_limit":9,"stress":1.5,"sorting_minutes":1,"safety_stop_minutes":3,"kept_bar":10,`
@@ -67,7 +67,7 @@ test "an older link opens with 1 bar, and her gauges are set aside with her plan
   expect gauges(tab) == ("ten_bar", "hundred_psi")
 }
 
-test "so do an older save and an older plan that was set aside" {
+test "an older save and an older plan that was set aside both open with 1 bar" {
   tab = open_tab("/")
   tab.store(:local, "plan", old_wall)
   tab.store(:local, "set aside", `{"plans":[` + old_wall + "]\}")
@@ -79,7 +79,7 @@ test "so do an older save and an older plan that was set aside" {
   expect gauges(tab) == ("one_bar", "one_bar")
 }
 
-test "each choice is one step to undo or redo, by the keys too" {
+test "each choice of a gauge is one step to undo or redo, by the keys too" {
   tab = wall_with_marks()
   tab.press_in(buddys, "ctrl+z")
   expect gauges(tab) == ("ten_bar", "one_bar")
@@ -96,7 +96,7 @@ test "two tabs can each choose a gauge" {
   expect gauges(first) == ("ten_bar", "hundred_psi") and gauges(second) == gauges(first)
 }
 
-fn supplies(tab: BrowserTab) -> List<Text> { tab.texts(css(".facts dd"))[..2] }
+fn tanks_on_slate(tab: BrowserTab) -> List<Text> { tab.texts(css(".facts dd"))[..2] }
 
 test "with 1 bar, the slate is in whole bar" {
   tab = open_tab("/?dive={old_wall}")
@@ -105,13 +105,13 @@ test "with 1 bar, the slate is in whole bar" {
     "Wreck | 7 m | 13:00 | 28:00 | 48 bar | 47 bar | 41 bar | 40 bar",
   ]
 
-  expect supplies(tab)
+  expect tanks_on_slate(tab)
     == ["12 L at 200 bar, breathing 18 L/min", "15 L at 200 bar, breathing 22 L/min"]
 }
 
 test "each diver's pressures are marks on that diver's gauge, on screen and on paper" {
   tab = wall_with_marks()
-  expect available(tab) == "18 min available | 36 min available"
+  expect caption_minutes(tab) == "18 min available | 36 min available"
   expect text_of(tab, ".turn-back").starts_with("Turn back by 49:00")
   if each(false, true) {
     tab.click("Print slate")
@@ -124,7 +124,7 @@ test "each diver's pressures are marks on that diver's gauge, on screen and on p
     "Wreck | 7 m | 13:00 | 28:00 | 50 bar | 50 bar | 600 psi | 600 psi",
   ]
 
-  expect supplies(tab)
+  expect tanks_on_slate(tab)
     == ["12 L at 200 bar, breathing 18 L/min", "15 L at 200 bar (2901 psi), breathing 22 L/min"]
 }
 
@@ -149,7 +149,7 @@ test "a leaving pressure is worked out from the reserves, and not from their mar
     "Wreck | 10 m | 13:00 | 28:00 | 50 bar | 50 bar | 800 psi | 800 psi",
   ]
 
-  expect supplies(tab)[1] == "11 L at 207 bar (3002 psi), breathing 20 L/min"
+  expect tanks_on_slate(tab)[1] == "11 L at 207 bar (3002 psi), breathing 20 L/min"
 }
 
 test "divers with the same tank each have their own gauge" {
@@ -157,7 +157,7 @@ test "divers with the same tank each have their own gauge" {
   stay = "Seahorse | 17 m | 2:00 | 12:00"
   tab.type(yours, "100 psi")
   expect slate_rows(tab) == ["{stay} | 900 psi | 900 psi | 60 bar | 59 bar"]
-  expect supplies(tab)
+  expect tanks_on_slate(tab)
     == ["12 L at 200 bar (2901 psi), breathing 18 L/min", "12 L at 200 bar, breathing 18 L/min"]
   tab.type(buddys, "10 bar")
   expect slate_rows(tab) == ["{stay} | 900 psi | 900 psi | 60 bar | 60 bar"]
@@ -165,7 +165,7 @@ test "divers with the same tank each have their own gauge" {
   expect slate_rows(tab) == ["{stay} | 900 psi | 900 psi | 60 bar | 59 bar"]
 }
 
-// The owner's cases would all pass with the nearest mark, which here is too little.
+// The nearest mark is often the right one, but here it would be too little.
 test "a pressure just above a mark goes up to the next, and a fill in bar isn't rounded" {
   tab = wall_with_marks()
   tab.type(yours, "100 psi")
@@ -178,7 +178,7 @@ test "a pressure just above a mark goes up to the next, and a fill in bar isn't 
     "Wreck | 7 m | 13:00 | 28:00 | 700 psi | 700 psi | 50 bar | 40 bar",
   ]
 
-  expect supplies(tab)[1] == "15 L at 207 bar, breathing 22 L/min"
+  expect tanks_on_slate(tab)[1] == "15 L at 207 bar, breathing 22 L/min"
 }
 
 test "choosing a gauge changes nothing that's written outside the slate" {

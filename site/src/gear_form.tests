@@ -1,5 +1,5 @@
 import test_tabs { BrowserTab, css, open_tab, wait }
-import ./helpers { available, enter, open_plan, same_tanks, text_of }
+import ./helpers { caption_minutes, enter, open_plan, same_tanks, text_of }
 import ./rules/samples { round_plan }
 
 with test_tabs
@@ -17,7 +17,7 @@ test "each field moves the minutes as it should" {
   ] {
     tab = open_plan(round_plan(10, 15))
     enter(tab, field, text)
-    expect available(tab) == expected
+    expect caption_minutes(tab) == expected
     tab.close()
   }
 }
@@ -29,7 +29,7 @@ test "her own breathing sets the minutes when her buddy has gas to spare" {
 
   // A minute takes 4 and 2 bar, and the reserves are 82 and 46.
   enter(tab, "Your surface breathing", "10")
-  expect available(tab) == "28 min available | 51 min available"
+  expect caption_minutes(tab) == "28 min available | 51 min available"
 }
 
 test "each of the reserve's settings moves it" {
@@ -60,7 +60,7 @@ test "an entry that can't be used is turned down with a reason" {
   tab = open_plan(round_plan(10, 15))
   enter(tab, "Tank size", each("", "0", "40.1", "11.15", "1e9"))
   expect tab.value("Tank size") == "10"
-  expect available(tab) == "7 min available | 9 min available"
+  expect caption_minutes(tab) == "7 min available | 9 min available"
   expect tab.is_visible(
     "“Tank size” takes a number, to one decimal place, from 3 to 40, so it's still 10."
   )

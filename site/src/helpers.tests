@@ -95,7 +95,27 @@ pub fn enter(tab: BrowserTab, field: Str, text: Str) {
   tab.press("enter")
 }
 
-pub fn available(tab: BrowserTab) -> Text { text_of(tab, ".caption span") }
+// The first line of each caption on the chart, as in "10 min at 30 m".
+pub fn caption_stays(tab: BrowserTab) -> Text { text_of(tab, ".caption b") }
+
+// The second line of each caption, as in "7 min available".
+pub fn caption_minutes(tab: BrowserTab) -> Text { text_of(tab, ".caption span") }
+
+// The available minutes on each card, as in "7 | 9".
+pub fn card_minutes(tab: BrowserTab) -> Text { text_of(tab, ".visit .minutes b") }
+
+// The `points` of one of the chart's lines or areas, as they're written.
+pub fn points_of(tab: BrowserTab, selector: Str) -> Text {
+  tab.attribute(css(selector), "points") else panic("the line is missing")
+}
+
+// The time and the height of each of those points.
+pub fn corners_of(tab: BrowserTab, selector: Str) -> List<(Int, F64)> {
+  points_of(tab, selector).split(' ').list().map(point => {
+    (x, some(y)) = point.cut(',') else panic("a point has two numbers")
+    (x.to_int() else panic("a time is whole"), y.to_float() else panic("a height is a number"))
+  })
+}
 
 pub fn slate_rows(tab: BrowserTab) -> List<Text> {
   List.filled_by(

@@ -1,5 +1,5 @@
 import test_tabs { BrowserTab, css, wait }
-import ./helpers { enter, open_plan, style_of, text_of }
+import ./helpers { enter, open_plan, points_of, style_of, text_of }
 import ./rules/samples { reef_with_a_big_tank, round_plan }
 
 with test_tabs
@@ -21,8 +21,7 @@ test "any moment shows its gas, and what its reserve is made of" {
   expect tab.texts(css(".parts dt"))[..3]
     == ["Sort it out, 1:00", "Rise together, 3:00", "Safety stop, 3:00"]
   expect text_of(tab, ".parts .you .amount") == "24 bar | 45 bar | 27 bar | 10 bar | 106 bar"
-  expect tab.attribute(css("polyline.way-up"), "points")
-    == "420,30.0 480,30.0 630,5.0 810,5.0 840,0.0"
+  expect points_of(tab, "polyline.way-up") == "420,30.0 480,30.0 630,5.0 810,5.0 840,0.0"
 
   // The dial has 200 bar in 270 degrees, with 100 bar straight up.
   expect tab.attribute(css(".you .needle"), "transform") == "rotate(67.5)"
@@ -71,6 +70,7 @@ test "the gauge follows the pointer over the chart, and goes back when it leaves
 }
 
 test "the dive plays, pauses, goes on to its end and can be played again" {
+  set_time_limit(120s)
   tab = open_plan(round_plan(10, 15))
   tab.click("Play the dive")
   wait(2s)

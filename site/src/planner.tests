@@ -1,7 +1,7 @@
 import json
 import test_tabs { BrowserTab, css, open_tab }
 import ./chart/ruler { Ruler }
-import ./helpers { NoRuler, available, enter, open_plan, saved_plan, text_of }
+import ./helpers { NoRuler, caption_minutes, caption_stays, enter, open_plan, saved_plan, text_of }
 import ./rules/gear
 import ./rules/samples { round_plan }
 
@@ -16,7 +16,7 @@ test "changes can be undone and redone, by the buttons or the keys" {
   tab.press("ctrl+shift+z")
   expect tab.value("Filled to") == "210" and tab.is_disabled("Redo")
   tab.press("ctrl+z")
-  expect available(tab) == "7 min available | 9 min available"
+  expect caption_minutes(tab) == "7 min available | 9 min available"
 }
 
 test "an example keeps the diver's gear, and can be undone" {
@@ -26,7 +26,7 @@ test "an example keeps the diver's gear, and can be undone" {
   expect text_of(tab, ".speed-tag") == "↑ 17 m/min | ↑ 20 m/min"
   expect tab.value("Your buddy's") == "20"
   tab.click("Undo")
-  expect text_of(tab, ".caption b") == "10 min at 30 m | 15 min at 10 m"
+  expect caption_stays(tab) == "10 min at 30 m | 15 min at 10 m"
 }
 
 test "the plan outlasts a reload" {
@@ -49,7 +49,7 @@ test "the page goes on working when nothing can be saved" {
   tab = open_plan(round_plan(10, 15))
   tab.set_storage_full(true)
   enter(tab, "Filled to", "210")
-  expect available(tab) == "8 min available | 12 min available"
+  expect caption_minutes(tab) == "8 min available | 12 min available"
 }
 
 test "a saved plan that breaks a limit gives way to the example" {
@@ -104,7 +104,7 @@ test "a plan that an example replaces is set aside, and an example that she hasn
   tab.click("Set aside")
   expect text_of(tab, ".summary") == "Seahorse, Turtle · 30:20 · 10 L at 200 bar"
   tab.click(css(".summary"))
-  expect text_of(tab, ".caption b") == "10 min at 30 m | 15 min at 10 m"
+  expect caption_stays(tab) == "10 min at 30 m | 15 min at 10 m"
 
   // The wreck dive was hers too by then, and the newest comes first.
   tab.click("Set aside")

@@ -1,5 +1,5 @@
 import test_tabs { open_tab }
-import ./helpers { available, enter, open_plan, text_of }
+import ./helpers { caption_minutes, enter, open_plan, text_of }
 import ./rules/samples { round_plan }
 
 with test_tabs
@@ -15,7 +15,7 @@ fn link_to_round_plan() -> Text {
 
 test "a link opens the same dive in another browser, and Undo brings back the one it replaced" {
   buddy = open_tab(link_to_round_plan(), browser: "buddy")
-  expect available(buddy) == "7 min available | 9 min available"
+  expect caption_minutes(buddy) == "7 min available | 9 min available"
   expect text_of(buddy, ".verdict p").ends_with("with Tom & Jérôme #2.")
   buddy.click("Undo")
   expect text_of(buddy, ".verdict h2") == "Turn back by 40:00"
@@ -44,7 +44,7 @@ test "a link that's cut short, or breaks a limit, leaves the plan alone" {
   tab = open_plan(round_plan(10, 15))
   tab.visit("/?dive={dive}")
   expect tab.is_visible("That link's dive couldn't be read, so yours is unchanged.")
-  expect available(tab) == "7 min available | 9 min available"
+  expect caption_minutes(tab) == "7 min available | 9 min available"
 }
 
 test "her own plan can be had back after she has opened a link and closed its tab" {

@@ -1,6 +1,6 @@
 import json
 import test_tabs { BrowserTab, css, open_tab, wait }
-import ./helpers { enter, open_plan, same_tanks, slate_rows, text_of }
+import ./helpers { card_minutes, enter, open_plan, same_tanks, slate_rows, text_of }
 import ./rules/plan { Plan }
 import ./rules/samples { deep_subject_last, plan_of, reef_with_a_big_tank, round_plan }
 
@@ -71,11 +71,11 @@ test "a plan that runs short gets no slate" {
 
 test "a plan with a fast ascent gets no slate until that's slowed" {
   tab = open_plan(plan_of(Gear {}, [(120, 8, 40), (15, 20, 5)], 60))
-  expect tab.count(css(".too-fast")) == 1 and text_of(tab, ".visit .minutes b") == "10 | 39"
+  expect tab.count(css(".too-fast")) == 1 and card_minutes(tab) == "10 | 39"
   expect advice(tab) == "Slow down the ascent at 10:00, which is too fast."
 
   enter(tab, "Swim there, to Wreck", "240")
-  expect text_of(tab, ".visit .minutes b") == "10 | 31"
+  expect card_minutes(tab) == "10 | 31"
   expect slate_rows(tab) == [
     "Seahorse | 40 m | 2:00 | 10:00 | 114 bar | 113 bar | 114 bar | 113 bar",
     "Wreck | 5 m | 14:00 | 34:00 | 41 bar | 41 bar | 41 bar | 41 bar",

@@ -1,5 +1,5 @@
 import test_tabs { BrowserTab, css }
-import ./helpers { enter, open_plan, saved_plan, text_of }
+import ./helpers { caption_stays, card_minutes, enter, open_plan, points_of, saved_plan, text_of }
 import ./rules/gear { Gear }
 import ./rules/samples { first_plan, plan_of, round_plan, swims_of }
 
@@ -39,8 +39,7 @@ test "a stop's fields change the profile" {
   enter(tab, "Depth of Turtle", "12")
   enter(tab, "Stay with Turtle", "3")
   enter(tab, "Swim there, to Turtle", "200")
-  expect tab.attribute(css(".profile"), "points")
-    == "0,0.0 120,30.0 720,30.0 920,12.0 1100,12.0 1180,0.0"
+  expect points_of(tab, ".profile") == "0,0.0 120,30.0 720,30.0 920,12.0 1100,12.0 1180,0.0"
 }
 
 test "a subject can be named, and a blank name gives its kind back" {
@@ -55,7 +54,7 @@ test "subjects are added by their depth, up to eight" {
   tab = open_plan(round_plan(10, 15))
   tab.click("Add a subject")
   tab.click("Octopus")
-  expect text_of(tab, ".caption b") == "10 min at 30 m | 3 min at 20 m | 15 min at 10 m"
+  expect caption_stays(tab) == "10 min at 30 m | 3 min at 20 m | 15 min at 10 m"
   for _ in 0..5 {
     tab.click("Add a subject")
     tab.click("Jellyfish")
@@ -67,7 +66,7 @@ test "subjects are added by their depth, up to eight" {
 test "with every subject removed, the page says what to do" {
   tab = open_plan(round_plan(10, 15))
   tab.click("Remove Seahorse")
-  expect text_of(tab, ".caption b") == "15 min at 10 m"
+  expect caption_stays(tab) == "15 min at 10 m"
   tab.click("Remove Turtle")
   expect text_of(tab, ".verdict h2") == "There's no dive yet"
   expect tab.is_visible("There's nothing to photograph yet. Add a subject, or open an example.")
@@ -77,7 +76,7 @@ test "visiting the deep subject last leaves less time for it" {
   tab = open_plan(round_plan(10, 15))
   tab.focus(css("li:has(.subject-seahorse) > button"))
   for key in ["space", "right", "space"] { tab.press(key) }
-  expect text_of(tab, ".caption b") == "15 min at 10 m | 10 min at 30 m"
+  expect caption_stays(tab) == "15 min at 10 m | 10 min at 30 m"
 
   // The swims take 6 and 12 bar, so she arrives with 122, and 2 minutes would leave 106. That's
   // under 106 a second into the ascent, before the reserve has stepped down.
@@ -89,11 +88,11 @@ test "a plan that runs short still does with one more subject, since the reef is
   expect text_of(tab, ".verdict h2") == "Turn back by 31:00"
   tab.click("Add a subject")
   tab.click("Octopus")
-  expect text_of(tab, ".caption b") == "8 min at 28 m | 3 min at 20 m | 6 min at 16 m"
+  expect caption_stays(tab) == "8 min at 28 m | 3 min at 20 m | 6 min at 16 m"
   expect swims_of(saved_plan(tab)) == [600, 60, 600, 120]
   expect text_of(tab, ".verdict h2") == "Turn back by 22:00"
   expect text_of(tab, ".turn-back") == "Both below reserve at 32:13"
-  expect text_of(tab, ".visit .minutes b") == "4 | 0 | 0"
+  expect card_minutes(tab) == "4 | 0 | 0"
 }
 
 test "a subject keeps its swim when it or another is moved or removed" {
@@ -104,7 +103,7 @@ test "a subject keeps its swim when it or another is moved or removed" {
 
   for key in ["space", "left", "space"] { tab.press_in("Move Seahorse", key) }
   expect saved_plan(tab) == first_plan() and text_of(tab, ".verdict h2") == "Turn back by 40:00"
-  expect text_of(tab, ".visit .minutes b") == "8 | 9 | 9"
+  expect card_minutes(tab) == "8 | 9 | 9"
 
   tab.click("Remove Seahorse")
   expect swims_of(saved_plan(tab)) == [180, 180, 60]

@@ -1,5 +1,5 @@
 import test_tabs { BoundingBox, BrowserTab, css, wait }
-import ../helpers { available, open_plan, pull, release, text_of }
+import ../helpers { caption_minutes, open_plan, pull, release, text_of }
 import ../rules/examples { Example }
 import ../rules/gear { Gear }
 import ../rules/plan { Plan, Stop, StopId }
@@ -43,22 +43,22 @@ fn in_the_way(tab: BrowserTab) -> List<BoundingBox> {
 test "on a phone, nothing hides a digit of the reef's captions" {
   tab = open_plan(reef_with_a_big_tank())
   resize(tab, each(375, 390))
-  expect available(tab) == "10 min available | 13 min available | 14 min available"
+  expect caption_minutes(tab) == "10 min available | 13 min available | 14 min available"
   expect shown_captions(tab).size == 3
   expect in_the_way(tab) == []
 }
 
-test "nor of two subjects at the same depth" {
+test "on a phone, nothing hides the captions of two subjects at the same depth" {
   tab = open_plan(plan_of(Gear {}, [(180, 6, 24), (120, 4, 24), (120, 7, 9)], 120))
   resize(tab, each(375, 390))
-  expect available(tab) == "16 min available | 14 min available | 26 min available"
+  expect caption_minutes(tab) == "16 min available | 14 min available | 26 min available"
   expect in_the_way(tab) == []
 }
 
-test "nor beside a fast ascent, whose tag can be read too" {
+test "on a phone, nothing hides a fast ascent's tag or the captions beside it" {
   tab = open_plan(plan_of(Gear {}, [(120, 4, 28), (30, 3, 18), (180, 10, 5)], 60))
   resize(tab, each(375, 390))
-  expect available(tab) == "18 min available | 22 min available | 46 min available"
+  expect caption_minutes(tab) == "18 min available | 22 min available | 46 min available"
   expect text_of(tab, ".speed-tag") == "↑ 20 m/min" and in_the_way(tab) == []
 }
 
@@ -118,7 +118,7 @@ test "nothing touches a caption or a tag, for any plan in any window" (
   expect rows.size > 3 or shown_captions(tab).size == rows.size
 }
 
-test "nor when eight knobs make a wall, or the minutes have four digits" {
+test "nothing touches a caption when eight knobs make a wall, or the minutes have four digits" {
   set_time_limit(120s)
   wall = plan_of(Gear {}, List.filled_by(8, index => (15, 0, 5 + 5 * index)), 300)
   sipping = Gear { tank_liters: 40, fill_bar: 300, breathing: 5, buddy_breathing: 5 }
@@ -126,14 +126,14 @@ test "nor when eight knobs make a wall, or the minutes have four digits" {
   check_every_caption(each(wall, long), each(340, 700, 1280))
 }
 
-test "nor when every ascent is too fast" {
+test "nothing touches a caption or a tag when every ascent is too fast" {
   set_time_limit(120s)
   stairs = plan_of(Gear {}, List.filled_by(8, index => (15, 1, 40 - 5 * index)), 15)
   slow = plan_of(Gear { ascent_limit: 3 }, [(120, 0, 40), (690, 1, 2)], 15)
   check_every_caption(each(stairs, slow), each(320, 1280))
 }
 
-test "nor when one subject has the focus and another is pointed at" {
+test "nothing touches a caption when one subject has the focus and another is pointed at" {
   tab = open_plan(plan_of(Gear {}, [(600, 9, 30), (120, 2, 10), (60, 2, 10), (600, 9, 3)], 60))
   resize(tab, 375)
   tab.press_in(css(".subject-wreck .subject"), "shift")
@@ -141,7 +141,9 @@ test "nor when one subject has the focus and another is pointed at" {
   expect tab.is_visible(css(".subject-octopus .caption")) and in_the_way(tab) == []
 }
 
-test "nor in the examples, on a phone" { check_every_caption(each(Example.all).plan(Gear {}), 375) }
+test "nothing touches a caption or a tag in the examples, on a phone" {
+  check_every_caption(each(Example.all).plan(Gear {}), 375)
+}
 
 test "a printout has the captions, and no knobs to hide them" {
   tab = open_plan(reef_with_a_big_tank())

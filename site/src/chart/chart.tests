@@ -1,22 +1,18 @@
 import json
 import test_tabs { BrowserTab, css }
-import ../helpers { enter, minutes_on_chart, open_plan, same_tanks, style_of, text_of }
+import ../helpers {
+  caption_minutes, caption_stays, corners_of, enter, minutes_on_chart, open_plan, points_of,
+  same_tanks, style_of, text_of,
+}
 import ../rules/plan
 import ../rules/samples { first_plan, reef_with_a_big_tank, round_plan }
 
 with test_tabs
 
-fn points_of(tab: BrowserTab, selector: Str) -> List<Text> {
-  points = tab.attribute(css(selector), "points") else ""
-  points.split(' ').list().map(it => "{it}")
-}
-
 // The value that someone would read off a line at this time.
 fn height_at(tab: BrowserTab, selector: Str, time: Int) -> F64 {
   var before = (0, 0.0)
-  for point in points_of(tab, selector) {
-    (x, some(y)) = point.cut(',') else panic("a point has two numbers")
-    (some(at), some(value)) = (x.to_int(), y.to_float()) else panic("a point has two numbers")
+  for (at, value) in corners_of(tab, selector) {
     if at == time { return value }
     if at > time {
       return before.1 + (value - before.1) * F64(time - before.0) / F64(at - before.0)
@@ -30,8 +26,7 @@ fn height_at(tab: BrowserTab, selector: Str, time: Int) -> F64 {
 
 test "the profile, the gas and the reserve are drawn from the plan" {
   tab = open_plan(round_plan(10, 15))
-  expect points_of(tab, ".profile")
-    == ["0,0.0", "120,30.0", "720,30.0", "840,10.0", "1740,10.0", "1820,0.0"]
+  expect points_of(tab, ".profile") == "0,0.0 120,30.0 720,30.0 840,10.0 1740,10.0 1820,0.0"
 
   times = [0, 60, 120, 420, 720, 840, 1740, 1820]
   expect times.map(time => height_at(tab, ".gas-line", time))
@@ -42,8 +37,8 @@ test "the profile, the gas and the reserve are drawn from the plan" {
 
 test "each subject shows its available minutes, and the part of its stay that's over them" {
   tab = open_plan(round_plan(10, 15))
-  expect text_of(tab, ".caption b") == "10 min at 30 m | 15 min at 10 m"
-  expect text_of(tab, ".caption span") == "7 min available | 9 min available"
+  expect caption_stays(tab) == "10 min at 30 m | 15 min at 10 m"
+  expect caption_minutes(tab) == "7 min available | 9 min available"
   expect style_of(tab, ".subject-seahorse .excess").contains("width: 30%")
   expect style_of(tab, ".subject-turtle .excess").contains("width: 40%")
 }
@@ -77,10 +72,10 @@ test "an ascent is marked only if it's faster than the limit" {
 test "the red shading is the part of the reserve that's above the gas" {
   tab = open_plan(round_plan(10, 15))
   (gas, reserve) = (points_of(tab, ".gas-line"), points_of(tab, ".reserve-line"))
-  expect points_of(tab, ".gas-area").join(" ") == "0,0 {gas.join(" ")} 1820,0"
-  expect points_of(tab, ".reserve-area").join(" ") == "0,0 {reserve.join(" ")} 1820,0"
+  expect points_of(tab, ".gas-area") == "0,0 {gas} 1820,0"
+  expect points_of(tab, ".reserve-area") == "0,0 {reserve} 1820,0"
   expect points_of(tab, ".short-area") == points_of(tab, ".reserve-area")
-  expect points_of(tab, "#above-gas polygon").join(" ") == "0,200 {gas.join(" ")} 1820,200"
+  expect points_of(tab, "#above-gas polygon") == "0,200 {gas} 1820,200"
 }
 
 test "the stays and the axes' labels stand where the lines are drawn" {
@@ -119,8 +114,8 @@ test "her buddy's gas and reserve have their own lines and shading" {
     == ["Your gas", "Your reserve", "Buddy's gas", "Buddy's reserve"]
 
   (gas, reserve) = (points_of(tab, ".buddy-gas-line"), points_of(tab, ".buddy-reserve-line"))
-  expect points_of(tab, ".buddy-short-area").join(" ") == "0,0 {reserve.join(" ")} 2160,0"
-  expect points_of(tab, "#above-buddy-gas polygon").join(" ") == "0,200 {gas.join(" ")} 2160,200"
+  expect points_of(tab, ".buddy-short-area") == "0,0 {reserve} 2160,0"
+  expect points_of(tab, "#above-buddy-gas polygon") == "0,200 {gas} 2160,200"
 }
 
 test "the pressure axis makes room for her buddy's fill and reserve too" {
@@ -163,7 +158,7 @@ test "no label is cut off, wherever its mark falls on the narrowest chart" {
       planned.apply(:swim(0, 15))
       planned.apply(:swim(1, 45))
       tab.store(:local, "plan", json.encode(planned))
-      expect text_of(tab, ".caption b") == "{deep} min at 30 m | {shallow} min at 10 m"
+      expect caption_stays(tab) == "{deep} min at 30 m | {shallow} min at 10 m"
       cut_off =
         [".turn-back span", ".speed-tag", ".caption"].filter(it => not is_on_the_chart(tab, it))
       expect (deep, shallow, cut_off) == (deep, shallow, [])

@@ -1,5 +1,7 @@
 import test_tabs { BrowserTab, css, open_tab }
-import ../helpers { drag, enter, in_pixels, middle_of, open_plan, pull, release, text_of }
+import ../helpers {
+  caption_stays, drag, enter, in_pixels, middle_of, open_plan, pull, release, text_of,
+}
 import ../rules/samples { round_plan }
 
 with test_tabs
@@ -7,8 +9,6 @@ with test_tabs
 const sea = "#sea"
 const seahorse = ".subject-seahorse .subject"
 const leaving_seahorse = ".subject-seahorse .knob"
-
-fn stays(tab: BrowserTab) -> Text { text_of(tab, ".caption b") }
 
 const untouched = "10 min at 30 m | 15 min at 10 m"
 
@@ -20,9 +20,10 @@ test "dragging a stay shorter moves the turn as it goes, and is undone in one st
   expect text_of(tab, ".turn-back") == "Both below reserve at 26:01"
   expect tab.count(css(".former-turn")) == 1
   release(tab)
-  expect stays(tab) == "8 min at 30 m | 15 min at 10 m" and tab.count(css(".former-turn")) == 0
+  expect caption_stays(tab) == "8 min at 30 m | 15 min at 10 m"
+    and tab.count(css(".former-turn")) == 0
   tab.click("Undo")
-  expect stays(tab) == untouched and tab.is_disabled("Undo")
+  expect caption_stays(tab) == untouched and tab.is_disabled("Undo")
 }
 
 test "dragging a subject sets its depth and when she reaches it" {
@@ -42,13 +43,13 @@ test "a handle that's dragged too far stops at its limit" {
   tab = open_plan(round_plan(10, 15))
   drag(tab, seahorse, 0.0, -38.0)
   drag(tab, leaving_seahorse, -11.5, 0.0)
-  expect stays(tab) == "0 min at 1 m | 15 min at 10 m"
+  expect caption_stays(tab) == "0 min at 1 m | 15 min at 10 m"
 }
 
 test "the chart grows during a drag, so that the whole dive stays on it" {
   tab = open_plan(round_plan(10, 15))
   pull(tab, leaving_seahorse, 20.0, 0.0)
-  expect stays(tab) == "30 min at 30 m | 15 min at 10 m"
+  expect caption_stays(tab) == "30 min at 30 m | 15 min at 10 m"
   (plot, end) = (tab.bounding_box(css(sea)), tab.bounding_box(css(".surfacing .knob")))
   expect end.x < plot.x + plot.width
 }
@@ -58,17 +59,17 @@ test "a press that doesn't move changes nothing" {
   tab.click(css(seahorse))
   box = tab.bounding_box(css(seahorse))
   tab.point_at(css(seahorse), box.width - 2.0, box.height - 2.0)
-  expect stays(tab) == untouched and tab.is_disabled("Undo")
+  expect caption_stays(tab) == untouched and tab.is_disabled("Undo")
 }
 
 test "Escape or Undo ends a drag, and the pointer then moves nothing" {
   tab = open_plan(round_plan(10, 15))
   pull(tab, leaving_seahorse, 3.0, 0.0)
-  expect stays(tab) != untouched
+  expect caption_stays(tab) != untouched
   tab.press(each("escape", "ctrl+z"))
   tab.point_at(css(sea), 20.0, 20.0)
   release(tab)
-  expect stays(tab) == untouched and tab.is_disabled("Undo")
+  expect caption_stays(tab) == untouched and tab.is_disabled("Undo")
 }
 
 test "a change in another tab ends a drag, and isn't overwritten by it" {
@@ -77,7 +78,7 @@ test "a change in another tab ends a drag, and isn't overwritten by it" {
   pull(tab, leaving_seahorse, 3.0, 0.0)
   enter(other, "Filled to", "210")
   release(tab)
-  expect stays(tab) == untouched and tab.value("Filled to") == "210"
+  expect caption_stays(tab) == untouched and tab.value("Filled to") == "210"
 }
 
 test "a second finger doesn't disturb a drag, and a canceled touch puts the plan back" {
@@ -89,9 +90,9 @@ test "a second finger doesn't disturb a drag, and a canceled touch puts the plan
   tab.finger_down(css(turtle), x, y, finger: 2)
   tab.finger_move(css(turtle), x, y + 40.0, finger: 2)
   tab.finger_up(finger: 2)
-  expect stays(tab) == "10 min at 26 m | 15 min at 10 m"
+  expect caption_stays(tab) == "10 min at 26 m | 15 min at 10 m"
   tab.cancel_touch()
-  expect stays(tab) == untouched
+  expect caption_stays(tab) == untouched
 }
 
 test "the arrow keys move the handles" {
@@ -99,7 +100,7 @@ test "the arrow keys move the handles" {
   for key in ["up", "up", "down", "right"] { tab.press_in(css(seahorse), key) }
   expect tab.name_of(css(seahorse)) == "Seahorse at 29 m, reached at 2:15"
   tab.press_in(css(leaving_seahorse), "left")
-  expect stays(tab) == "9 min at 29 m | 15 min at 10 m"
+  expect caption_stays(tab) == "9 min at 29 m | 15 min at 10 m"
 }
 
 test "a handle stays under the pointer while the dive shrinks, or grows within the chart" {
@@ -114,7 +115,7 @@ test "a drag works straight after she has typed in a field" {
   tab = open_plan(round_plan(10, 15))
   tab.type("Filled to", "210")
   drag(tab, leaving_seahorse, -2.0, 0.0)
-  expect stays(tab) == "8 min at 30 m | 15 min at 10 m" and tab.value("Filled to") == "210"
+  expect caption_stays(tab) == "8 min at 30 m | 15 min at 10 m" and tab.value("Filled to") == "210"
 }
 
 fn saved_after(field: Str, text: Str, grip: Str, presses_enter: Bool) -> Text? {

@@ -16,7 +16,7 @@ fn first_visit_with(subject: Subject) -> BrowserTab {
   tab
 }
 
-fn stays(tab: BrowserTab) -> List<Int> { saved_plan(tab).stops.map(it => Int(it.minutes)) }
+fn saved_stays(tab: BrowserTab) -> List<Int> { saved_plan(tab).stops.map(it => Int(it.minutes)) }
 
 // The chart shows an hour in 290 pixels, so 24 of them are 5 minutes.
 test "each of two knobs that are close together changes its own stay" {
@@ -24,7 +24,7 @@ test "each of two knobs that are close together changes its own stay" {
   (subject, after) = each(("clownfish", [10, 12, 9, 3]), ("jellyfish", [10, 12, 14, 0]))
   tab = first_visit_with(:jellyfish)
   drag_from(tab, middle_of(tab, ".subject-{subject} .knob"), -24.0, 0.0, by)
-  expect stays(tab) == after
+  expect saved_stays(tab) == after
 }
 
 test "a picture beside another subject's knob moves its own subject" {
@@ -33,11 +33,11 @@ test "a picture beside another subject's knob moves its own subject" {
   expect saved_plan(tab) == plan_of(Gear {}, [(60, 8, 21), (15, 3, 18), (180, 20, 5)], 60)
 }
 
-test "so does a manta ray that's added to the first plan" {
+test "the picture of a manta ray that's added to the first plan moves only the manta ray" {
   tab = first_visit_with(:manta)
   drag_from(tab, middle_of(tab, ".subject-manta .subject img"), 0.0, 20.0, each(Pointer.all))
   expect saved_plan(tab).stops.map(it => Int(it.depth)) == [28, 16, 18, 5]
-  expect stays(tab) == [10, 12, 3, 14]
+  expect saved_stays(tab) == [10, 12, 3, 14]
 }
 
 test "a picture can be dragged where it shows through the clear part of another" {
