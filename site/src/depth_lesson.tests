@@ -1,5 +1,5 @@
 import test_tabs { css }
-import ./helpers { enter, open_plan, style_of, text_of }
+import ./helpers { card_minutes, enter, first_visit, open_plan, style_of, text_of }
 import ./rules/samples { round_plan }
 
 with test_tabs
@@ -29,4 +29,12 @@ test "a shallow dive isn't compared with the shallows" {
   expect text_of(tab, ".lesson p").contains("would last 20 min at 5 m")
   enter(tab, "Depth of Turtle", "5")
   expect not text_of(tab, ".lesson p").contains("would last")
+}
+
+test "a stay of no minutes is compared with the shallows as if it had one" {
+  tab = first_visit()
+  enter(tab, "Stay with Seahorse", "0")
+  expect card_minutes(tab) == "8 | 23 | 34"
+  expect text_of(tab, ".lesson p")
+    .contains("The air for 1 min with Seahorse would last 2 min at 5 m.")
 }

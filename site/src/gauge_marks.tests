@@ -181,6 +181,16 @@ test "a pressure just above a mark goes up to the next, and a fill in bar isn't 
   expect tanks_on_slate(tab)[1] == "15 L at 207 bar, breathing 22 L/min"
 }
 
+test "a coarse gauge's leaving pressure can be more than the plan leaves in the tank" {
+  tab = open_plan(plan_of(Gear {}, [(30, 2, 5), (60, 14, 20), (120, 35, 5)], 60))
+  tab.type(yours, "10 bar")
+  tab.type(buddys, "100 psi")
+  expect slate_rows(tab)[0]
+    == "Seahorse | 5 m | 0:30 | 2:30 | 200 bar | 50 bar | 2800 psi | 600 psi"
+  tab.type("Time in the dive", "150")
+  expect tab.attribute("Time in the dive", "aria-valuetext") == "2:30, 194 bar, buddy 194 bar"
+}
+
 test "choosing a gauge changes nothing that's written outside the slate" {
   tab = open_tab("/?dive={old_wall}")
   rest = "main > :not(.slate)"

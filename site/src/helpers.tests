@@ -1,7 +1,7 @@
 // The steps and questions that the page tests share. Their plans are in rules/samples.tests.
 import browser
 import json
-import test_tabs { BoundingBox, BrowserTab, css, open_blank_tab, wait }
+import test_tabs { BoundingBox, BrowserTab, css, open_blank_tab, open_tab, role, wait }
 import ./chart/ruler { Ruler }
 import ./rules/plan { Plan }
 
@@ -12,6 +12,14 @@ pub fn open_plan(planned: Plan, has_touch: Bool = false) -> BrowserTab {
   if has_touch { tab.add_touch_screen() }
   tab.store(:local, "plan", json.encode(planned))
   tab.visit("/")
+  tab
+}
+
+// Nothing is saved yet, and the window is a desktop's.
+pub fn first_visit() -> BrowserTab {
+  tab = open_tab("/")
+  tab.resize(1280, 1400)
+  wait(20ms)
   tab
 }
 
@@ -93,6 +101,11 @@ pub fn style_of(tab: BrowserTab, selector: Str) -> Text {
 pub fn enter(tab: BrowserTab, field: Str, text: Str) {
   tab.type(field, text)
   tab.press("enter")
+}
+
+pub fn add_subject(tab: BrowserTab, title: Str) {
+  tab.click("Add a subject")
+  tab.click(role(:menuitem, title))
 }
 
 // The first line of each caption on the chart, as in "10 min at 30 m".

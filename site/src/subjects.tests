@@ -1,5 +1,7 @@
 import test_tabs { BrowserTab, css }
-import ./helpers { caption_stays, card_minutes, enter, open_plan, points_of, saved_plan, text_of }
+import ./helpers {
+  add_subject, caption_stays, card_minutes, enter, open_plan, points_of, saved_plan, text_of,
+}
 import ./rules/gear { Gear }
 import ./rules/samples { first_plan, plan_of, round_plan, swims_of }
 
@@ -52,13 +54,9 @@ test "a subject can be named, and a blank name gives its kind back" {
 
 test "subjects are added by their depth, up to eight" {
   tab = open_plan(round_plan(10, 15))
-  tab.click("Add a subject")
-  tab.click("Octopus")
+  add_subject(tab, "Octopus")
   expect caption_stays(tab) == "10 min at 30 m | 3 min at 20 m | 15 min at 10 m"
-  for _ in 0..5 {
-    tab.click("Add a subject")
-    tab.click("Jellyfish")
-  }
+  for _ in 0..5 { add_subject(tab, "Jellyfish") }
 
   expect tab.count(css(".visit")) == 8 and tab.is_disabled("Eight is the most")
 }
@@ -86,8 +84,7 @@ test "visiting the deep subject last leaves less time for it" {
 test "a plan that runs short still does with one more subject, since the reef is no nearer" {
   tab = open_plan(plan_of(Gear {}, [(600, 8, 28), (600, 6, 16)], 120))
   expect text_of(tab, ".verdict h2") == "Turn back by 31:00"
-  tab.click("Add a subject")
-  tab.click("Octopus")
+  add_subject(tab, "Octopus")
   expect caption_stays(tab) == "8 min at 28 m | 3 min at 20 m | 6 min at 16 m"
   expect swims_of(saved_plan(tab)) == [600, 60, 600, 120]
   expect text_of(tab, ".verdict h2") == "Turn back by 22:00"
@@ -110,4 +107,14 @@ test "a subject keeps its swim when it or another is moved or removed" {
   tab.click("Undo")
   tab.click("Remove Clownfish")
   expect swims_of(saved_plan(tab)) == [180, 180, 120]
+}
+
+test "a swim that was slowed down keeps its time when a subject before it is removed" {
+  gear = Gear { tank_liters: 30, ascent_limit: 3 }
+  tab = open_plan(plan_of(gear, [(60, 5, 20), (15, 2, 40)], 300))
+  expect text_of(tab, ".speed-tag") == "↑ 8 m/min"
+  tab.click("Slow down the ascent at 8:15")
+  expect swims_of(saved_plan(tab)) == [60, 15, 810] and card_minutes(tab) == "51 | 29"
+  tab.click("Remove Seahorse")
+  expect swims_of(saved_plan(tab)) == [135, 810] and card_minutes(tab) == "31"
 }

@@ -1,4 +1,5 @@
-// Opens the built site in Chromium, for what a page test can't do: paper, and a fingertip's width.
+// Opens the built site in Chromium, for what a page test can't do. That has no sheets of paper, no
+// wide fingertip, no right button to drag with, no window to leave and no clipboard that refuses.
 import { spawn } from "node:child_process";
 import { once } from "node:events";
 import fs from "node:fs";
@@ -59,16 +60,28 @@ async function openTab(command, url) {
     await drawn();
   }
 
+  // With no plan, it's a first visit.
   async function show(plan, width) {
     const mobile = width < 500;
     await send("Emulation.setDeviceMetricsOverride", { width, height: 1200, deviceScaleFactor: 1, mobile });
     await send("Emulation.setTouchEmulationEnabled", { enabled: mobile });
-    await run((text) => localStorage.setItem("plan", text), JSON.stringify(plan));
+    await run(() => localStorage.clear());
+    if (plan) await run((text) => localStorage.setItem("plan", text), JSON.stringify(plan));
     await load();
   }
 
+  const middleOf = (selector) => run((it) => {
+    const box = document.querySelector(it).getBoundingClientRect();
+    return { x: box.x + box.width / 2, y: box.y + box.height / 2 };
+  }, selector);
+
+  async function mouse(type, spot, how) {
+    await send("Input.dispatchMouseEvent", { type, ...spot, button: "left", clickCount: 1, ...how });
+    await drawn();
+  }
+
   await load();
-  return { send, run, drawn, show };
+  return { send, run, drawn, show, middleOf, mouse };
 }
 
 export async function withTab(steps) {

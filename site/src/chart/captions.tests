@@ -1,5 +1,7 @@
 import test_tabs { BoundingBox, BrowserTab, css, wait }
-import ../helpers { caption_minutes, open_plan, pull, release, text_of }
+import ../helpers {
+  add_subject, caption_minutes, caption_stays, first_visit, open_plan, pull, release, text_of,
+}
 import ../rules/examples { Example }
 import ../rules/gear { Gear }
 import ../rules/plan { Plan, Stop, StopId }
@@ -68,6 +70,21 @@ test "a caption moves only while it has to" {
   expect text_of(tab, ".moved b") == "10 min at 16 m | 8 min at 5 m"
   resize(tab, 1280)
   expect tab.count(css(".moved")) == 0
+}
+
+test "among four subjects, a short stay's caption waits until its picture is pointed at" {
+  tab = first_visit()
+  add_subject(tab, "Manta ray")
+  expect caption_stays(tab) == "10 min at 28 m | 12 min at 16 m | 14 min at 5 m"
+  tab.hover(css(".subject-manta .picture"))
+  expect caption_stays(tab) == "10 min at 28 m | 12 min at 16 m | 3 min at 15 m | 14 min at 5 m"
+
+  // In a phone's window, every stay is short.
+  tab.hover(css("h1"))
+  resize(tab, 375)
+  expect shown_captions(tab) == []
+  tab.hover(css(".subject-manta .picture"))
+  expect caption_stays(tab) == "3 min at 15 m"
 }
 
 test "a finger can drag each knob, and the captions keep clear meanwhile" {

@@ -1,6 +1,7 @@
 import test_tabs { BrowserTab, css, open_tab }
 import ../helpers {
-  caption_stays, drag, enter, in_pixels, middle_of, open_plan, pull, release, text_of,
+  caption_stays, drag, enter, first_visit, in_pixels, middle_of, open_plan, pull, release,
+  saved_plan, text_of,
 }
 import ../rules/samples { round_plan }
 
@@ -101,6 +102,27 @@ test "the arrow keys move the handles" {
   expect tab.name_of(css(seahorse)) == "Seahorse at 29 m, reached at 2:15"
   tab.press_in(css(leaving_seahorse), "left")
   expect caption_stays(tab) == "9 min at 29 m | 15 min at 10 m"
+}
+
+test "only Left and Right move the end of the dive, a step at a time and as far as its limit" {
+  tab = first_visit()
+  end = css(".surfacing .knob")
+  for key in ["up", "down", "ctrl+left"] { tab.press_in(end, key) }
+  expect tab.name_of(end) == "Surface at 46:00" and tab.is_disabled("Undo")
+
+  for (swim, time, tag) in [
+    (45, "45:45", ""),
+    (30, "45:30", "↑ 10 m/min"),
+    (15, "45:15", "↑ 20 m/min"),
+    (15, "45:15", "↑ 20 m/min"),
+  ] {
+    tab.press_in(end, "left")
+    expect saved_plan(tab).last_swim == swim and tab.name_of(end) == "Surface at {time}"
+    expect text_of(tab, ".speed-tag") == tag
+  }
+
+  for _ in 0..3 { tab.click("Undo") }
+  expect tab.name_of(end) == "Surface at 46:00" and tab.is_disabled("Undo")
 }
 
 test "a handle stays under the pointer while the dive shrinks, or grows within the chart" {

@@ -1,7 +1,10 @@
 // A drag takes hold of what she sees at the spot that she presses.
 import random
 import test_tabs { BoundingBox, BrowserTab, css }
-import ../helpers { Pointer, drag_from, middle, middle_of, open_on_phone, saved_plan }
+import ../helpers {
+  Pointer, add_subject, caption_stays, card_minutes, drag, drag_from, first_visit, middle,
+  middle_of, open_on_phone, saved_plan, text_of,
+}
 import ../rules/gear { Gear }
 import ../rules/handles { Handle }
 import ../rules/plan { Plan, Stop, Subject }
@@ -9,10 +12,9 @@ import ../rules/samples { first_plan, plan_of }
 
 with test_tabs
 
-fn first_visit_with(subject: Subject) -> BrowserTab {
+fn phone_with_added(subject: Subject) -> BrowserTab {
   tab = open_on_phone(first_plan())
-  tab.click("Add a subject")
-  tab.click(subject.title)
+  add_subject(tab, subject.title)
   tab
 }
 
@@ -22,7 +24,7 @@ fn saved_stays(tab: BrowserTab) -> List<Int> { saved_plan(tab).stops.map(it => I
 test "each of two knobs that are close together changes its own stay" {
   by = each(Pointer.all)
   (subject, after) = each(("clownfish", [10, 12, 9, 3]), ("jellyfish", [10, 12, 14, 0]))
-  tab = first_visit_with(:jellyfish)
+  tab = phone_with_added(:jellyfish)
   drag_from(tab, middle_of(tab, ".subject-{subject} .knob"), -24.0, 0.0, by)
   expect saved_stays(tab) == after
 }
@@ -34,10 +36,30 @@ test "a picture beside another subject's knob moves its own subject" {
 }
 
 test "the picture of a manta ray that's added to the first plan moves only the manta ray" {
-  tab = first_visit_with(:manta)
+  tab = phone_with_added(:manta)
   drag_from(tab, middle_of(tab, ".subject-manta .subject img"), 0.0, 20.0, each(Pointer.all))
   expect saved_plan(tab).stops.map(it => Int(it.depth)) == [28, 16, 18, 5]
   expect saved_stays(tab) == [10, 12, 3, 14]
+}
+
+test "the picture of a second turtle moves that turtle, and not the first" {
+  tab = first_visit()
+  add_subject(tab, "Turtle")
+  added = saved_plan(tab).stops[2]
+  expect added.subject == :turtle and (added.swim, added.minutes, added.depth) == (45, 3, 10)
+  expect text_of(tab, ".turn-back") == "Both below reserve at 39:27"
+
+  drag(tab, "#grip-subject-{added.id} img", 0.0, 2.0)
+  expect saved_plan(tab).stops.map(it => Int(it.depth)) == [28, 16, 12, 5]
+  expect text_of(tab, ".turn-back") == "Both below reserve at 38:48"
+  expect card_minutes(tab) == "6 | 6 | 0 | 4"
+}
+
+test "the middle of a stay's bar drags its subject" {
+  tab = first_visit()
+  drag(tab, ".stay.subject-turtle", 0.0, 2.0)
+  expect caption_stays(tab) == "10 min at 28 m | 12 min at 18 m | 14 min at 5 m"
+  expect text_of(tab, ".verdict h2") == "Turn back by 38:00" and card_minutes(tab) == "7 | 8 | 7"
 }
 
 test "a picture can be dragged where it shows through the clear part of another" {
