@@ -1,4 +1,5 @@
 import widgets/toasts
+import ./rules/field_numbers { Whole }
 import ./rules/gas { Tenths }
 import ./words
 
@@ -8,8 +9,8 @@ pub view NumberField(
   label: Str,
   unit: Str,
   number: Tenths,
-  low: gas.Entry,
-  high: gas.Entry,
+  low: Whole,
+  high: Whole,
   step: Tenths = 1,
   on.change: Tenths,
   ...input,

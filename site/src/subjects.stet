@@ -5,6 +5,7 @@ import widgets/menus
 import ./art { Portrait }
 import ./field { NumberField }
 import ./planner
+import ./rules/field_numbers { in_tenths }
 import ./rules/gas
 import ./rules/outlook { Visit }
 import ./rules/plan { Stop, Subject }
@@ -129,7 +130,7 @@ view StopFields(stop: Stop) {
       label="Depth"
       unit="m"
       aria-label="Depth of {stop.title()}"
-      number={gas.in_tenths(stop.depth)}
+      number={in_tenths(stop.depth)}
       low={1}
       high={gas.max_meters}
       on.change={planner.change(
@@ -140,7 +141,7 @@ view StopFields(stop: Stop) {
       label="Stay"
       unit="min"
       aria-label="Stay with {stop.title()}"
-      number={gas.in_tenths(stop.minutes)}
+      number={in_tenths(stop.minutes)}
       low={0}
       high={plan.max_stay}
       on.change={planner.change(
@@ -151,7 +152,7 @@ view StopFields(stop: Stop) {
       label="Swim there"
       unit="s"
       aria-label="Swim there, to {stop.title()}"
-      number={gas.in_tenths(stop.swim)}
+      number={in_tenths(stop.swim)}
       low={plan.min_swim}
       high={plan.max_swim}
       on.change={set_swim(plan.Swim.of(value.units / 10) else out_of_range())}

@@ -41,19 +41,8 @@ pub spec fn can_last(dive: Dive, stay: Int, seconds: Int) -> Bool {
   }
 }
 
-// Staying for the available minutes or fewer keeps the reserve for the whole dive, and staying for
-// one more doesn't.
-pub proof fn is_the_longest_safe_stay(dive: Dive, stay: Int, count: Int, changed: Dive) {
-  require 0 <= stay < dive.legs.size and dive.legs[stay].is_level()
-  require count >= 1
-  require differs_only_at(dive, changed, stay) and changed.legs[stay].seconds == count * 60
-
-  claim changed.keeps_reserve(changed.legs.size) == (count <= minutes(dive, stay))
-
-  keeps_reserve_if_it_can_last(dive, changed, stay)
-}
-
-// The same goes for a stay of any number of seconds, down to none at all.
+// A stay of up to the available minutes keeps the reserve for the whole dive, and one that's a
+// minute or more longer doesn't. That goes for any number of seconds, down to none at all.
 pub proof fn covers_every_length(dive: Dive, stay: Int, changed: Dive) {
   require 0 <= stay < dive.legs.size and dive.legs[stay].is_level()
   require differs_only_at(dive, changed, stay)

@@ -7,9 +7,6 @@ pub type Meters = Int where 0 <= it <= max_meters
 pub type Centimeters = Int where 0 <= it <= max_meters * 100
 pub type Tenths = Decimal(1)
 
-// A whole number that a field can take.
-pub type Entry = Int where 0 <= it <= 1000
-
 // The fastest breathing is two stressed divers', which the reserve counts in hundredths.
 pub type Rate = Int where 0 <= it <= 48_000
 
@@ -36,8 +33,6 @@ pub fn breathed(rate: Rate, from: Centimeters, to: Centimeters, seconds: Seconds
 
   rate * (millibars_at(from) + millibars_at(to)) * seconds
 }
-
-pub fn in_tenths(whole: Entry) -> Tenths { Tenths.units(whole * 10) }
 
 pub fn liters_rounded_up(amount: Int) -> Int { amount.ceil_div(units_per_liter) }
 

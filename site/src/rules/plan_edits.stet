@@ -1,7 +1,7 @@
 part of plan
 
-// The changes that can be made to a plan. Each names a stop by its id, and does nothing if that
-// stop has gone.
+// The changes that can be made to a plan. One that names a stop does so by its id, and one that
+// names a swim by its number. Either does nothing if the plan no longer has it.
 
 pub const swim_step = 15
 
@@ -119,6 +119,9 @@ fn Plan.add(edit self, subject: Subject) {
   depth = subject.usual_depth
   at = @stops.find_where(stop => stop.depth < depth) else @stops.size
   before = copy self
+
+  // `time_new_swims` only ever lengthens a swim, so this one has to start as the shortest there is
+  // to end up as the gentle one.
   @stops.insert(at, Stop { id, subject, depth, swim: min_swim, minutes: 3 })
   @time_new_swims(before)
 }

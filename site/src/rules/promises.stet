@@ -7,7 +7,6 @@ import ./outlook { Turn, Visit }
 import ./pair { keeps_both_reserves }
 import ./physics
 import ./plan { Plan }
-import ./regauged
 import ./reserve
 import ./slate
 
@@ -258,12 +257,12 @@ pub proof fn a_gauge_changes_no_figure(before: Plan, after: Plan, diver: Diver, 
     }
   }
 
-  prove regauged.are_alike(was.dive, now.dive)
+  prove are_alike(was.dive, now.dive)
   prove every index, visit in now.visits { visit == was.visits[index] } by {
     same_visit(was.dive, now.dive, 2 * index + 1, was.visits[index], visit)
   }
 
-  regauged.same_marks(was.dive, now.dive)
+  same_marks(was.dive, now.dive)
   if pair.first_shortfall(was.dive) is some(short) { same_readings(was.dive, now.dive, short) }
 }
 
@@ -287,7 +286,7 @@ pub proof fn a_gauge_changes_only_its_own_pressures(
 
   a_gauge_changes_no_figure(before, after, diver, Instant { leg: 0, second: 0 })
   (a, b) = (outlook.of(before).dive.seen_by(other), outlook.of(after).dive.seen_by(other))
-  regauged.same_leaving_bar(a, b, 2 * stop + 2)
+  same_leaving_bar(a, b, 2 * stop + 2)
 }
 
 spec fn has_only_another_gauge(before: Plan, after: Plan, diver: Diver) -> Bool {

@@ -1,4 +1,5 @@
 // The gear, as a row of numbers for a form to show.
+import ./field_numbers { in_tenths }
 import ./gas { Tenths }
 import ./gear { Gear, Tank }
 
@@ -19,16 +20,16 @@ pub table Setting | label: Str               | unit: Str | low: Int | high: Int 
 pub fn Setting.read(self, gear: Gear) -> Tenths {
   match self {
     :tank => gear.tank_liters
-    :fill => gas.in_tenths(gear.fill_bar)
+    :fill => in_tenths(gear.fill_bar)
     :buddy_tank => gear.other_tank().liters
-    :buddy_fill => gas.in_tenths(gear.other_tank().fill_bar)
+    :buddy_fill => in_tenths(gear.other_tank().fill_bar)
     :breathing => gear.breathing
     :buddy => gear.buddy_breathing
-    :ascent_limit => gas.in_tenths(gear.ascent_limit)
+    :ascent_limit => in_tenths(gear.ascent_limit)
     :stress => gear.stress
-    :sorting => gas.in_tenths(gear.sorting_minutes)
-    :safety_stop => gas.in_tenths(gear.safety_stop_minutes)
-    :kept => gas.in_tenths(gear.kept_bar)
+    :sorting => in_tenths(gear.sorting_minutes)
+    :safety_stop => in_tenths(gear.safety_stop_minutes)
+    :kept => in_tenths(gear.kept_bar)
   }
 }
 

@@ -1,54 +1,0 @@
-// Two dives that differ only in their gauges get the same answer from each rule.
-import ./available
-import ./dive { Dive, Instant }
-import ./gear { Gear }
-import ./leg { Leg }
-import ./pair
-import ./slate
-
-spec fn is_same_gear(a: Gear, b: Gear) -> Bool {
-  Gear { ..a, your_gauge: b.your_gauge, buddy_gauge: b.buddy_gauge } == b
-}
-
-pub spec fn are_alike(a: Dive, b: Dive) -> Bool {
-  a.legs == b.legs and is_same_gear(a.gear, b.gear)
-}
-
-pub proof fn same_reading(a: Dive, b: Dive, at: Instant) {
-  require are_alike(a, b) and a.has(at)
-  claim a.gas_left(at) == b.gas_left(at) and a.reading(at) == b.reading(at)
-}
-
-proof fn same_first_shortfall(a: Dive, b: Dive) {
-  require are_alike(a, b)
-  claim a.first_shortfall() == b.first_shortfall()
-}
-
-proof fn same_tightest(a: Dive, b: Dive, first: Int) {
-  require are_alike(a, b) and 0 <= first < a.legs.size
-  claim a.tightest_from(first) == b.tightest_from(first)
-}
-
-pub proof fn same_minutes(a: Dive, b: Dive, stay: Int) {
-  require are_alike(a, b) and 0 <= stay < a.legs.size and a.legs[stay].is_level()
-  claim pair.minutes(a, stay) == pair.minutes(b, stay)
-}
-
-pub proof fn same_marks(a: Dive, b: Dive) {
-  require are_alike(a, b)
-  claim pair.first_shortfall(a) == pair.first_shortfall(b)
-  claim pair.tightest(a) == pair.tightest(b)
-
-  (buddy_a, buddy_b) = (a.seen_by(:buddy), b.seen_by(:buddy))
-  same_first_shortfall(a, b)
-  same_first_shortfall(buddy_a, buddy_b)
-  same_tightest(a, b, 0)
-  same_tightest(buddy_a, buddy_b, 0)
-  same_reading(a, b, a.tightest_from(0).0)
-  same_reading(buddy_a, buddy_b, buddy_a.tightest_from(0).0)
-}
-
-pub proof fn same_leaving_bar(a: Dive, b: Dive, first: Int) {
-  require are_alike(a, b) and 0 <= first < a.legs.size
-  claim slate.leaving_bar(a, first) == slate.leaving_bar(b, first)
-}
