@@ -9,7 +9,7 @@ var chosen: Int? = none
 pub var is_playing = false
 
 // Until she picks a moment, it's the one that matters most.
-live critical = (planner.forecast.shortfall else planner.forecast.tightest).reading.time
+live critical = (planner.forecast.shortfall else planner.forecast.tightest).time()
 live time = if planner.is_previewing { @critical } else { @hovered else @chosen else @critical }
 
 pub live mark = planner.forecast.mark_at(@time)
@@ -22,7 +22,7 @@ pub fn choose(at: Int) { (@chosen, @hovered, @is_playing) = (at, none, false) }
 
 // Playing goes on from where it was paused, or else starts from the beginning.
 pub fn play() {
-  if @chosen is none or @mark.reading.time == planner.forecast.dive.duration() { @chosen = 0 }
+  if @chosen is none or @mark.time() == planner.forecast.dive.duration() { @chosen = 0 }
   (@hovered, @is_playing) = (none, true)
 }
 

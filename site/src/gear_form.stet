@@ -5,7 +5,7 @@ import ./planner
 import ./rules/gas { Tenths }
 import ./rules/settings { Setting }
 
-const main_settings: List<Setting> = [:tank, :fill, :breathing, :buddy, :ascent_limit]
+const main_settings: List<Setting> = [:tank, :fill, :breathing, :buddy_breathing, :ascent_limit]
 const buddy_settings: List<Setting> = [:buddy_tank, :buddy_fill]
 const reserve_settings: List<Setting> = [:stress, :sorting, :safety_stop, :kept]
 

@@ -12,7 +12,7 @@ import ./rules/reserve { Stage }
 import ./words
 
 pub view Moment() {
-  live reading = cursor.mark.reading
+  live reading = cursor.mark.yours
 
   <section class="panel moment" aria-label="One moment of the dive">
     <hgroup>
@@ -33,9 +33,9 @@ pub view Moment() {
     </div>
     <div class="gauges">
       for diver in Diver.all {
-        shown = cursor.mark.seen_by(diver)
+        shown = cursor.mark.reading_of(diver)
         <div class={diver.name}>
-          <h3>{words.title(diver)}</h3>
+          <h3>{words.tank_title(diver)}</h3>
           <Gauge reading={shown} room={dragging.room}/>
           <p class="margin" class.short={cursor.mark.is_short(diver)}>{margin(shown)}</p>
         </div>
@@ -59,7 +59,7 @@ view PlayButton() {
 }
 
 fn both_gauges(mark: Mark) -> Text {
-  "{words.gauge(mark.reading.gas_bar)}, buddy {words.gauge(mark.buddy_reading.gas_bar)}"
+  "{words.gauge(mark.yours.gas_bar)}, buddy {words.gauge(mark.buddys.gas_bar)}"
 }
 
 fn minute_at(gear: Gear, depth: gas.Centimeters) -> Int {
@@ -75,7 +75,7 @@ fn margin(reading: Reading) -> Text {
 // The ascent takes the same liters from either tank, which may be a different number of bar.
 view ReserveParts(mark: Mark) {
   gear = planner.current.gear
-  ascent = reserve.shared_ascent(gear, mark.reading.depth)
+  ascent = reserve.shared_ascent(gear, mark.depth())
 
   <div class="parts">
     <h3>"If one of you ran out of air now"</h3>
@@ -91,7 +91,7 @@ view ReserveParts(mark: Mark) {
       <div class="total">
         <dt>"Reserve, rounded up"</dt>
         for diver in Diver.all {
-          <Part diver={diver} amount="{mark.seen_by(diver).reserve_bar} bar"/>
+          <Part diver={diver} amount="{mark.reading_of(diver).reserve_bar} bar"/>
         }
       </div>
     </dl>
@@ -109,6 +109,6 @@ view StageRow(label: Str, stage: Stage) {
 
 view Part(diver: Diver, amount: Str) {
   <dd class={diver.name}>
-    <span class="sr-only">"{words.title(diver)}: "</span><span class="amount">{amount}</span>
+    <span class="sr-only">"{words.tank_title(diver)}: "</span><span class="amount">{amount}</span>
   </dd>
 }

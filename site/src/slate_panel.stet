@@ -68,9 +68,13 @@ fn to_mend(forecast: Outlook) -> List<Text> {
 
   var advice = List<Text>()
   if forecast.shortfall is some(short) {
-    tank = if words.short_diver(short) is some(diver) { words.tank_of(diver) } else { "both tanks" }
+    tank = match short.who_is_short() {
+      :only(diver) => words.whose_tank(diver)
+      :both => "both tanks"
+    }
+
     advice.push(
-      "The plan runs short at {words.clock(short.reading.time)}, in {tank}. "
+      "The plan runs short at {words.clock(short.time())}, in {tank}. "
         + "Shorten a stay, go less deep or take more gas."
     )
   }
@@ -144,7 +148,7 @@ view Slate(rows: List<Row>) {
   </data_table.Table>
   <dl class="facts">
     for diver in Diver.all {
-      <div><dt>{words.title(diver)}</dt><dd>{supply(dive.gear, diver)}</dd></div>
+      <div><dt>{words.tank_title(diver)}</dt><dd>{supply(dive.gear, diver)}</dd></div>
     }
     <div><dt>"Ascent limit"</dt><dd>"{dive.gear.ascent_limit} m/min"</dd></div>
     <div><dt>"Surface at"</dt><dd>{words.clock(dive.duration())}</dd></div>
@@ -163,5 +167,5 @@ fn supply(gear: Gear, diver: Diver) -> Text {
     ""
   }
 
-  "{words.tank(own.tank())}{psi}, breathing {words.tenths(own.breathing.units)} L/min"
+  "{words.tank(gear.tank_of(diver))}{psi}, breathing {words.tenths(own.breathing.units)} L/min"
 }

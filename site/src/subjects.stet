@@ -102,7 +102,9 @@ view Availability(visit: Visit) {
         "Cut to {visit.available} min"
       </button>
     }
-    if visit.limited_by is some(diver) { <p class="limit">"Limited by {words.tank_of(diver)}."</p> }
+    if visit.limited_by is some(diver) {
+      <p class="limit">"Limited by {words.whose_tank(diver)}."</p>
+    }
     <p class="remark">{remark(visit)}</p>
   </div>
 }

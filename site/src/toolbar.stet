@@ -44,5 +44,5 @@ fn summary(planned: Plan) -> Text {
   subjects = planned.stops.map(stop => stop.title()).join(", ")
   buddys = planned.gear.buddy_tank.map(tank => ", buddy {words.tank(tank)}") else ""
   "{if subjects.is_empty() { "No subjects" } else { subjects }} · "
-    + "{words.clock(planned.dive().duration())} · {words.tank(planned.gear.tank())}{buddys}"
+    + "{words.clock(planned.dive().duration())} · {words.tank(planned.gear.tank_of(:you))}{buddys}"
 }

@@ -39,17 +39,17 @@ pub view Verdict() {
 }
 
 fn why_short(forecast: Outlook, short: Mark) -> Text {
-  "As planned, at {words.clock(short.reading.time)} {what_is_short(short)}, "
-    + "at {words.depth(short.reading.depth)} {words.place(forecast, short.leg)}."
+  "As planned, at {words.clock(short.time())} {what_is_short(short)}, "
+    + "at {words.depth(short.depth())} {words.place(forecast, short.leg)}."
 }
 
 fn what_is_short(short: Mark) -> Text {
-  if words.short_diver(short) is some(diver) {
-    needed = short.seen_by(diver).reserve_bar
-    return "{words.tank_of(diver)} is below the {needed} bar that two divers need"
+  if short.who_is_short() is :only(diver) {
+    needed = short.reading_of(diver).reserve_bar
+    return "{words.whose_tank(diver)} is below the {needed} bar that two divers need"
   }
 
-  (yours, buddys) = (short.reading.reserve_bar, short.buddy_reading.reserve_bar)
+  (yours, buddys) = (short.yours.reserve_bar, short.buddys.reserve_bar)
   if yours == buddys {
     return "both tanks are below the {yours} bar that two divers need"
   }
@@ -59,16 +59,16 @@ fn what_is_short(short: Mark) -> Text {
 
 fn how_close(forecast: Outlook) -> Text {
   tightest = forecast.tightest
-  (yours, buddys) = (tightest.reading.spare_bar(), tightest.buddy_reading.spare_bar())
+  (yours, buddys) = (tightest.yours.spare_bar(), tightest.buddys.spare_bar())
   tank = if pair.who_has_less(yours, buddys) is some(diver) {
-    words.tank_of(diver)
+    words.whose_tank(diver)
   } else {
     "each tank"
   }
 
   end = forecast.mark_at(forecast.dive.duration())
-  "It's closest at {words.clock(tightest.reading.time)}, "
+  "It's closest at {words.clock(tightest.time())}, "
     + "with {min(yours, buddys)} bar to spare in {tank}. "
-    + "You surface at {words.clock(end.reading.time)} with {words.gauge(end.reading.gas_bar)}, "
-    + "and your buddy with {words.gauge(end.buddy_reading.gas_bar)}."
+    + "You surface at {words.clock(end.time())} with {words.gauge(end.yours.gas_bar)}, "
+    + "and your buddy with {words.gauge(end.buddys.gas_bar)}."
 }

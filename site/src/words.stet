@@ -3,7 +3,7 @@ import ./rules/dial { Dial }
 import ./rules/gas
 import ./rules/gear { Diver, Gear, Tank }
 import ./rules/leg { Leg }
-import ./rules/outlook { Mark, Outlook }
+import ./rules/outlook { Outlook }
 
 // Minutes and seconds, as a dive computer shows them. The minutes go on past 60.
 pub fn clock(seconds: Int) -> Text { "{seconds / 60}:{(seconds % 60).zero_pad(2)}" }
@@ -17,23 +17,14 @@ pub fn depth(centimeters: Int) -> Text { "{tenths(centimeters.ceil_div(10))} m" 
 
 pub fn tank(held: Tank) -> Text { "{tenths(held.liters.units)} L at {held.fill_bar} bar" }
 
-pub table tank_of(diver: Diver) -> Str {
+pub table whose_tank(diver: Diver) -> Str {
   :you   => "your tank"
   :buddy => "your buddy's tank"
 }
 
-pub table title(diver: Diver) -> Str {
+pub table tank_title(diver: Diver) -> Str {
   :you   => "Your tank"
   :buddy => "Buddy's tank"
-}
-
-// Whose gas is below the reserve at a shortfall, or none if both divers' is.
-pub fn short_diver(short: Mark) -> Diver? {
-  claim if short.is_short(:you) or short.is_short(:buddy) {
-    every diver: Diver { short.is_short(diver) == (result is none or result == diver) }
-  }
-
-  if not short.is_short(:buddy) { :you } else if not short.is_short(:you) { :buddy } else { none }
 }
 
 // What the gauge shows. A plan can ask for more than the tank holds, but a gauge stops at 0.

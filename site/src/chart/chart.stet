@@ -2,7 +2,7 @@
 import page
 import ../cursor
 import ../planner
-import ../rules/gear { Diver }
+import ../rules/outlook { WhoIsShort }
 import ../words
 import ./dragging
 import ./scale { Scale }
@@ -38,7 +38,7 @@ pub view Chart() {
           and was <= @room.seconds {
         <div class="former-turn" style.left="{@room.across(was)}%"></div>
       }
-      <div class="cursor" style.left="{@room.across(cursor.mark.reading.time)}%"></div>
+      <div class="cursor" style.left="{@room.across(cursor.mark.time())}%"></div>
       <TurnBack room={@room}/>
     </div>
   </div>
@@ -55,7 +55,7 @@ view TurnBack(room: Scale) {
     // The label slides along its line, so that it's on the chart at both ends.
     <span style.translate="{-place}%">
       if planner.forecast.shortfall is some(short) {
-        "{who_is(words.short_diver(short))} below reserve at "
+        "{who_is(short.who_is_short())} below reserve at "
       } else {
         "Turn back by "
       }
@@ -65,8 +65,8 @@ view TurnBack(room: Scale) {
   </div>
 }
 
-table who_is(diver: Diver?) -> Str {
-  some(:you)   => "You're"
-  some(:buddy) => "Buddy"
-  none         => "Both"
+table who_is(short: WhoIsShort) -> Str {
+  :only(:you)   => "You're"
+  :only(:buddy) => "Buddy"
+  :both         => "Both"
 }

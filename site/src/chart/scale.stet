@@ -24,7 +24,7 @@ fn highest_bar(gear: Gear, deepest: gas.Meters) -> Int {
 pub fn Scale.stretched_for(self, dive: Dive) -> Scale {
   // Every moment of the dive is on the chart, and so every mark is.
   claim result.seconds > dive.duration() and result.bar >= dive.gear.fill_bar
-  claim result.bar >= dive.gear.other_tank().fill_bar
+  claim result.bar >= dive.gear.tank_of(:buddy).fill_bar
 
   Scale { seconds: max(@seconds, dive.duration() + 60), bar: max(@bar, fitting(dive).bar) }
 }

@@ -46,7 +46,7 @@ pub view Sea(room: Scale) {
         <polyline class="profile" points={curves.line(@profile)}/>
         <polyline
           class="way-up"
-          points={curves.line(curves.way_up(planner.current.gear, cursor.mark.reading))}
+          points={curves.line(curves.way_up(planner.current.gear, cursor.mark.yours))}
         />
         for ascent in planner.forecast.fast_ascents key ascent.swim {
           <line
@@ -113,7 +113,7 @@ view Stay(visit: Visit, room: Scale, placing: Placing) {
 }
 
 view Diver(room: Scale) {
-  live reading = cursor.mark.reading
+  live reading = cursor.mark.yours
 
   <div
     class="diver"

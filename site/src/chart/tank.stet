@@ -61,8 +61,8 @@ pub view Tank(room: Scale) {
           if not short.is_short(diver) { continue }
           <div
             class="crossing {diver.name}"
-            style.left="{room.across(short.reading.time)}%"
-            style.bottom="{room.up(short.seen_by(diver).reserve_bar)}%"
+            style.left="{room.across(short.time())}%"
+            style.bottom="{room.up(short.reading_of(diver).reserve_bar)}%"
           ></div>
         }
       }

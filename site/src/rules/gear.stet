@@ -12,10 +12,13 @@ pub type Stress = Tenths where 1 <= it <= 4
 pub type Pause = Int where 0 <= it <= 5
 pub type Kept = Int where 0 <= it <= 50
 
+// Wherever both divers have a figure, the pair is `yours` and `buddys`. A method such as `tank_of`
+// picks one diver's, and `seen_by` changes places, so that a rule for her tank suits her buddy's.
 pub type Diver = you | buddy
 
 pub data Tank { liters: TankSize, fill_bar: Fill }
 
+// The fields' names are in saves and links. The tank and the breathing with no prefix are hers.
 pub data Gear {
   tank_liters: TankSize = 12,
   fill_bar: Fill = 200,
@@ -37,18 +40,19 @@ pub data Gear {
 pub Tank is Json
 pub Gear is Json
 
-pub fn Gear.tank(self) -> Tank { Tank { liters: @tank_liters, fill_bar: @fill_bar } }
-
-// The tank that her buddy dives with, whether or not it has been entered.
-pub fn Gear.other_tank(self) -> Tank { @buddy_tank else @tank() }
+// The tank that a diver dives with. Her buddy's is like hers unless another has been entered.
+pub fn Gear.tank_of(self, diver: Diver) -> Tank {
+  yours = Tank { liters: @tank_liters, fill_bar: @fill_bar }
+  if diver == :you { yours } else { @buddy_tank else yours }
+}
 
 // Ticks or unticks "Buddy's tank is the same as mine".
 pub fn Gear.with_same_tanks(self, are_same: Bool) -> Gear {
   claim (result.buddy_tank is none) == are_same
-  claim result.other_tank() == if are_same { @tank() } else { @other_tank() }
+  claim result.tank_of(:buddy) == if are_same { @tank_of(:you) } else { @tank_of(:buddy) }
   claim Gear { ..result, buddy_tank: @buddy_tank } == self
 
-  Gear { ..self, buddy_tank: if are_same { none } else { @other_tank() } }
+  Gear { ..self, buddy_tank: if are_same { none } else { @tank_of(:buddy) } }
 }
 
 pub fn Gear.gauge_of(self, diver: Diver) -> Dial {
@@ -76,8 +80,8 @@ pub fn Gear.seen_by(self, diver: Diver) -> Gear {
   claim if diver == :you {
     result == self
   } else {
-    result.tank() == @other_tank()
-      and result.other_tank() == @tank()
+    result.tank_of(:you) == @tank_of(:buddy)
+      and result.tank_of(:buddy) == @tank_of(:you)
       and (result.breathing, result.buddy_breathing) == (@buddy_breathing, @breathing)
   }
 
@@ -89,11 +93,11 @@ pub fn Gear.seen_by(self, diver: Diver) -> Gear {
   if diver == :you { return self }
   Gear {
     ..self,
-    tank_liters: @other_tank().liters,
-    fill_bar: @other_tank().fill_bar,
+    tank_liters: @tank_of(:buddy).liters,
+    fill_bar: @tank_of(:buddy).fill_bar,
     breathing: @buddy_breathing,
     buddy_breathing: @breathing,
-    buddy_tank: if @buddy_tank is none { none } else { @tank() },
+    buddy_tank: if @buddy_tank is none { none } else { @tank_of(:you) },
   }
 }
 

@@ -26,20 +26,40 @@ pub data Visit {
 pub data FastAscent { swim: Int, starts: Time, leg: Leg } where leg.seconds > 0
 
 // Her reading and her buddy's at one second, and the leg that they're taken on.
-pub data Mark { leg: Int, reading: Reading, buddy_reading: Reading }
+pub data Mark { leg: Int, yours: Reading, buddys: Reading }
 
-pub fn Mark.seen_by(self, diver: Diver) -> Reading {
-  if diver == :you { @reading } else { @buddy_reading }
+// The two divers are together, so their readings have the same time and depth.
+pub fn Mark.time(self) -> Time { @yours.time }
+
+pub fn Mark.depth(self) -> gas.Centimeters { @yours.depth }
+
+pub fn Mark.reading_of(self, diver: Diver) -> Reading {
+  if diver == :you { @yours } else { @buddys }
 }
 
-pub fn Mark.is_short(self, diver: Diver) -> Bool { @seen_by(diver).spare_bar() < 0 }
+pub fn Mark.is_short(self, diver: Diver) -> Bool { @reading_of(diver).spare_bar() < 0 }
+
+pub type WhoIsShort = only(Diver) | both
+
+// Whose gas is below the reserve, if this mark is a shortfall.
+pub fn Mark.who_is_short(self) -> WhoIsShort {
+  claim if @is_short(:you) or @is_short(:buddy) {
+    every diver: Diver {
+      @is_short(diver) == (result == :both or result == :only(diver))
+    }
+  }
+
+  if not @is_short(:buddy) { return :only(:you) }
+  if not @is_short(:you) { return :only(:buddy) }
+  :both
+}
 
 // Whether a mark has the figures of this second of the dive.
 pub spec fn Mark.is_at(self, dive: Dive, at: Instant) -> Bool {
   dive.has(at)
     and @leg == at.leg
-    and @reading == dive.reading(at)
-    and @buddy_reading == dive.seen_by(:buddy).reading(at)
+    and @yours == dive.reading(at)
+    and @buddys == dive.seen_by(:buddy).reading(at)
 }
 
 pub data Outlook {
@@ -126,7 +146,7 @@ fn fast_ascent(dive: Dive, index: Int) -> FastAscent {
 }
 
 fn mark(dive: Dive, at: Instant) -> Mark {
-  Mark { leg: at.leg, reading: dive.reading(at), buddy_reading: dive.seen_by(:buddy).reading(at) }
+  Mark { leg: at.leg, yours: dive.reading(at), buddys: dive.seen_by(:buddy).reading(at) }
 }
 
 // A subject with no minutes to give counts too, even if none are planned.
@@ -160,9 +180,9 @@ pub fn Outlook.turn(self) -> Turn? {
 // The time that the chart marks: the first second below either reserve, or else the turn.
 pub fn Outlook.marked_time(self) -> Int? {
   claim never panics
-  claim result == if @shortfall is some(short) { some(short.reading.time) } else { @turn()?.time }
+  claim result == if @shortfall is some(short) { some(short.time()) } else { @turn()?.time }
 
-  if @shortfall is some(short) { return short.reading.time }
+  if @shortfall is some(short) { return short.time() }
   @turn()?.time
 }
 
@@ -171,11 +191,11 @@ pub fn Outlook.mark_at(self, time: Int) -> Mark {
   claim never panics
   claim terminates
 
-  claim result.reading.time == time.clamp(0, @dive.duration())
+  claim result.time() == time.clamp(0, @dive.duration())
   claim 0 <= result.leg < @dive.legs.size
 
   // It has the figures of that second.
-  spec at = Instant { leg: result.leg, second: result.reading.time - @dive.start_of(result.leg) }
+  spec at = Instant { leg: result.leg, second: result.time() - @dive.start_of(result.leg) }
   claim result.is_at(@dive, at)
 
   var leg = 0, second = max(0, time)

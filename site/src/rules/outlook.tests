@@ -13,7 +13,7 @@ test "the shortfall and the fast ascent are placed in the dive's time" {
 
   // She reaches the turtle with 98 bar, which is 10 minutes above the reserve of 58.
   reading = Reading { time: 840 + 601, depth: 1000, gas_bar: 57, reserve_bar: 58 }
-  expect found.shortfall == Mark { leg: 3, reading, buddy_reading: reading }
+  expect found.shortfall == Mark { leg: 3, yours: reading, buddys: reading }
   expect found.fast_ascents.map(it => (it.swim, it.starts)) == [(2, 1740)]
 }
 
@@ -40,7 +40,7 @@ test "a plan that holds with no minute for its last subject turns back as she ar
 
 test "a time outside the dive gives its start or its end" {
   found = of(round_plan(10, 15, last_swim: 45))
-  expect found.mark_at(-5).reading.time == 0 and found.mark_at(9999).reading.time == 1785
+  expect found.mark_at(-5).time() == 0 and found.mark_at(9999).time() == 1785
 }
 
 type BriefStay = Int where 0 <= it <= 25
@@ -58,14 +58,14 @@ test "the shortfall is the first time that either reading shows less gas than re
   var first: Int? = none
   for time in 0..=found.dive.duration() {
     shown = found.mark_at(time)
-    expect shown.reading.time == time
-    if [shown.reading, shown.buddy_reading].any(it => it.gas_bar < it.reserve_bar) {
+    expect shown.time() == time
+    if [shown.yours, shown.buddys].any(it => it.gas_bar < it.reserve_bar) {
       first = time
       break
     }
   }
 
-  expect found.shortfall?.reading.time == first
+  expect found.shortfall?.time() == first
 }
 
 test "a visit's available minutes keep both reserves, and one more doesn't" (
@@ -111,5 +111,5 @@ test "the gear that lasts longest, and the gear that runs out soonest, both get 
     kept_bar: 50,
   }
 
-  expect of(Plan(brief, stops, 15)).shortfall?.reading.time == 1
+  expect of(Plan(brief, stops, 15)).shortfall?.time() == 1
 }

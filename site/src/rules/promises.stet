@@ -18,11 +18,11 @@ pub proof fn the_first_short_moment_is_marked(planned: Plan, time: Int, diver: D
   require time >= 0
 
   spec found = outlook.of(planned)
-  spec shown = found.mark_at(time).seen_by(diver)
+  spec shown = found.mark_at(time).reading_of(diver)
   claim if found.shortfall is some(short) {
-    (short.reading.gas_bar < short.reading.reserve_bar
-        or short.buddy_reading.gas_bar < short.buddy_reading.reserve_bar)
-      and (time >= short.reading.time or shown.gas_bar >= shown.reserve_bar)
+    (short.yours.gas_bar < short.yours.reserve_bar
+        or short.buddys.gas_bar < short.buddys.reserve_bar)
+      and (time >= short.time() or shown.gas_bar >= shown.reserve_bar)
   } else {
     shown.gas_bar >= shown.reserve_bar
   }
@@ -34,12 +34,12 @@ pub proof fn the_first_short_moment_is_marked(planned: Plan, time: Int, diver: D
 // "With N bar to spare": neither gauge is ever closer to its reserve than that.
 pub proof fn the_closest_margin_is_the_smallest(planned: Plan, time: Int, diver: Diver) {
   spec found = outlook.of(planned)
-  spec shown = found.mark_at(time).seen_by(diver)
+  spec shown = found.mark_at(time).reading_of(diver)
   claim shown.gas_bar - shown.reserve_bar
-    >= min(found.tightest.reading.spare_bar(), found.tightest.buddy_reading.spare_bar())
+    >= min(found.tightest.yours.spare_bar(), found.tightest.buddys.spare_bar())
 
   mark = found.mark_at(time)
-  at = Instant { leg: mark.leg, second: mark.reading.time - found.dive.start_of(mark.leg) }
+  at = Instant { leg: mark.leg, second: mark.time() - found.dive.start_of(mark.leg) }
 
   // Each tank has its own tightest second, and the closer of the two is the one that's shown.
   pair.tightest_spares_least(found.dive, at)
@@ -50,19 +50,19 @@ pub proof fn the_closest_margin_is_the_smallest(planned: Plan, time: Int, diver:
 // size.
 pub proof fn they_share_one_ascent(gear: Gear, depth: Centimeters) {
   claim reserve.bar(gear.seen_by(:buddy), depth)
-    == reserve.bar(Gear { ..gear, tank_liters: gear.other_tank().liters }, depth)
+    == reserve.bar(Gear { ..gear, tank_liters: gear.tank_of(:buddy).liters }, depth)
 }
 
 // With the same tank, fill and breathing rate, every figure is the one for her tank alone.
 pub proof fn a_matching_buddy_changes_nothing(planned: Plan) {
-  require planned.gear.other_tank() == planned.gear.tank()
+  require planned.gear.tank_of(:buddy) == planned.gear.tank_of(:you)
   require planned.gear.buddy_breathing == planned.gear.breathing
 
   spec found = outlook.of(planned)
   spec hers = found.dive
   claim hers.seen_by(:buddy) == hers
-  claim found.shortfall?.reading == hers.first_shortfall().map(at => hers.reading(at))
-  claim found.tightest.reading == hers.reading(hers.tightest_from(0).0)
+  claim found.shortfall?.yours == hers.first_shortfall().map(at => hers.reading(at))
+  claim found.tightest.yours == hers.reading(hers.tightest_from(0).0)
   claim every index, visit in found.visits {
     stay = 2 * index + 1
     visit.available == available.minutes(hers, stay)
@@ -218,7 +218,7 @@ pub proof fn the_leaving_pressures_are_safe(
   claim rows.size == planned.stops.size and rows[stop].visit == found.visits[stop]
 
   spec own = found.dive.seen_by(diver)
-  spec shown = rows[stop].seen_by(diver)
+  spec shown = rows[stop].pressures_of(diver)
   spec gauge = if diver == :you { planned.gear.your_gauge } else { planned.gear.buddy_gauge }
   claim shown.gauge == gauge and gauge.has_mark(shown.leaving) and gauge.has_mark(shown.reserve)
 
@@ -281,7 +281,7 @@ pub proof fn a_gauge_changes_only_its_own_pressures(
   claim (now is none) == (was is none)
   claim if (was, now) is (some(old_rows), some(rows)) {
     rows[stop].visit == old_rows[stop].visit
-      and rows[stop].seen_by(other) == old_rows[stop].seen_by(other)
+      and rows[stop].pressures_of(other) == old_rows[stop].pressures_of(other)
   }
 
   a_gauge_changes_no_figure(before, after, diver, Instant { leg: 0, second: 0 })

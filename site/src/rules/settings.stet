@@ -9,7 +9,7 @@ pub table Setting | label: Str               | unit: Str | low: Int | high: Int 
   buddy_tank      | "Buddy's tank size"      | "L"       | 3        | 40        | 0.1
   buddy_fill      | "Buddy's tank filled to" | "bar"     | 60       | 300       | 1
   breathing       | "Your surface breathing" | "L/min"   | 5        | 60        | 0.1
-  buddy           | "Your buddy's"           | "L/min"   | 5        | 60        | 0.1
+  buddy_breathing | "Your buddy's"           | "L/min"   | 5        | 60        | 0.1
   ascent_limit    | "Ascent limit"           | "m/min"   | 3        | 18        | 1
   stress          | "Faster breathing"       | "times"   | 1        | 4         | 0.1
   sorting         | "Sorting it out"         | "min"     | 0        | 5         | 1
@@ -21,10 +21,10 @@ pub fn Setting.read(self, gear: Gear) -> Tenths {
   match self {
     :tank => gear.tank_liters
     :fill => in_tenths(gear.fill_bar)
-    :buddy_tank => gear.other_tank().liters
-    :buddy_fill => in_tenths(gear.other_tank().fill_bar)
+    :buddy_tank => gear.tank_of(:buddy).liters
+    :buddy_fill => in_tenths(gear.tank_of(:buddy).fill_bar)
     :breathing => gear.breathing
-    :buddy => gear.buddy_breathing
+    :buddy_breathing => gear.buddy_breathing
     :ascent_limit => in_tenths(gear.ascent_limit)
     :stress => gear.stress
     :sorting => in_tenths(gear.sorting_minutes)
@@ -55,10 +55,10 @@ pub fn Setting.written(self, gear: Gear, value: Tenths) -> Gear {
   match self {
     :tank => Gear { ..gear, tank_liters: value }
     :fill => Gear { ..gear, fill_bar: whole }
-    :buddy_tank => Gear { ..gear, buddy_tank: Tank { ..gear.other_tank(), liters: value } }
-    :buddy_fill => Gear { ..gear, buddy_tank: Tank { ..gear.other_tank(), fill_bar: whole } }
+    :buddy_tank => Gear { ..gear, buddy_tank: Tank { ..gear.tank_of(:buddy), liters: value } }
+    :buddy_fill => Gear { ..gear, buddy_tank: Tank { ..gear.tank_of(:buddy), fill_bar: whole } }
     :breathing => Gear { ..gear, breathing: value }
-    :buddy => Gear { ..gear, buddy_breathing: value }
+    :buddy_breathing => Gear { ..gear, buddy_breathing: value }
     :ascent_limit => Gear { ..gear, ascent_limit: whole }
     :stress => Gear { ..gear, stress: value }
     :sorting => Gear { ..gear, sorting_minutes: whole }

@@ -16,7 +16,7 @@ pub data Pressures { gauge: Dial, leaving: Int, reserve: Int }
 
 pub data Row { visit: Visit, yours: Pressures, buddys: Pressures }
 
-pub fn Row.seen_by(self, diver: Diver) -> Pressures {
+pub fn Row.pressures_of(self, diver: Diver) -> Pressures {
   if diver == :you { @yours } else { @buddys }
 }
 
