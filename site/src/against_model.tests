@@ -30,7 +30,7 @@ fn check_early_turn(tab: BrowserTab, gear: Gear, profile: [Stretch]) {
 }
 
 fn check_mark(tab: BrowserTab, time: Int, hers: Second, buddys: Second) {
-  are_short = (hers.gauge < hers.reserve, buddys.gauge < buddys.reserve)
+  are_short = (hers.shown < hers.reserve, buddys.shown < buddys.reserve)
   (who, what) = match are_short {
     (true, false) => ("You're", "your tank is below the {hers.reserve} bar")
     (false, true) => ("Buddy", "your buddy's tank is below the {buddys.reserve} bar")
@@ -60,12 +60,12 @@ fn check_turn(tab: BrowserTab, gear: Gear, profile: [Stretch]) {
     expect text_of(tab, ".turn-back").replace(" →", "") == "Turn back by {clock(turn)}"
     expect tab.count(css(".crossing")) == 0
 
-    spare = (hers + buddys).map(it => it.gauge - it.reserve).min() else 0
+    spare = (hers + buddys).map(it => it.shown - it.reserve).min() else 0
     expect text_of(tab, ".verdict p").contains("with {spare} bar to spare")
 
     end = hers.size - 1
     expect text_of(tab, ".verdict p").ends_with(
-      "{clock(end)} with {hers[end].gauge} bar, and your buddy with {buddys[end].gauge} bar."
+      "{clock(end)} with {hers[end].shown} bar, and your buddy with {buddys[end].shown} bar."
     )
   }
 }
@@ -185,7 +185,7 @@ test "the page agrees with the plain model on plans that are seldom generated" {
 
   planned = model.as_rays(plan_of(Gear {}, rows, last_swim))
   hers = model.supplies(Gear {})[0]
-  short = model.seconds(hers, model.stretches(planned)).first_where(it => it.gauge < it.reserve)
+  short = model.seconds(hers, model.stretches(planned)).first_where(it => it.shown < it.reserve)
   expect (short?.place else "nowhere") == short_place
   check_page(planned)
 }

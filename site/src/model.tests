@@ -1,13 +1,13 @@
 // A slow, plain dive for the page to be compared with. It follows the rules in README.md one second
 // at a time, and calls none of the page's functions.
-import ./rules/dial { Dial }
 import ./rules/gas { Tenths }
+import ./rules/gauge { Gauge }
 import ./rules/gear { Gear, Tank }
 import ./rules/plan { Plan, Stop, Swim }
 import ./rules/samples { ShortStop, ShortStop, plan_of }
 
 // One diver's tank and breathing, both in tenths, with the gear that the two of them plan by.
-pub data Supply { liters: Int, fill: Int, rate: Int, gauge: Dial, gear: Gear }
+pub data Supply { liters: Int, fill: Int, rate: Int, gauge: Gauge, gear: Gear }
 
 // Hers, and then her buddy's.
 pub fn supplies(gear: Gear) -> [Supply; 2] {
@@ -30,8 +30,8 @@ pub fn supplies(gear: Gear) -> [Supply; 2] {
 // A piece of the profile, in meters and seconds.
 pub data Stretch { from: Int, to: Int, seconds: Int, place: Text }
 
-// The depth is in centimeters, and the gas and the reserve in bar.
-pub data Second { depth: Int, gas: F64, gauge: Int, reserve: Int, place: Text }
+// The depth is in centimeters, and the rest in bar. `shown` is the gas, rounded down.
+pub data Second { depth: Int, gas: F64, shown: Int, reserve: Int, place: Text }
 
 pub fn stretches(planned: Plan) -> List<Stretch> {
   var found = List<Stretch>(), from = 0
@@ -67,7 +67,7 @@ pub fn seconds(supply: Supply, profile: [Stretch]) -> List<Second> {
       found.push(Second {
         depth,
         gas: F64(left) / F64(per_bar),
-        gauge: left.floor_div(per_bar),
+        shown: left.floor_div(per_bar),
         reserve: reserve_at(supply, depth),
         place: piece.place,
       })
@@ -78,7 +78,7 @@ pub fn seconds(supply: Supply, profile: [Stretch]) -> List<Second> {
 }
 
 pub fn first_short(supply: Supply, profile: [Stretch]) -> Int? {
-  seconds(supply, profile).find_where(it => it.gauge < it.reserve)
+  seconds(supply, profile).find_where(it => it.shown < it.reserve)
 }
 
 // The most minutes at a stop that keep all of these tanks' reserves, found by trying them.
@@ -108,8 +108,8 @@ pub fn least_to_leave(supply: Supply, profile: [Stretch], stop: Int) -> Int {
   short + 1
 }
 
-// The first mark that isn't under this pressure, found by counting up the dial.
-pub fn written(gauge: Dial, bar: Int) -> Text {
+// The first mark that isn't under this pressure, found by counting up the gauge.
+pub fn written(gauge: Gauge, bar: Int) -> Text {
   (step, unit, wanted) = match gauge {
     :one_bar => (1, "bar", F64(bar))
     :ten_bar => (10, "bar", F64(bar))

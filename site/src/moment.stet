@@ -2,7 +2,7 @@
 import icons { Icon }
 import ./chart/dragging
 import ./cursor
-import ./gauge { Gauge }
+import ./gauge_face { GaugeFace }
 import ./planner
 import ./rules/dive { Reading }
 import ./rules/gas
@@ -24,7 +24,7 @@ pub view Moment() {
       <input
         type="range"
         aria-label="Time in the dive"
-        aria-valuetext="{words.clock(@reading.time)}, {both_gauges(cursor.mark)}"
+        aria-valuetext="{words.clock(@reading.time)}, {both_pressures(cursor.mark)}"
         min="0"
         max={planner.forecast.dive.duration()}
         value={@reading.time}
@@ -36,7 +36,7 @@ pub view Moment() {
         shown = cursor.mark.reading_of(diver)
         <div class={diver.name}>
           <h3>{words.tank_title(diver)}</h3>
-          <Gauge reading={shown} room={dragging.room}/>
+          <GaugeFace reading={shown} room={dragging.room}/>
           <p class="margin" class.short={cursor.mark.is_short(diver)}>{margin(shown)}</p>
         </div>
       }
@@ -58,8 +58,8 @@ view PlayButton() {
   </button>
 }
 
-fn both_gauges(mark: Mark) -> Text {
-  "{words.gauge(mark.yours.gas_bar)}, buddy {words.gauge(mark.buddys.gas_bar)}"
+fn both_pressures(mark: Mark) -> Text {
+  "{words.pressure(mark.yours.gas_bar)}, buddy {words.pressure(mark.buddys.gas_bar)}"
 }
 
 fn minute_at(gear: Gear, depth: gas.Centimeters) -> Int {

@@ -23,7 +23,7 @@ test "any moment shows its gas, and what its reserve is made of" {
   expect text_of(tab, ".parts .you .amount") == "24 bar | 45 bar | 27 bar | 10 bar | 106 bar"
   expect points_of(tab, "polyline.way-up") == "420,30.0 480,30.0 630,5.0 810,5.0 840,0.0"
 
-  // The dial has 200 bar in 270 degrees, with 100 bar straight up.
+  // The gauge's face has 200 bar in 270 degrees, with 100 bar straight up.
   expect tab.attribute(css(".you .needle"), "transform") == "rotate(67.5)"
   expect tab.attribute(css(".you circle.gas"), "stroke-dasharray") == "202.5 360"
   expect tab.attribute(css(".you circle.reserve"), "stroke-dasharray") == "143.1 360"

@@ -3,7 +3,7 @@ import fields
 import icons { Icon }
 import extra/data_table
 import ./planner
-import ./rules/dial { Dial }
+import ./rules/gauge { Gauge, nearest_psi }
 import ./rules/gear { Diver, Gear }
 import ./rules/outlook { Outlook }
 import ./rules/slate { Row }
@@ -56,8 +56,8 @@ view GaugeChoice(diver: Diver, label: Str) {
       value={planner.current.gear.gauge_of(diver)}
       on.change={planner.change(:gear(planner.current.gear.with_gauge(diver, value)))}
     >
-      for gauge in Dial.all {
-        <option value={gauge.name}>{words.on_dial(gauge, gauge.step)}</option>
+      for gauge in Gauge.all {
+        <option value={gauge.name}>{words.on_gauge(gauge, gauge.step)}</option>
       }
     </select>
   </label>
@@ -109,10 +109,10 @@ fn line(row: Row) -> Line {
     depth: "{stop.depth} m",
     arrive: words.clock(row.visit.arrives),
     leave: words.clock(row.visit.leaves),
-    your_pressure: words.on_dial(row.yours.gauge, row.yours.leaving),
-    your_reserve: words.on_dial(row.yours.gauge, row.yours.reserve),
-    buddy_pressure: words.on_dial(row.buddys.gauge, row.buddys.leaving),
-    buddy_reserve: words.on_dial(row.buddys.gauge, row.buddys.reserve),
+    your_pressure: words.on_gauge(row.yours.gauge, row.yours.leaving),
+    your_reserve: words.on_gauge(row.yours.gauge, row.yours.reserve),
+    buddy_pressure: words.on_gauge(row.buddys.gauge, row.buddys.leaving),
+    buddy_reserve: words.on_gauge(row.buddys.gauge, row.buddys.reserve),
   }
 }
 
@@ -161,11 +161,7 @@ view Slate(rows: List<Row>) {
 
 fn supply(gear: Gear, diver: Diver) -> Text {
   own = gear.seen_by(diver)
-  psi = if gear.gauge_of(diver) == :hundred_psi {
-    " ({dial.nearest_psi(own.fill_bar)} psi)"
-  } else {
-    ""
-  }
+  psi = if gear.gauge_of(diver) == :hundred_psi { " ({nearest_psi(own.fill_bar)} psi)" } else { "" }
 
   "{words.tank(gear.tank_of(diver))}{psi}, breathing {words.tenths(own.breathing.units)} L/min"
 }

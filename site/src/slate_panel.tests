@@ -90,7 +90,7 @@ test "a plan with two faults is told of both, and one with no subjects to add on
 }
 
 // It has eight subjects, with names as long as a link might give them, and gear with decimals.
-fn longest_slate(gauge: Dial) -> Plan {
+fn longest_slate(gauge: Gauge) -> Plan {
   gear = Gear {
     tank_liters: 30.5,
     breathing: 18.5,
@@ -111,7 +111,7 @@ fn start_printing(tab: BrowserTab) {
 }
 
 test "“Print slate” prints it alone, and eight subjects fit on one sheet" {
-  tab = open_plan(longest_slate(each(Dial.one_bar, Dial.hundred_psi)))
+  tab = open_plan(longest_slate(each(Gauge.one_bar, Gauge.hundred_psi)))
   start_printing(tab)
   expect tab.screen().starts_with("at /\nDive slate")
     and tab.screen().ends_with("and your training.")
@@ -144,7 +144,7 @@ test "no slate gets onto paper if another tab makes the plan run short meanwhile
 }
 
 test "the slate fits a phone" {
-  tab = open_plan(longest_slate(each(Dial.one_bar, Dial.hundred_psi)))
+  tab = open_plan(longest_slate(each(Gauge.one_bar, Gauge.hundred_psi)))
   tab.resize(each(340, 700), 800)
   expect not tab.overflows_horizontally(css("html"))
   expect not tab.overflows_horizontally(css(".slate .rows"))

@@ -69,6 +69,6 @@ fn how_close(forecast: Outlook) -> Text {
   end = forecast.mark_at(forecast.dive.duration())
   "It's closest at {words.clock(tightest.time())}, "
     + "with {min(yours, buddys)} bar to spare in {tank}. "
-    + "You surface at {words.clock(end.time())} with {words.gauge(end.yours.gas_bar)}, "
-    + "and your buddy with {words.gauge(end.buddys.gas_bar)}."
+    + "You surface at {words.clock(end.time())} with {words.pressure(end.yours.gas_bar)}, "
+    + "and your buddy with {words.pressure(end.buddys.gas_bar)}."
 }

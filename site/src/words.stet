@@ -1,6 +1,6 @@
 // How figures are put into words.
-import ./rules/dial { Dial }
 import ./rules/gas
+import ./rules/gauge { Gauge }
 import ./rules/gear { Diver, Gear, Tank }
 import ./rules/leg { Leg }
 import ./rules/outlook { Outlook }
@@ -27,11 +27,11 @@ pub table tank_title(diver: Diver) -> Str {
   :buddy => "Buddy's tank"
 }
 
-// What the gauge shows. A plan can ask for more than the tank holds, but a gauge stops at 0.
-pub fn gauge(bar: Int) -> Text { "{max(0, bar)} bar" }
+// What's in a tank. A plan can ask for more than the tank holds, but a gauge stops at 0.
+pub fn pressure(bar: Int) -> Text { "{max(0, bar)} bar" }
 
-// A pressure in a gauge's own unit.
-pub fn on_dial(face: Dial, pressure: Int) -> Text { "{pressure} {face.unit}" }
+// A mark on a gauge, in that gauge's own unit.
+pub fn on_gauge(gauge: Gauge, mark: Int) -> Text { "{mark} {gauge.unit}" }
 
 // What something takes from the tank, rounded up to a tenth of a bar.
 pub fn cost(gear: Gear, amount: gas.Amount) -> Text {
@@ -55,6 +55,6 @@ pub fn place(outlook: Outlook, leg: Int) -> Text {
 
 expect clock(0) == "0:00" and clock(3665) == "61:05"
 expect depth(2800) == "28 m" and depth(1251) == "12.6 m"
-expect gauge(-3) == "0 bar"
+expect pressure(-3) == "0 bar"
 expect ascent_rate(Leg { from: 40, to: 0, seconds: 266 }) == "9.1 m/min"
 expect cost(Gear { tank_liters: 12 }, 27 * gas.units_per_liter) == "2.3 bar"

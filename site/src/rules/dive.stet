@@ -117,8 +117,8 @@ pub proof fn nobody_runs_out(dive: Dive, at: Instant) {
   claim reserve.is_enough(dive.gear, depth, left / physics.held(dive.gear, 1))
   claim left >= physics.held(dive.gear, dive.gear.kept_bar)
 
-  spec gauge = dive.reading(at).gas_bar
-  prove left / physics.held(dive.gear, 1) >= gauge
+  spec shown = dive.reading(at).gas_bar
+  prove left / physics.held(dive.gear, 1) >= shown
 }
 
 // The first second at which the gas is below the reserve.

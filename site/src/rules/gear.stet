@@ -1,7 +1,7 @@
 // What the diver enters about both tanks and gauges, their breathing and the ascent they plan for.
 import json { Json }
-import ./dial { Dial }
 import ./gas { Tenths }
+import ./gauge { Gauge }
 import ./physics
 
 pub type TankSize = Tenths where 3 <= it <= 40
@@ -33,8 +33,8 @@ pub data Gear {
   kept_bar: Kept = 10,
   // This is none while her buddy's tank is the same as hers.
   buddy_tank: Tank? = none,
-  your_gauge: Dial = :one_bar,
-  buddy_gauge: Dial = :one_bar,
+  your_gauge: Gauge = :one_bar,
+  buddy_gauge: Gauge = :one_bar,
 }
 
 pub Tank is Json
@@ -55,11 +55,11 @@ pub fn Gear.with_same_tanks(self, are_same: Bool) -> Gear {
   Gear { ..self, buddy_tank: if are_same { none } else { @tank_of(:buddy) } }
 }
 
-pub fn Gear.gauge_of(self, diver: Diver) -> Dial {
+pub fn Gear.gauge_of(self, diver: Diver) -> Gauge {
   if diver == :you { @your_gauge } else { @buddy_gauge }
 }
 
-pub fn Gear.with_gauge(self, diver: Diver, gauge: Dial) -> Gear {
+pub fn Gear.with_gauge(self, diver: Diver, gauge: Gauge) -> Gear {
   claim every other: Diver {
     result.gauge_of(other) == if other == diver { gauge } else { @gauge_of(other) }
   }

@@ -1,7 +1,7 @@
 // The slate is the plan as the divers take it under water, where they go by their gauges.
-import ./dial { Dial }
 import ./dive { Dive, Instant }
 import ./gas
+import ./gauge { Gauge }
 import ./gear { Diver }
 import ./leg
 import ./outlook { Outlook, Visit }
@@ -12,7 +12,7 @@ import ./reserve
 part slate_proof
 
 // One diver's figures at one subject, as marks on that diver's gauge and in its unit.
-pub data Pressures { gauge: Dial, leaving: Int, reserve: Int }
+pub data Pressures { gauge: Gauge, leaving: Int, reserve: Int }
 
 pub data Row { visit: Visit, yours: Pressures, buddys: Pressures }
 
@@ -73,7 +73,7 @@ pub fn leaving_bar(dive: Dive, first: Int) -> gas.Bar {
 
 // The harm to rule out. At any second after leaving with the slate's pressure, on any gauge, what
 // the diver really has would get two of them to the surface.
-pub proof fn nobody_who_leaves_in_time_runs_out(dive: Dive, gauge: Dial, first: Int, at: Instant) {
+pub proof fn nobody_who_leaves_in_time_runs_out(dive: Dive, gauge: Gauge, first: Int, at: Instant) {
   require dive.has(at) and 0 <= first <= at.leg
 
   spec bar = gauge.whole_bar(gauge.mark_for(leaving_bar(dive, first)))

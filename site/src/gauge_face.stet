@@ -1,12 +1,12 @@
-// A pressure gauge, whose lower band is the reserve.
+// A picture of a gauge, whose lower band is the reserve. It's in bar, whichever gauge is chosen.
 import ./chart/scale { Scale }
 import ./rules/dive { Reading }
 import ./words
 
-// The dial runs clockwise through this many degrees, with its gap at the bottom.
+// The face runs clockwise through this many degrees, with its gap at the bottom.
 const sweep = 270.0
 
-pub view Gauge(reading: Reading, room: Scale) {
+pub view GaugeFace(reading: Reading, room: Scale) {
   <svg viewBox="-100 -100 200 200" aria-hidden="true">
     <Band class="track" percent={100.0}/>
     <Band class="gas" percent={room.up(reading.gas_bar)}/>
@@ -25,12 +25,12 @@ pub view Gauge(reading: Reading, room: Scale) {
     />
     <circle class="hub" r="8"/>
     <text class="pressure" class.short={reading.gas_bar < reading.reserve_bar} y="82">
-      {words.gauge(reading.gas_bar)}
+      {words.pressure(reading.gas_bar)}
     </text>
   </svg>
 }
 
-// An arc from the dial's 0. A circle's outline starts on the right, so it's turned to start there.
+// An arc from the face's 0. A circle's outline starts on the right, so it's turned to start there.
 view Band(percent: F64, ...circle) {
   <circle
     r="88"
