@@ -4,6 +4,7 @@ import ./rules/gauge { Gauge }
 import ./rules/gear { Diver, Gear, Tank }
 import ./rules/leg { Leg }
 import ./rules/outlook { Outlook }
+import ./rules/plan
 
 // Minutes and seconds, as a dive computer shows them. The minutes go on past 60.
 pub fn clock(seconds: Int) -> Text { "{seconds / 60}:{(seconds % 60).zero_pad(2)}" }
@@ -49,8 +50,9 @@ pub fn ascent_rate(leg: Leg) -> Text {
 
 // Where the diver is during a leg, as in "with Seahorse".
 pub fn place(outlook: Outlook, leg: Int) -> Text {
-  visit = outlook.visits.get(leg / 2) else return "on the way to the surface"
-  if leg % 2 == 0 { "on the way to {visit.stop.title()}" } else { "with {visit.stop.title()}" }
+  visit = outlook.visits.get(plan.stop_of(leg)) else return "on the way to the surface"
+  subject = visit.stop.title()
+  if plan.is_stay_leg(leg) { "with {subject}" } else { "on the way to {subject}" }
 }
 
 expect clock(0) == "0:00" and clock(3665) == "61:05"

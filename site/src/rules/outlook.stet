@@ -4,6 +4,7 @@ import ./dive { Dive, Instant, Reading, Time }
 import ./gas
 import ./gear { Diver }
 import ./leg { Cost, Leg }
+import ./numbering { stay_at, swim_to }
 import ./pair
 import ./physics
 import ./plan { Plan, Stop }
@@ -68,7 +69,7 @@ pub data Outlook {
   fast_ascents: List<FastAscent>,
   shortfall: Mark?,
   tightest: Mark,
-} where visits.size <= plan.max_stops and dive.legs.size == 2 * visits.size + 1
+} where visits.size <= plan.max_stops and dive.legs.size == plan.leg_count(visits.size)
 
 pub fn of(planned: Plan) -> Outlook {
   // Every plan gets an answer, whether it was entered, saved or linked.
@@ -92,19 +93,22 @@ pub fn of(planned: Plan) -> Outlook {
   claim every index, leg in checked.fast_ascents() {
     result.fast_ascents[index].leg == checked.legs[leg]
       and result.fast_ascents[index].starts == checked.start_of(leg)
-      and result.fast_ascents[index].swim * 2 == leg
+      and swim_to(result.fast_ascents[index].swim) == leg
   }
 
   claim result.visits.size == planned.stops.size
   claim every index, found in result.visits {
-    found.stop == planned.stops[index] and found.is_stay(checked, 2 * index + 1)
+    found.stop == planned.stops[index] and found.is_stay(checked, stay_at(index))
   }
 
   dive = planned.dive()
   Outlook {
     dive,
-    visits: List.filled_by(planned.stops.size, index => visit(dive, index, planned.stops[index])),
-    fast_ascents: dive.fast_ascents().map(index => fast_ascent(dive, index)),
+    visits: List.filled_by(
+      planned.stops.size,
+      index => visit(dive, plan.stay_leg(index), planned.stops[index]),
+    ),
+    fast_ascents: dive.fast_ascents().map(leg => fast_ascent(dive, leg)),
     shortfall: pair.first_shortfall(dive).map(at => mark(dive, at)),
     tightest: mark(dive, pair.tightest(dive)),
   }
@@ -121,10 +125,9 @@ pub spec fn Visit.is_stay(self, dive: Dive, stay: Int) -> Bool {
     and @available_if_last == pair.minutes(dive.straight_up_from(stay), stay).0
 }
 
-fn visit(dive: Dive, index: Int, stop: Stop) -> Visit {
-  require 0 <= index < (dive.legs.size - 1) / 2 and dive.legs[2 * index + 1].is_level()
+fn visit(dive: Dive, stay: Int, stop: Stop) -> Visit {
+  require 0 <= stay < dive.legs.size - 1 and dive.legs[stay].is_level()
 
-  stay = plan.stay_leg(index)
   (minutes, limited_by) = pair.minutes(dive, stay)
   Visit {
     stop,
@@ -141,8 +144,8 @@ pub fn gas_per_minute(dive: Dive, depth: gas.Meters) -> Cost {
   Leg { from: depth, to: depth, seconds: 60 }.cost(dive.gear)
 }
 
-fn fast_ascent(dive: Dive, index: Int) -> FastAscent {
-  FastAscent { swim: index / 2, starts: dive.start_of(index), leg: dive.legs[index] }
+fn fast_ascent(dive: Dive, leg: Int) -> FastAscent {
+  FastAscent { swim: plan.stop_of(leg), starts: dive.start_of(leg), leg: dive.legs[leg] }
 }
 
 fn mark(dive: Dive, at: Instant) -> Mark {

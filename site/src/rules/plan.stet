@@ -4,6 +4,7 @@ import ./dive { Dive }
 import ./gas { Meters }
 import ./gear { Gear }
 import ./leg { Leg }
+import ./numbering { stay_at, swim_to, swim_up }
 
 part plan_edits
 
@@ -71,13 +72,36 @@ pub fn Stop.title(self) -> Text {
 }
 
 // A plan's swims are numbered as the stops that they lead to, and the last leads to the surface.
-// Its legs take turns, so swim `n` is leg `2n`, and the stay at stop `n` is leg `2n + 1`.
-pub fn stay_leg(stop: Size) -> Int { 2 * stop + 1 }
+// Its dive has a leg for each swim and each stay, in the order that they're dived.
+pub fn swim_leg(swim: Size) -> Int {
+  claim result == swim_to(swim)
+
+  2 * swim
+}
+
+pub fn stay_leg(stop: Size) -> Int {
+  claim result == stay_at(stop)
+
+  swim_leg(stop) + 1
+}
+
+pub fn leg_count(stops: Size) -> Int { swim_leg(stops) + 1 }
+
+pub fn is_stay_leg(leg: Int) -> Bool { leg % 2 == 1 }
+
+// The stop that a leg stays at or swims to. For a swim, that's also the swim's number.
+pub fn stop_of(leg: Int) -> Int {
+  claim if leg >= 0 {
+    leg == if is_stay_leg(leg) { stay_at(result) } else { swim_to(result) }
+  }
+
+  leg / 2
+}
 
 pub fn Plan.swim(self, index: Int) -> Leg {
   require 0 <= index <= @stops.size
   claim every dive: Dive {
-    if @is_dived_as(dive) { result == dive.legs[2 * index] }
+    if @is_dived_as(dive) { result == dive.legs[swim_to(index)] }
   }
 
   from: Meters = if index == 0 { 0 } else { @stops[index - 1].depth }
@@ -88,17 +112,17 @@ pub fn Plan.swim(self, index: Int) -> Leg {
 // Whether this is the planned dive. It leaves nothing about the dive open.
 pub spec fn Plan.is_dived_as(self, dive: Dive) -> Bool {
   legs = dive.legs
-  if dive.gear != @gear or legs.size != 2 * @stops.size + 1 { return false }
+  if dive.gear != @gear or legs.size != swim_up(self) + 1 { return false }
 
   // The dive begins and ends at the surface, and has no jumps that an ascent could hide in.
   is_unbroken = legs[0].from == 0
-    and legs[2 * @stops.size].to == 0
+    and legs[swim_up(self)].to == 0
     and every index in 1..legs.size { legs[index].from == legs[index - 1].to }
 
   // It has the depths and the times that were planned.
-  is_unbroken and legs[2 * @stops.size].seconds == @last_swim and every index, stop in @stops {
-    legs[2 * index].seconds == stop.swim
-      and legs[2 * index + 1]
+  is_unbroken and legs[swim_up(self)].seconds == @last_swim and every index, stop in @stops {
+    legs[swim_to(index)].seconds == stop.swim
+      and legs[stay_at(index)]
         == Leg { from: stop.depth, to: stop.depth, seconds: stop.minutes * 60 }
   }
 }
@@ -106,14 +130,14 @@ pub spec fn Plan.is_dived_as(self, dive: Dive) -> Bool {
 pub fn Plan.dive(self) -> Dive {
   claim @is_dived_as(result)
 
-  Dive { gear: @gear, legs: List.filled_by(2 * @stops.size + 1, index => @leg(index)) }
+  Dive { gear: @gear, legs: List.filled_by(leg_count(@stops.size), index => @leg(index)) }
 }
 
 fn Plan.leg(self, index: Int) -> Leg {
-  require 0 <= index <= 2 * @stops.size
+  require 0 <= index < leg_count(@stops.size)
 
-  if index % 2 == 0 { return @swim(index / 2) }
-  stop = @stops[index / 2]
+  if not is_stay_leg(index) { return @swim(stop_of(index)) }
+  stop = @stops[stop_of(index)]
   Leg { from: stop.depth, to: stop.depth, seconds: stop.minutes * 60 }
 }
 

@@ -3,6 +3,7 @@ import ./available { differs_only_at }
 import ./dive { Dive, Instant }
 import ./gas { Centimeters }
 import ./gear { Diver, Gear }
+import ./numbering { last_stay, stay_at, swim_after, swim_to, swim_up }
 import ./outlook { Turn, Visit }
 import ./pair { keeps_both_reserves }
 import ./physics
@@ -64,7 +65,7 @@ pub proof fn a_matching_buddy_changes_nothing(planned: Plan) {
   claim found.shortfall?.yours == hers.first_shortfall().map(at => hers.reading(at))
   claim found.tightest.yours == hers.reading(hers.tightest_from(0).0)
   claim every index, visit in found.visits {
-    stay = 2 * index + 1
+    stay = stay_at(index)
     visit.available == available.minutes(hers, stay)
       and visit.available_if_last == available.minutes(hers.straight_up_from(stay), stay)
       and visit.limited_by is none
@@ -83,7 +84,7 @@ pub proof fn every_fast_ascent_is_marked(planned: Plan, swim: Int) {
   claim is_marked == ((from - to) * 60 > planned.gear.ascent_limit * seconds)
 
   found = outlook.of(planned)
-  prove found.dive.fast_ascents().has(2 * swim)
+  prove found.dive.fast_ascents().has(swim_to(swim))
     == ((from - to) * 60 > planned.gear.ascent_limit * seconds)
 }
 
@@ -91,43 +92,43 @@ pub proof fn every_fast_ascent_is_marked(planned: Plan, swim: Int) {
 // reserves for the whole dive, and none that's a minute longer does.
 pub proof fn the_available_minutes_are_safe(planned: Plan, stop: Int, changed: Dive) {
   require 0 <= stop < planned.stops.size
-  require differs_only_at(outlook.of(planned).dive, changed, 2 * stop + 1)
+  require differs_only_at(outlook.of(planned).dive, changed, stay_at(stop))
 
   spec most = outlook.of(planned).visits[stop].available
-  spec seconds = changed.legs[2 * stop + 1].seconds
+  spec seconds = changed.legs[stay_at(stop)].seconds
   claim if most >= 1 and seconds <= most * 60 { keeps_both_reserves(changed) }
   claim if seconds >= (most + 1) * 60 { not keeps_both_reserves(changed) }
 
-  pair.covers_every_length(outlook.of(planned).dive, 2 * stop + 1, changed)
+  pair.covers_every_length(outlook.of(planned).dive, stay_at(stop), changed)
 }
 
 // "Or N min, if you go straight up from here": the same, for a dive that ends with that subject.
 pub proof fn going_straight_up_is_safe(planned: Plan, stop: Int, changed: Dive) {
   require 0 <= stop < planned.stops.size
-  require outlook.of(planned).dive.goes_straight_up_as(changed, 2 * stop + 1)
+  require outlook.of(planned).dive.goes_straight_up_as(changed, stay_at(stop))
 
   spec most = outlook.of(planned).visits[stop].available_if_last
-  spec seconds = changed.legs[2 * stop + 1].seconds
+  spec seconds = changed.legs[stay_at(stop)].seconds
   claim if most >= 1 and seconds <= most * 60 { keeps_both_reserves(changed) }
   claim if seconds >= (most + 1) * 60 { not keeps_both_reserves(changed) }
 
-  shortened = outlook.of(planned).dive.straight_up_from(2 * stop + 1)
-  pair.covers_every_length(shortened, 2 * stop + 1, changed)
+  shortened = outlook.of(planned).dive.straight_up_from(stay_at(stop))
+  pair.covers_every_length(shortened, stay_at(stop), changed)
 }
 
 // "Turn back by", for a plan that holds: leaving the last subject at any second up to that time
 // keeps both reserves all the way to the surface, and leaving a minute or more after it doesn't.
 pub proof fn turning_back_in_time_is_safe(planned: Plan, turn: Int, changed: Dive) {
   require outlook.of(planned).shortfall is none and outlook.of(planned).turn()?.time == turn
-  require differs_only_at(outlook.of(planned).dive, changed, 2 * planned.stops.size - 1)
+  require differs_only_at(outlook.of(planned).dive, changed, last_stay(planned))
 
-  spec stay = 2 * planned.stops.size - 1
+  spec stay = last_stay(planned)
   spec leaves = outlook.of(planned).dive.start_of(stay) + changed.legs[stay].seconds
   claim if leaves <= turn { keeps_both_reserves(changed) }
   claim if leaves >= turn + 60 { not keeps_both_reserves(changed) }
 
   // The plan itself leaves in time.
-  claim outlook.of(planned).dive.start_of(stay + 1) <= turn
+  claim outlook.of(planned).dive.start_of(swim_up(planned)) <= turn
 
   found = outlook.of(planned)
   last = found.visits[planned.stops.size - 1]
@@ -147,7 +148,7 @@ pub proof fn turning_back_early_is_safe(planned: Plan, turn: Turn, changed: Dive
 
   spec found = outlook.of(planned)
   spec visit = found.visits[turn.stop]
-  spec stay = 2 * turn.stop + 1
+  spec stay = stay_at(turn.stop)
   claim visit.arrives <= turn.time <= visit.leaves
   claim if found.dive.goes_straight_up_as(changed, stay)
       and visit.arrives + changed.legs[stay].seconds <= turn.time {
@@ -185,7 +186,7 @@ pub proof fn the_warnings_agree_with_the_mark(planned: Plan, stop: Int) {
   spec visit = found.visits[stop]
   claim visit.is_too_long() == (found.shortfall is not none or visit.available == 0)
 
-  pair.covers_every_length(found.dive, 2 * stop + 1, found.dive)
+  pair.covers_every_length(found.dive, stay_at(stop), found.dive)
 }
 
 // There's a slate exactly when the plan has a subject, keeps both reserves and has no fast ascent.
@@ -224,7 +225,7 @@ pub proof fn the_leaving_pressures_are_safe(
 
   spec bar = gauge.whole_bar(needle)
   claim if needle >= shown.leaving or gauge.has_mark(needle) {
-    slate.can_leave_with(own, 2 * stop + 2, bar) == (needle >= shown.leaving)
+    slate.can_leave_with(own, swim_after(stop), bar) == (needle >= shown.leaving)
   }
 
   // The reserve is the lowest mark that covers it. On a gauge of 1 bar, that's the reserve itself.
@@ -234,11 +235,11 @@ pub proof fn the_leaving_pressures_are_safe(
   // A gauge that's falling during the stay comes to the leaving pressure no later than the reserve.
   claim shown.leaving >= shown.reserve
 
-  spec least = slate.leaving_bar(own, 2 * stop + 2)
+  spec least = slate.leaving_bar(own, swim_after(stop))
   prove shown.leaving == gauge.mark_for(least)
-  prove slate.can_leave_with(own, 2 * stop + 2, least)
-  prove own.legs[2 * stop + 2].depth_at(0) == planned.stops[stop].depth * 100
-  prove physics.held(own.gear, least) >= own.legs[2 * stop + 2].demand(own.gear, 0)
+  prove slate.can_leave_with(own, swim_after(stop), least)
+  leaves_from_its_depth(planned, found.dive, stop)
+  prove physics.held(own.gear, least) >= own.legs[swim_after(stop)].demand(own.gear, 0)
   prove least >= reserve_bar and gauge.whole_bar(shown.leaving) >= least
 }
 
@@ -259,7 +260,7 @@ pub proof fn a_gauge_changes_no_figure(before: Plan, after: Plan, diver: Diver, 
 
   prove are_alike(was.dive, now.dive)
   prove every index, visit in now.visits { visit == was.visits[index] } by {
-    same_visit(was.dive, now.dive, 2 * index + 1, was.visits[index], visit)
+    same_visit(was.dive, now.dive, stay_at(index), was.visits[index], visit)
   }
 
   same_marks(was.dive, now.dive)
@@ -286,7 +287,7 @@ pub proof fn a_gauge_changes_only_its_own_pressures(
 
   a_gauge_changes_no_figure(before, after, diver, Instant { leg: 0, second: 0 })
   (a, b) = (outlook.of(before).dive.seen_by(other), outlook.of(after).dive.seen_by(other))
-  same_leaving_bar(a, b, 2 * stop + 2)
+  same_leaving_bar(a, b, swim_after(stop))
 }
 
 spec fn has_only_another_gauge(before: Plan, after: Plan, diver: Diver) -> Bool {

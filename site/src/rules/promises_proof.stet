@@ -9,6 +9,11 @@ proof fn legs_come_in_order(dive: Dive, first: Int, second: Int) {
   if first + 1 < second { legs_come_in_order(dive, first, second - 1) }
 }
 
+proof fn leaves_from_its_depth(planned: Plan, dive: Dive, stop: Int) {
+  require planned.is_dived_as(dive) and 0 <= stop < planned.stops.size
+  claim dive.legs[swim_after(stop)].depth_at(0) == planned.stops[stop].depth * 100
+}
+
 // The rest is for the promises about choosing a gauge. Two dives that differ only in their gauges
 // are alike, and get the same answer from each rule.
 spec fn is_same_gear(a: Gear, b: Gear) -> Bool {

@@ -31,18 +31,19 @@ pub fn rows(found: Outlook) -> List<Row>? {
 
   List.filled_by(found.visits.size, index => Row {
     visit: found.visits[index],
-    yours: pressures(found.dive, :you, plan.stay_leg(index)),
-    buddys: pressures(found.dive, :buddy, plan.stay_leg(index)),
+    yours: pressures(found.dive, :you, index),
+    buddys: pressures(found.dive, :buddy, index),
   })
 }
 
-fn pressures(dive: Dive, diver: Diver, stay: Int) -> Pressures {
-  require 0 <= stay < dive.legs.size - 1
+fn pressures(dive: Dive, diver: Diver, stop: Int) -> Pressures {
+  require 0 <= stop < plan.max_stops and plan.swim_leg(stop + 1) < dive.legs.size
 
+  (stay, next_swim) = (plan.stay_leg(stop), plan.swim_leg(stop + 1))
   (own, gauge) = (dive.seen_by(diver), dive.gear.gauge_of(diver))
   Pressures {
     gauge,
-    leaving: gauge.mark_for(leaving_bar(own, stay + 1)),
+    leaving: gauge.mark_for(leaving_bar(own, next_swim)),
     reserve: gauge.mark_for(reserve.bar(own.gear, own.legs[stay].to * 100)),
   }
 }
