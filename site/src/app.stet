@@ -38,7 +38,7 @@ view Page() {
     match shortcut {
       :undo => planner.step_back()
       :redo => planner.step_forward()
-      :cancel => planner.end_preview()
+      :cancel => planner.interrupt_drag()
     }
   }
 

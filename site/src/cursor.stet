@@ -10,7 +10,7 @@ pub var is_playing = false
 
 // Until she picks a moment, it's the one that matters most.
 live critical = (planner.forecast.shortfall else planner.forecast.tightest).time()
-live time = if planner.is_previewing { @critical } else { @hovered else @chosen else @critical }
+live time = if planner.is_dragging { @critical } else { @hovered else @chosen else @critical }
 
 pub live mark = planner.forecast.mark_at(@time)
 

@@ -1,6 +1,6 @@
 // One moment of the dive: both gauges, and what each reserve is made of there.
 import icons { Icon }
-import ./chart/dragging
+import ./chart/axes
 import ./cursor
 import ./gauge_face { GaugeFace }
 import ./planner
@@ -36,7 +36,7 @@ pub view Moment() {
         shown = cursor.mark.reading_of(diver)
         <div class={diver.name}>
           <h3>{words.tank_title(diver)}</h3>
-          <GaugeFace reading={shown} room={dragging.room}/>
+          <GaugeFace reading={shown} room={axes.room}/>
           <p class="margin" class.short={cursor.mark.is_short(diver)}>{margin(shown)}</p>
         </div>
       }

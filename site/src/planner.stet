@@ -3,6 +3,7 @@ import storage
 import extra/undo
 import ./rules/examples { Example }
 import ./rules/gear { Gear }
+import ./rules/handles { Drag }
 import ./rules/outlook
 import ./rules/plan { Edit, Plan }
 import ./rules/set_aside { SetAside }
@@ -11,14 +12,15 @@ live saved = storage.slot("plan", Example.deep_seahorse.plan(Gear {}), on.outsid
 live shelf = storage.slot("set aside", SetAside())
 var history = undo.History<Plan>.new()
 
-// The plan as a drag would leave it. It's shown, but not yet saved.
-var draft: Plan? = none
+// A drag's draft is shown in place of the plan, and isn't saved until she lets go.
+pub var drag: Drag? = none
+live draft = @drag?.draft
 
 pub live settled_plan = @saved.value
 pub live settled = outlook.of(@settled_plan)
 pub live current = @draft else @settled_plan
 pub live forecast = if @draft is some(draft) { outlook.of(draft) } else { @settled }
-pub live is_previewing = @draft is not none
+pub live is_dragging = @draft is not none
 pub live plans_set_aside = @shelf.value.plans
 pub live can_undo = @history.can_undo()
 pub live can_redo = @history.can_redo()
@@ -43,21 +45,25 @@ pub fn switch_to(next: Plan) {
     @saved.set(next)
   }
 
-  end_preview()
+  interrupt_drag()
 }
 
-pub fn preview(next: Plan) { @draft = next }
+pub fn set_drag(next: Drag?) { @drag = next }
 
-pub fn end_preview() { @draft = none }
+// Escape ends a drag, and so does any change to the plan. A press that hasn't moved yet is kept,
+// since the press itself finishes her entry, and that changes the plan.
+pub fn interrupt_drag() {
+  if @is_dragging { @drag = none }
+}
 
 pub fn step_back() {
-  end_preview()
+  interrupt_drag()
   var shown = copy @saved.value
   if @history.undo(edit shown) { @saved.set(shown) }
 }
 
 pub fn step_forward() {
-  end_preview()
+  interrupt_drag()
   var shown = copy @saved.value
   if @history.redo(edit shown) { @saved.set(shown) }
 }
@@ -65,5 +71,5 @@ pub fn step_forward() {
 // Another tab has changed the plan, and Undo or a drag here would erase its work.
 fn forget() {
   @history.clear()
-  end_preview()
+  interrupt_drag()
 }

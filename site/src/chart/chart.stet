@@ -4,13 +4,13 @@ import ../cursor
 import ../planner
 import ../rules/outlook { WhoIsShort }
 import ../words
-import ./dragging
+import ./axes
 import ./scale { Scale }
 import ./sea { Sea }
 import ./tank { Tank }
 
 pub view Chart() {
-  live room = dragging.room
+  live room = axes.room
 
   // The time under the pointer, if that's during the dive.
   fn time_under(pointer: PointerEvent) -> Int? {
@@ -33,7 +33,7 @@ pub view Chart() {
     </div>
     <div class="overlay">
       // During a drag, a faint line stays where the turn was.
-      if planner.is_previewing
+      if planner.is_dragging
           and planner.settled.marked_time() is some(was)
           and was <= @room.seconds {
         <div class="former-turn" style.left="{@room.across(was)}%"></div>

@@ -39,7 +39,7 @@ pub view Sea(room: Scale) {
         role="img"
         aria-label="Depth over time"
       >
-        if planner.is_previewing {
+        if planner.is_dragging {
           <polyline class="former" points={curves.line(curves.profile(planner.settled.dive))}/>
         }
         <polygon class="swum" points={curves.line(@profile)}/>

@@ -11,12 +11,12 @@ pub type Handle =
   | surfacing
 
 // This is far more than it takes to move any handle from one of its limits to the other.
-pub const max_steps = 10_000
+const max_steps = 10_000
 
 pub type Steps = Int where -max_steps <= it <= max_steps
 
 // The seconds that a handle moves in one step across the chart.
-pub fn Handle.step_seconds(self) -> Int {
+fn Handle.step_seconds(self) -> Int {
   if self is :departure(_) { 60 } else { plan.swim_step }
 }
 
@@ -63,3 +63,29 @@ pub fn Handle.moved(self, start: Plan, steps: Steps, meters: Steps) -> Plan {
 fn lengthened(swim: plan.Swim, steps: Steps) -> plan.Swim {
   (swim + steps * plan.swim_step).clamp(plan.min_swim, plan.max_swim)
 }
+
+// A pointer that has taken hold of a handle. Distances are measured by the chart as it was at the
+// press. If they followed the chart as it grew to fit a longer dive, each move would cause another.
+pub data Drag {
+  moves: Handle,
+  // The grip that the browser gave the press to, which goes on hearing of the pointer. For a wide
+  // fingertip, that can be a neighbor of the one that moves.
+  heard_by: Handle,
+  pointer: Int,
+  start_x: F64,
+  start_y: F64,
+  seconds_per_pixel: F64,
+  meters_per_pixel: F64,
+  // The plan as letting go would leave it. Until the pointer moves there's none, and no drag shows.
+  draft: Plan? = none,
+}
+
+// The drag once the pointer is at this spot, if `start` is the plan without it.
+pub fn Drag.moved_to(self, start: Plan, x: F64, y: F64) -> Drag {
+  seconds = (x - @start_x) * @seconds_per_pixel
+  steps = nearest(seconds / F64(@moves.step_seconds()))
+  meters = nearest((y - @start_y) * @meters_per_pixel)
+  Drag { ..self, draft: @moves.moved(start, steps, meters) }
+}
+
+fn nearest(count: F64) -> Steps { count.round().to_int_clamped(-max_steps, max_steps) }
