@@ -1,3 +1,5 @@
+/* sizes.stet depends on the margins, the font size and the label of `.turn-back`. */
+
 .chart {
   --left: 3.9rem;
   --right: 1.5rem;

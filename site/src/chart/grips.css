@@ -1,6 +1,11 @@
-/* captions.stet repeats the sizes and places of the knobs and the pictures. */
+/* sizes.stet repeats the sizes and places of the knobs and the pictures. */
 
 :global(.sea) {
+  --knob-size: 1.4rem;
+  --knob-reach: 0.4rem;
+  --smallest-picture: 2.1rem;
+  --largest-picture: 2.9rem;
+
   /* A press goes to the highest layer at its spot, so all that's seen is above the unseen room that
      makes it easy to grab. A grip's parts are on several layers, and a z-index or a transform on
      the grip itself would flatten them. */
@@ -34,15 +39,21 @@
 
 .subject {
   top: -0.5rem;
-  left: min(0%, 50% - 1.05rem);
+  left: min(0%, 50% - var(--smallest-picture) / 2);
   display: block;
-  width: max(100%, 2.1rem);
+  width: max(100%, var(--smallest-picture));
   padding: 1.15rem 0 0;
   font-size: inherit;
   cursor: grab;
 
   /* The grip takes in the stay's bar, which people reach for too, as far as the room around its knob. */
-  &::before { content: ""; position: absolute; inset: 0.5rem 1.1rem auto 0; z-index: var(--around-pictures); height: 8px }
+  &::before {
+    content: "";
+    position: absolute;
+    inset: 0.5rem calc(var(--knob-size) / 2 + var(--knob-reach)) auto 0;
+    z-index: var(--around-pictures);
+    height: 8px;
+  }
 
   &:is(:hover, :focus-visible, :global(.held)) .picture > :global(*) { z-index: var(--pointed-picture) }
   &:is(:hover, :global(.held)) .picture > :global(*) { scale: 1.15 }
@@ -52,7 +63,7 @@
 .picture {
   position: relative;
   display: block;
-  width: clamp(2.1rem, 90%, 2.9rem);
+  width: clamp(var(--smallest-picture), 90%, var(--largest-picture));
   aspect-ratio: 1;
   margin: auto;
 
@@ -75,10 +86,10 @@
   left: 100%;
   display: grid;
   place-items: center;
-  width: 1.4rem;
-  height: 1.4rem;
+  width: var(--knob-size);
+  height: var(--knob-size);
   min-height: 0;
-  margin: -0.7rem;
+  margin: calc(var(--knob-size) / -2);
   padding: 0;
   border-radius: 50%;
   color: var(--deep);
@@ -96,13 +107,13 @@
     box-shadow: 0 1px 5px #021019aa;
   }
 
-  &::after { content: ""; position: absolute; inset: -0.4rem; z-index: var(--around-knobs) }
+  &::after { content: ""; position: absolute; inset: calc(-1 * var(--knob-reach)); z-index: var(--around-knobs) }
   &:is(:hover, :global(.held))::before { box-shadow: 0 0 0 5px #ffffff50 }
   :global(svg) { z-index: var(--knobs); width: 0.95rem; height: 0.95rem; pointer-events: none }
 }
 
 /* This one floats, to keep clear of the knob of a shallow stop. */
-.surfacing .knob { margin: -1.12rem -0.21rem }
+.surfacing .knob { margin: calc((-0.5 - 0.3) * var(--knob-size)) calc((-0.5 + 0.35) * var(--knob-size)) }
 
 /* A knob is no use on paper. */
 @media print { .knob { display: none } }

@@ -1,4 +1,4 @@
-/* captions.stet repeats the sizes and places of the tags and the captions. Their layer is in grips.css. */
+/* sizes.stet repeats the sizes and places of the tags and the captions. Their layer is in grips.css. */
 
 .speed-tag {
   position: absolute;

@@ -3,6 +3,7 @@ import ../rules/outlook { FastAscent, Visit }
 import ../words
 import ./captions { Placing }
 import ./scale { Scale }
+import ./sizes
 
 pub view Caption(visit: Visit, placing: Placing) {
   <Shifted by={placing} class="caption" class.moved={placing.right != 0.0 or placing.down != 0.0}>
@@ -26,7 +27,5 @@ pub view SpeedTag(ascent: FastAscent, room: Scale, placing: Placing) {
 }
 
 view Shifted(by: Placing, children: view(), ...span) {
-  <span style.translate="{by.right / captions.per_rem}rem {by.down / captions.per_rem}rem" ...>
-    children()
-  </span>
+  <span style.translate="{by.right / sizes.rem}rem {by.down / sizes.rem}rem" ...>children()</span>
 }

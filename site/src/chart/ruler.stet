@@ -1,6 +1,6 @@
 // Measures the plot. It's a port so that a test can do without it, and so without Chromium.
 import browser
-import ./captions
+import ./sizes
 
 // The plot's width and height in sixteenths of a rem, once it has been drawn.
 pub var plot_size: (F64, F64)? = none
@@ -24,5 +24,5 @@ fn measure(plot: HTMLElement) {
   style = window.get_computed_style(document.document_element)
   rem = style.get_property_value("font-size").strip_suffix("px")?.to_float() else return
   box = plot.get_bounding_client_rect()
-  @plot_size = (box.width / rem * captions.per_rem, box.height / rem * captions.per_rem)
+  @plot_size = (box.width / rem * sizes.rem, box.height / rem * sizes.rem)
 }

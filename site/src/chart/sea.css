@@ -1,4 +1,4 @@
-/* captions.stet repeats the room around the plot, and the width of `.too-fast`. */
+/* sizes.stet repeats the room around the plot, and the width of `.too-fast`. */
 
 .sea {
   --sky: 2.6rem;

@@ -3,7 +3,7 @@ import browser
 import ../cursor
 import ../planner
 import ../rules/gas
-import ./captions { Layout, Placing, Plot }
+import ./captions { Layout, Plot }
 import ./curves
 import ./grips { Stay, Surfacing }
 import ./labels { SpeedTag }
@@ -16,7 +16,7 @@ pub view Sea(room: Scale) {
   live layout = if ruler.plot_size is some((width, height)) {
     captions.layout(planner.forecast, Plot { width, height, room })
   } else {
-    Layout {}
+    Layout()
   }
 
   <div class="sea">
@@ -58,11 +58,11 @@ pub view Sea(room: Scale) {
       </svg>
       <LittleDiver room={room}/>
       <Surfacing room={room}/>
-      for index, visit in planner.forecast.visits key visit.stop.id {
-        <Stay visit={visit} room={room} placing={@layout.captions.get(index) else Placing {}}/>
+      for visit in planner.forecast.visits key visit.stop.id {
+        <Stay visit={visit} room={room} placing={@layout.placing(:caption(visit.stop.id))}/>
       }
-      for index, ascent in planner.forecast.fast_ascents key ascent.swim {
-        <SpeedTag ascent={ascent} room={room} placing={@layout.tags.get(index) else Placing {}}/>
+      for ascent in planner.forecast.fast_ascents key ascent.swim {
+        <SpeedTag ascent={ascent} room={room} placing={@layout.placing(:tag(ascent.swim))}/>
       }
     </div>
   </div>
