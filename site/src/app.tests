@@ -1,5 +1,7 @@
 import test_tabs { css, open_tab }
-import ./helpers { enter, open_plan, text_of }
+import ./helpers {
+  card_minutes, drag, enter, first_visit, open_plan, slate_rows, start_printing, text_of,
+}
 import ./rules/gear { Gear }
 import ./rules/plan { Plan, Stop, StopId }
 import ./rules/samples { round_plan }
@@ -10,6 +12,27 @@ test "the first screen has a dive to mend, and says that decompression isn't cal
   tab = open_tab("/")
   expect text_of(tab, ".verdict h2") == "Turn back by 40:00"
   expect tab.is_visible("It doesn't calculate decompression.")
+}
+
+test "the README's first dive goes from the first screen to a printed slate" {
+  tab = first_visit()
+  expect tab.texts(css(".visit .cost")).map(it => "{it.cut(',').0}")
+    == ["5.7", "3.9", "2.3"].map(bar => "Each minute costs you {bar} bar")
+
+  enter(tab, "Your buddy's", "20")
+  expect text_of(tab, ".turn-back") == "Buddy below reserve at 27:28"
+  expect card_minutes(tab) == "5 | 4 | 0"
+  drag(tab, ".subject-seahorse .knob", -5.0, 0.0)
+  expect text_of(tab, ".verdict h2") == "The reserve holds all the way"
+
+  tab.type("Your gauge", "10 bar")
+  tab.type("Buddy's gauge", "100 psi")
+  start_printing(tab)
+  expect slate_rows(tab) == [
+    "Seahorse | 28 m | 3:00 | 8:00 | 150 bar | 90 bar | 2300 psi | 1300 psi",
+    "Turtle | 16 m | 11:00 | 23:00 | 90 bar | 60 bar | 1300 psi | 900 psi",
+    "Clownfish | 5 m | 26:00 | 40:00 | 50 bar | 50 bar | 700 psi | 700 psi",
+  ]
 }
 
 test "a plan that runs short says when and where" {

@@ -1,6 +1,8 @@
 // Choosing each diver's gauge, and the slate in its marks.
-import test_tabs { BrowserTab, css, open_tab, wait }
-import ./helpers { caption_minutes, enter, open_plan, same_tanks, slate_rows, text_of }
+import test_tabs { BrowserTab, css, open_tab }
+import ./helpers {
+  caption_minutes, enter, open_plan, same_tanks, slate_rows, start_printing, text_of,
+}
 import ./rules/gear { Gear }
 import ./rules/samples { plan_of }
 
@@ -113,11 +115,7 @@ test "each diver's pressures are marks on that diver's gauge, on screen and on p
   tab = wall_with_marks()
   expect caption_minutes(tab) == "18 min available | 36 min available"
   expect text_of(tab, ".turn-back").starts_with("Turn back by 49:00")
-  if each(false, true) {
-    tab.click("Print slate")
-    wait(100ms)
-    tab.set_printing(true)
-  }
+  if each(false, true) { start_printing(tab) }
 
   expect slate_rows(tab) == [
     "Seahorse | 24 m | 2:00 | 10:00 | 100 bar | 80 bar | 1300 psi | 1000 psi",

@@ -137,6 +137,12 @@ pub fn slate_rows(tab: BrowserTab) -> List<Text> {
   )
 }
 
+pub fn start_printing(tab: BrowserTab) {
+  tab.click("Print slate")
+  wait(100ms)
+  tab.set_printing(true)
+}
+
 // With this, no caption moves, and a test that runs many times can use the simulated browser.
 pub data NoRuler {}
 

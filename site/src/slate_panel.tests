@@ -1,6 +1,6 @@
 import json
-import test_tabs { BrowserTab, css, open_tab, wait }
-import ./helpers { card_minutes, enter, open_plan, same_tanks, slate_rows, text_of }
+import test_tabs { BrowserTab, css, open_tab }
+import ./helpers { card_minutes, enter, open_plan, same_tanks, slate_rows, start_printing, text_of }
 import ./rules/plan { Plan }
 import ./rules/samples { deep_subject_last, plan_of, reef_with_a_big_tank, round_plan }
 
@@ -102,12 +102,6 @@ fn longest_slate(gauge: Gauge) -> Plan {
   var planned = plan_of(gear, List.filled(8, (120, 12, 10)), 120)
   for id in 0..8 { planned.apply(:name(id, "W".repeat(300))) }
   planned
-}
-
-fn start_printing(tab: BrowserTab) {
-  tab.click("Print slate")
-  wait(100ms)
-  tab.set_printing(true)
 }
 
 test "“Print slate” prints it alone, and eight subjects fit on one sheet" {
